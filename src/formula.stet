@@ -1,0 +1,76 @@
+// The formula tree. It records what a sighted child would see on the page, so `ab`, `a*b` and
+// `(a)b` are three different formulas, and nothing is ever simplified.
+
+pub table Greek | sign: Str {
+  alpha         | "α"
+  beta          | "β"
+  gamma         | "γ"
+  theta         | "θ"
+  pi            | "π"
+}
+
+// A number is kept as it was typed, so that it can have any length and 1.50 keeps its zero.
+pub type Numeral = Text where is_numeral(it)
+pub type Letter = Char where it is 'a'..='z' | 'A'..='Z'
+pub type Symbol = number(Numeral) | letter(Letter) | greek(Greek)
+
+// A sign is an operator that may also begin a row, as in -x.
+pub table Operator | typed: Str | spoken: Str     | is_sign: Bool {
+  plus             | "+"        | "plus"          | true
+  minus            | "-"        | "minus"         | true
+  plus_or_minus    | "+/-"      | "plus or minus" | true
+  times            | "*"        | "times"         | false
+  divided_by       | "div"      | "divided by"    | false
+}
+
+pub table Relation | typed: Str | spoken: Str {
+  equal            | "="        | "equals"
+  unequal          | "!="       | "is not equal to"
+  less             | "<"        | "is less than"
+  at_most          | "<="       | "is less than or equal to"
+  greater          | ">"        | "is greater than"
+  at_least         | ">="       | "is greater than or equal to"
+}
+
+pub type Base =
+  | symbol(Symbol)
+  | bracket(Row)
+  | fraction(top: Row, bottom: Row)
+  | root(index: Symbol, inside: Row)
+
+// A term with no operator begins its row, or stands beside the one before it, like the x of 2x.
+pub data Term { operator: Operator? = none, base: Base, exponent: Row? = none }
+
+// The terms on one line of the page, from left to right.
+pub type Row = List<Term> where is_row(it)
+
+pub data Comparison { relation: Relation, side: Row }
+
+// An expression, or a chain of them such as 0 < x <= 1.
+pub data Formula { first: Row, rest: List<Comparison> = [] }
+
+fn is_digits(text: Str) -> Bool { not text.is_empty() and text.bytes.all(b => b.is_digit()) }
+
+fn is_numeral(text: Str) -> Bool {
+  (whole, decimals) = text.cut('.')
+  is_digits(whole) and (decimals is not some(digits) or is_digits(digits))
+}
+
+pub fn Term.can_begin_row(self) -> Bool { @operator is not some(operator) or operator.is_sign }
+
+// A number needs an operator before it, since 20 beside 3 would be heard as 23.
+pub fn Term.can_follow_term(self) -> Bool {
+  @operator is not none or @base is not :symbol(:number(_))
+}
+
+pub fn is_row(terms: [Term]) -> Bool {
+  terms.size > 0 and terms[0].can_begin_row() and terms[1..].all(term => term.can_follow_term())
+}
+
+pub fn row_of(take base: Base) -> Row { [Term { base }] }
+
+// Returns the base of a row that has one term, with no sign and no exponent.
+pub fn lone_base(row: [Term]) -> read Base? {
+  if row.size != 1 or row[0].operator is not none or row[0].exponent is not none { return none }
+  row[0].base
+}

@@ -1,0 +1,103 @@
+// Splits a typed formula into tokens.
+import scan
+import ./formula { Greek, Letter, Numeral, Operator, Relation, Symbol }
+
+// What is wrong with a typed line. `offset` counts the bytes before the mistake.
+pub data Mistake { offset: Size, message: Text }
+
+pub table Bracket | opening: Str | closing: Str {
+  round           | "("          | ")"
+  square          | "["          | "]"
+  curly           | "\{"         | "}"
+}
+
+pub type Function = sqrt | cbrt | root | frac
+
+pub type Kind =
+  | symbol(Symbol)
+  | operator(Operator)
+  | relation(Relation)
+  | function(Function)
+  | open(Bracket)
+  | close(Bracket)
+  | slash
+  | caret
+  | comma
+  | end
+
+pub data Token { kind: Kind, offset: Size }
+
+// Longer spellings come first, so that <= is not taken for <.
+const spellings: List<(Text, Kind)> = all_spellings().sorted_by(((text, _)) => -text.size)
+
+// These are refused, since sin x would otherwise be spoken as the product "s i n x".
+const unknown_functions: List<Text> = ["sin", "cos", "tan", "cot", "sec", "log", "ln", "exp", "abs"]
+
+const number_characters = ascii_set("0123456789.")
+
+fn all_spellings() -> List<(Text, Kind)> {
+  var all: List<(Text, Kind)> = [
+    ("/", :slash),
+    ("^", :caret),
+    (",", :comma),
+    ("−", :operator(:minus)),
+    ("±", :operator(:plus_or_minus)),
+    ("×", :operator(:times)),
+    ("÷", :operator(:divided_by)),
+    ("≠", :relation(:unequal)),
+    ("≤", :relation(:at_most)),
+    ("≥", :relation(:at_least)),
+  ]
+  for operator in Operator.all { all.push((operator.typed, :operator(operator))) }
+  for relation in Relation.all { all.push((relation.typed, :relation(relation))) }
+  for function in Function.all { all.push((function.name, :function(function))) }
+  for greek in Greek.all {
+    all.push((greek.name, :symbol(:greek(greek))))
+    all.push((greek.sign, :symbol(:greek(greek))))
+  }
+
+  for bracket in Bracket.all {
+    all.push((bracket.opening, :open(bracket)))
+    all.push((bracket.closing, :close(bracket)))
+  }
+
+  all
+}
+
+fn next_kind(edit input: scan.Scanner) -> Kind {
+  offset = input.offset()
+  character = input.peek() else return :end
+  if character.is_digit() {
+    digits = input.eat_while(number_characters)
+    numeral = Numeral.of(digits) else fail Mistake { offset, message: "{digits} is not a number" }
+    return :symbol(:number(numeral))
+  }
+
+  for (text, kind) in spellings {
+    if input.eat(text) { return kind }
+  }
+
+  for name in unknown_functions {
+    if input.eat(name) {
+      fail Mistake { offset, message: "{name} is not part of the notation" }
+    }
+  }
+
+  letter = Letter.of(character)
+    else fail Mistake { offset, message: "\"{character}\" is not part of the notation" }
+
+  _ = input.next()
+  :symbol(:letter(letter))
+}
+
+// The last token is always :end.
+pub fn split(line: Str) -> List<Token> {
+  var input = scan.new(line), tokens = List<Token>()
+  loop {
+    _ = input.eat_chars_while(character => character.is_space())
+    offset = input.offset()
+    kind = next_kind(edit input)
+    tokens.push(Token { kind, offset })
+    if kind is :end { return tokens }
+  }
+}
