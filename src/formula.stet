@@ -1,6 +1,9 @@
 // The formula tree. It records what a sighted child would see on the page, so `ab`, `a*b` and
 // `(a)b` are three different formulas, and nothing is ever simplified.
 
+// The code that walks a tree is recursive, so input that would exhaust the stack is refused.
+pub const max_nesting = 1000
+
 pub table Greek | sign: Str {
   alpha         | "α"
   beta          | "β"
@@ -73,4 +76,27 @@ pub fn row_of(take base: Base) -> Row { [Term { base }] }
 pub fn lone_base(row: [Term]) -> read Base? {
   if row.size != 1 or row[0].operator is not none or row[0].exponent is not none { return none }
   row[0].base
+}
+
+// Returns the greatest number of groups that are inside one another.
+pub fn Formula.nesting(self) -> Int {
+  var deepest = row_nesting(@first)
+  for comparison in @rest { deepest = max(deepest, row_nesting(comparison.side)) }
+  deepest
+}
+
+fn row_nesting(row: [Term]) -> Int {
+  var deepest = 0
+  for term in row {
+    in_base = match term.base {
+      :symbol(_) => 0
+      :bracket(inside) | :root(_, inside) => 1 + row_nesting(inside)
+      :fraction(top, bottom) => 1 + max(row_nesting(top), row_nesting(bottom))
+    }
+
+    in_exponent = if term.exponent is some(exponent) { 1 + row_nesting(exponent) } else { 0 }
+    deepest = max(deepest, max(in_base, in_exponent))
+  }
+
+  deepest
 }

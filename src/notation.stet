@@ -1,0 +1,169 @@
+// Reads the notation that teachers type. It refuses whatever people read in different ways, such
+// as 1/2x, and says what to type instead.
+import ./formula { Base, Comparison, Formula, Operator, Row, Term, lone_base, max_nesting, row_of }
+import ./tokens { Bracket, Function, Kind, Mistake, Token }
+
+type Parser { tokens: List<Token>, at: Size = 0 }
+
+pub fn parse(line: Str) -> Formula fails Mistake {
+  var parser = Parser { tokens: tokens.split(line) }
+  too_deep = "more than {max_nesting} groups are inside one another"
+  parsed = parser.formula() catch TooDeep(_) { fail parser.mistake(too_deep) }
+
+  // The parser only counts brackets, and a fraction or a power can add a level without any.
+  if parsed.nesting() > max_nesting { fail Mistake { offset: 0, message: too_deep } }
+  parsed
+}
+
+fn Parser.peek(self) -> Kind { @tokens[@at].kind }
+
+fn Parser.eat(edit self, kind: Kind) -> Bool {
+  if @peek() != kind { return false }
+  @at += 1
+  true
+}
+
+fn Parser.mistake(self, message: Str) -> Mistake {
+  Mistake { offset: @tokens[@at].offset, message }
+}
+
+fn Parser.require_next(edit self, kind: Kind, typed: Str) {
+  if not @eat(kind) { fail @mistake("expected \"{typed}\"") }
+}
+
+fn Parser.is_at_factor(self) -> Bool { @peek() is :symbol(_) | :open(_) | :function(_) }
+
+fn Parser.formula(edit self) -> Formula {
+  first = @row()
+  var rest = List<Comparison>()
+  while @peek() is :relation(relation) {
+    @at += 1
+    rest.push(Comparison { relation, side: @row() })
+  }
+
+  if @peek() is :close(bracket) { fail @mistake("\"{bracket.closing}\" closes nothing") }
+  if @peek() is not :end { fail @mistake("expected an operator") }
+  Formula { first, rest }
+}
+
+fn Parser.row(edit self) -> Row {
+  max_depth max_nesting + 1
+
+  var terms = @product(@sign())
+  while @peek() is :operator(operator) {
+    @at += 1
+    terms.append(@product(operator))
+  }
+
+  terms
+}
+
+fn Parser.sign(edit self) -> Operator? {
+  :operator(operator) = @peek() else return none
+  if not operator.is_sign { return none }
+  @at += 1
+  operator
+}
+
+// Reads the factors that stand side by side. If a slash follows, they are all its numerator.
+fn Parser.product(edit self, operator: Operator?) -> List<Term> {
+  var terms: List<Term> = [@factor()]
+  while @is_at_factor() {
+    if @peek() is :symbol(:number(_)) {
+      fail @mistake("a number needs an operator before it, as in x*2, x^2 or 2 + 1/2")
+    }
+
+    terms.push(@factor())
+  }
+
+  if @eat(:slash) {
+    terms = row_of(:fraction(without_bracket(terms), @denominator()))
+  }
+
+  terms[0].operator = operator
+  terms
+}
+
+fn Parser.denominator(edit self) -> Row {
+  bottom = @factor()
+  if @peek() is :slash {
+    fail @mistake("a/b/c can mean two things: type (a/b)/c or a/(b/c)")
+  }
+
+  if @is_at_factor() {
+    fail @mistake("a/bc can mean two things: type a/(bc) or frac(a, b)c")
+  }
+
+  without_bracket([bottom])
+}
+
+fn Parser.factor(edit self) -> Term {
+  base = @base()
+  if not @eat(:caret) { return Term { base } }
+
+  operator = @sign()
+  exponent = without_bracket([Term { operator, base: @base() }])
+  if @peek() is :caret {
+    fail @mistake("a^b^c can mean two things: type (a^b)^c or a^(b^c)")
+  }
+
+  Term { base, exponent }
+}
+
+fn Parser.base(edit self) -> Base {
+  match @peek() {
+    :symbol(symbol) => {
+      @at += 1
+      :symbol(symbol)
+    }
+    :function(function) => {
+      @at += 1
+      bracket = @opening()
+      base = @arguments(function)
+      @closing(bracket)
+      base
+    }
+    :open(_) => {
+      bracket = @opening()
+      inside = @row()
+      @closing(bracket)
+      :bracket(inside)
+    }
+    :operator(operator) if operator.is_sign => {
+      fail @mistake("a sign here needs brackets, as in 2*(-3), and plus or minus is typed +/-")
+    }
+    else => fail @mistake("expected a number, a letter or a bracket")
+  }
+}
+
+fn Parser.opening(edit self) -> Bracket {
+  :open(bracket) = @peek() else fail @mistake("expected \"(\"")
+  @at += 1
+  bracket
+}
+
+fn Parser.closing(edit self, bracket: Bracket) { @require_next(:close(bracket), bracket.closing) }
+
+fn Parser.arguments(edit self, function: Function) -> Base {
+  match function {
+    :sqrt => :root(:number("2"), @row())
+    :cbrt => :root(:number("3"), @row())
+    :root => {
+      :symbol(index) = @peek() else fail @mistake("expected a number or a letter, as in root(4, x)")
+      @at += 1
+      @require_next(:comma, ",")
+      :root(index, @row())
+    }
+    :frac => {
+      top = @row()
+      @require_next(:comma, ",")
+      :fraction(top, @row())
+    }
+  }
+}
+
+// Brackets around a whole numerator, denominator or exponent are only there for typing, and the
+// page does not show them.
+fn without_bracket(take row: Row) -> Row {
+  if lone_base(row) is some(:bracket(inside)) { inside } else { row }
+}

@@ -1,0 +1,81 @@
+fn letter(name: formula.Letter) -> Base { :symbol(:letter(name)) }
+
+fn refusal(line: Str) -> (Int, Text) {
+  _ = parse(line) catch mistake { return (mistake.offset, mistake.message) }
+  panic("{line} was accepted")
+}
+
+test "brackets decide what a fraction covers" {
+  (a, b, c) = (letter('a'), letter('b'), letter('c'))
+  expect parse("a + b/c").first
+    == [Term { base: a }, Term { operator: :plus, base: :fraction(row_of(b), row_of(c)) }]
+  expect parse("(a + b)/c").first
+    == row_of(:fraction([Term { base: a }, Term { operator: :plus, base: b }], row_of(c)))
+}
+
+test "an exponent belongs to the nearest factor" {
+  (a, b, c) = (letter('a'), letter('b'), letter('c'))
+  expect parse("-ab^c").first
+    == [Term { operator: :minus, base: a }, Term { base: b, exponent: row_of(c) }]
+}
+
+test "relations make a chain" {
+  expect parse("a < b") == Formula {
+    first: row_of(letter('a')),
+    rest: [Comparison { relation: :less, side: row_of(letter('b')) }],
+  }
+}
+
+test "these pairs are the same formula" {
+  (one, other) = each(
+    ("2x/3", "frac(2x, 3)"),
+    ("-a/b", "-frac(a, b)"),
+    ("a/b * c/d", "frac(a, b) * frac(c, d)"),
+    ("a/b^2", "frac(a, b^2)"),
+    ("x^2/2", "frac(x^2, 2)"),
+    ("(a+b)^2/(c)", "frac((a+b)^2, c)"),
+    ("((a))/b", "frac((a), b)"),
+    ("x^-1", "x^(-1)"),
+    ("x^2y", "x^(2) y"),
+    ("sqrt(x)", "root(2, x)"),
+    ("cbrt(x)", "root(3, x)"),
+    ("2[a - \{b}]", "2(a - (b))"),
+  )
+  expect parse(one) == parse(other)
+}
+
+test "these pairs look different on the page" {
+  (one, other) = each(("ab", "a*b"), ("a + (b)", "a + b"), ("(-a)/b", "-a/b"), ("1.5", "1.50"))
+  expect parse(one) != parse(other)
+}
+
+test "what can mean two things is refused" {
+  expect refusal("1/2x") == (3, "a/bc can mean two things: type a/(bc) or frac(a, b)c")
+  expect refusal("a/b/c") == (3, "a/b/c can mean two things: type (a/b)/c or a/(b/c)")
+  expect refusal("2^3^4") == (3, "a^b^c can mean two things: type (a^b)^c or a^(b^c)")
+  expect refusal(each("2 1/2", "x 2", "20 3")).1
+    == "a number needs an operator before it, as in x*2, x^2 or 2 + 1/2"
+  expect refusal("a+-b")
+    == (2, "a sign here needs brackets, as in 2*(-3), and plus or minus is typed +/-")
+}
+
+test "a slip is reported where it is" {
+  expect refusal("a +") == (3, "expected a number, a letter or a bracket")
+  expect refusal("*a") == (0, "expected a number, a letter or a bracket")
+  expect refusal("()") == (1, "expected a number, a letter or a bracket")
+  expect refusal("[a)") == (2, "expected \"]\"")
+  expect refusal("(a = b)") == (3, "expected \")\"")
+  expect refusal("a)") == (1, "\")\" closes nothing")
+  expect refusal("1,000") == (1, "expected an operator")
+  expect refusal("sqrt 2") == (5, "expected \"(\"")
+  expect refusal("frac(1)") == (6, "expected \",\"")
+  expect refusal("root(-2, x)") == (5, "expected a number or a letter, as in root(4, x)")
+}
+
+test "nesting is limited" {
+  _ = parse("(".repeat(1000) + "x" + ")".repeat(1000))
+  expect refusal("(".repeat(1001) + "x" + ")".repeat(1001))
+    == (1001, "more than 1000 groups are inside one another")
+  expect refusal("1/x^sqrt(".repeat(334) + "x" + ")".repeat(334))
+    == (0, "more than 1000 groups are inside one another")
+}
