@@ -1,0 +1,32 @@
+import ./notation
+
+fn full(typed: Str) -> Text { to_script(notation.parse(typed)) }
+
+test "the two meanings of a plus b over c sound different" {
+  expect full("a + b/c") == "a plus fraction b over c close fraction"
+  expect full("(a + b)/c") == "fraction a plus b over c close fraction"
+}
+
+test "there are no grouping words where only one formula can be heard" {
+  expect full("3x^2 - 2y^3 = 0") == "3 x squared minus 2 y cubed equals 0"
+  expect full("a/b = x^2/4") == "a over b equals x squared over 4"
+  expect full("(1/2)^2") == "open bracket 1 over 2 close bracket squared"
+}
+
+test "a fraction is announced wherever its ends could be misheard" {
+  expect full("1/x^2") == "fraction 1 over x squared close fraction"
+  expect full("2x/3") == "fraction 2 x over 3 close fraction"
+  expect full("-1/2") == "minus fraction 1 over 2 close fraction"
+  expect full("x^n/2") == "fraction x to the power n close power over 2 close fraction"
+  expect full("sqrt(a/b)") == "square root of fraction a over b close fraction close root"
+  expect full("x^(1/2)") == "x to the power fraction 1 over 2 close fraction close power"
+}
+
+test "every symbol, operator, relation and root has its words" {
+  expect full("A = pi r^2") == "capital A equals pi r squared"
+  expect full("+/-1.50 * a div b") == "plus or minus 1.50 times a divided by b"
+  expect full("a < b <= c != d") == "a is less than b is less than or equal to c is not equal to d"
+  expect full("a > b >= c") == "a is greater than b is greater than or equal to c"
+  expect full("cbrt(8)") == "cube root of 8 close root"
+  expect full("root(n, x)") == "root with index n of x close root"
+}
