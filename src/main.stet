@@ -2,8 +2,8 @@
 import cli
 import io
 import system
+import ./mistake { Mistake }
 import ./notation
-import ./tokens { Mistake }
 import ./translate
 
 // Turns typed formulas into scripts for reading aloud.

@@ -1,7 +1,8 @@
 // Reads the notation that teachers type. It refuses whatever people read in different ways, such
 // as 1/2x, and says what to type instead.
 import ./formula { Base, Comparison, Formula, Operator, Row, Term, lone_base, max_nesting, row_of }
-import ./tokens { Bracket, Function, Kind, Mistake, Token }
+import ./mistake { Mistake }
+import ./tokens { Bracket, Function, Kind, Token }
 
 type Parser { tokens: List<Token>, at: Size = 0 }
 

@@ -1,9 +1,7 @@
 // Splits a typed formula into tokens.
 import scan
 import ./formula { Greek, Letter, Numeral, Operator, Relation, Symbol }
-
-// What is wrong with a typed line. `offset` counts the bytes before the mistake.
-pub data Mistake { offset: Size, message: Text }
+import ./mistake { Mistake }
 
 pub table Bracket | opening: Str | closing: Str {
   round           | "("          | ")"

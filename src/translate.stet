@@ -1,6 +1,31 @@
-// Joins the steps that lead from a formula to the text of its script.
-import ./formula { Formula }
+// Joins the steps that lead from a formula to the text of its script, and back.
+import ./formula { Formula, max_nesting }
+import ./mistake { Mistake }
+import ./reader
 import ./speaker
 import ./wording
 
-pub fn to_script(formula: Formula) -> Text { wording.write(speaker.speak(formula)) }
+// Reads the finished text back, so that no fault in any step can reach a recording.
+pub fn to_script(formula: Formula) -> Text {
+  claim from_script(result) == formula
+
+  script = wording.write(speaker.speak(formula))
+  heard = from_script(script) catch mistake { panic("a script is unreadable: {mistake.message}") }
+  if heard != formula { panic("a script reads back as a different formula") }
+  script
+}
+
+pub fn from_script(script: Str) -> Formula fails Mistake {
+  transcript = wording.split(script)
+  reader.read(transcript.phrases) catch failure {
+    match failure {
+      reader.Confusion(confusion) => fail Mistake {
+        offset: transcript.offsets.get(confusion.at) else script.size,
+        message: confusion.problem.message,
+      }
+      TooDeep(_) => {
+        fail Mistake { offset: 0, message: "more than {max_nesting} groups are inside one another" }
+      }
+    }
+  }
+}

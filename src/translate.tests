@@ -1,4 +1,5 @@
 import ./notation
+import ./samples
 
 fn full(typed: Str) -> Text { to_script(notation.parse(typed)) }
 
@@ -29,4 +30,43 @@ test "every symbol, operator, relation and root has its words" {
   expect full("a > b >= c") == "a is greater than b is greater than or equal to c"
   expect full("cbrt(8)") == "cube root of 8 close root"
   expect full("root(n, x)") == "root with index n of x close root"
+}
+
+fn refusal(script: Str) -> (Int, Text) {
+  _ = from_script(script) catch mistake { return (mistake.offset, mistake.message) }
+  panic("{script} was accepted")
+}
+
+test "every script reads back to its formula" {
+  for seed in 0..2000 {
+    formula = samples.formula_from(seed)
+    expect from_script(to_script(formula)) == formula
+  }
+}
+
+test "the reader refuses an over that has two meanings" {
+  expect refusal("a plus b over c") == (9, "this \"over\" can be heard in two ways")
+  script = each(
+    "a over b plus c",
+    "1 over x squared",
+    "minus 1 over 2",
+    "a over b over c",
+    "square root of a over b",
+    "x to the power 1 over 2",
+  )
+  expect refusal(script).1 == "this \"over\" can be heard in two ways"
+}
+
+test "the reader says where a script goes wrong" {
+  expect refusal("a plus") == (6, "expected a number, a letter or a group")
+  expect refusal("fraction a close fraction") == (11, "expected \"over\"")
+  expect refusal("x squared cubed") == (10, "these words do not fit here")
+  expect refusal("x close root") == (2, "these words do not fit here")
+  expect refusal("x  and y") == (3, "\"and\" is not a phrase of a script")
+  expect refusal("capital x") == (0, "\"capital x\" is not a phrase of a script")
+  expect refusal("root with index 4 x") == (17, "expected \"of\"")
+  expect refusal("20 3") == (3, reader.Problem.misplaced_term.message)
+  expect refusal("times 3") == (0, reader.Problem.misplaced_term.message)
+  expect refusal("open bracket ".repeat(1001) + "x")
+    == (0, "more than 1000 groups are inside one another")
 }

@@ -1,8 +1,10 @@
 // The English words for each phrase. A group ends with "close" and not "end", since "end fraction"
 // sounds like "n fraction", and a root's index is not an ordinal, since "20 fourth root" sounds
 // like "twenty-fourth root".
-import ./formula { Symbol }
-import ./phrases { Phrase }
+import scan
+import ./formula { Greek, Letter, Numeral, Operator, Relation, Symbol }
+import ./mistake { Mistake }
+import ./phrases { Group, Phrase }
 
 pub fn write(phrases: [Phrase]) -> Text { phrases.map(words_for).join(" ") }
 
@@ -30,4 +32,78 @@ fn symbol_words(symbol: Symbol) -> Text {
     :letter(letter) => if letter is 'A'..='Z' { "capital {letter}" } else { "{letter}" }
     :greek(greek) => greek.name
   }
+}
+
+// The phrases of a script, and the offset in its text at which each begins.
+pub data Transcript { phrases: List<Phrase>, offsets: List<Size> }
+
+// Longer wordings come first, so that "plus or minus" is not taken for "plus".
+const fixed_wordings: List<(Text, Phrase)> =
+  fixed_phrases().map(phrase => (words_for(phrase), phrase)).sorted_by(((words, _)) => -words.size)
+
+const spaces = ascii_set(" \t")
+
+fn fixed_phrases() -> List<Phrase> {
+  var all: List<Phrase> = [:squared, :cubed, :over, :open_bracket, :open_fraction, :open_power]
+  all.push(:open_root(:number("2")))
+  all.push(:open_root(:number("3")))
+  for operator in Operator.all { all.push(:operator(operator)) }
+  for relation in Relation.all { all.push(:relation(relation)) }
+  for group in Group.all { all.push(:close(group)) }
+  all
+}
+
+pub fn split(script: Str) -> Transcript {
+  var input = scan.new(script), transcript = Transcript { phrases: [], offsets: [] }
+  while input.skip_to_token() is not none {
+    transcript.offsets.push(input.offset())
+    transcript.phrases.push(next_phrase(edit input))
+  }
+
+  transcript
+}
+
+fn next_word(edit input: scan.Scanner) -> Str {
+  input.skip_while(spaces)
+  input.eat_until_one_of(spaces)
+}
+
+// Consumes all of the words, or none of them.
+fn eat_words(edit input: scan.Scanner, words: Str) -> Bool {
+  var ahead = input
+  for word in words.words() {
+    if next_word(edit ahead) != word { return false }
+  }
+
+  input = ahead
+  true
+}
+
+fn next_phrase(edit input: scan.Scanner) -> Phrase {
+  for (words, phrase) in fixed_wordings {
+    if eat_words(edit input, words) { return phrase }
+  }
+
+  if not eat_words(edit input, "root with index") { return :symbol(next_symbol(edit input)) }
+  index = next_symbol(edit input)
+  if not eat_words(edit input, "of") {
+    fail Mistake { offset: input.offset(), message: "expected \"of\"" }
+  }
+
+  :open_root(index)
+}
+
+fn next_symbol(edit input: scan.Scanner) -> Symbol {
+  input.skip_while(spaces)
+  offset = input.offset()
+  is_capital = eat_words(edit input, "capital")
+  word = next_word(edit input)
+  if word.size == 1 and Letter.of(Char(word[0])) is some(letter) {
+    if is_capital == (letter is 'A'..='Z') { return :letter(letter) }
+  } else if not is_capital {
+    if Numeral.of(word) is some(numeral) { return :number(numeral) }
+    if Greek.from_name(word) is some(greek) { return :greek(greek) }
+  }
+
+  fail Mistake { offset, message: "\"{input.text_since(offset)}\" is not a phrase of a script" }
 }
