@@ -4,7 +4,7 @@ import io
 import system
 import ./mistake { Mistake }
 import ./notation
-import ./translate
+import ./translate { Form }
 
 // Turns typed formulas into scripts for reading aloud.
 data Options { command: Command }
@@ -14,18 +14,22 @@ type Command =
 
 data Speak {
   file: cli.File?,  // one formula on each line; standard input if left out
+  form: Form?,      // print just this form, with one script on each line
 }
 
 Options is cli.Cli { command as "COMMAND" }
-Speak is cli.Cli { file as "FILE" }
+Speak is cli.Cli { file as "FILE", form as "--form" }
 
 const exit_mistake: u8 = 1
 const exit_unreadable: u8 = 2
 
-fn speak_line(line: Str) {
+fn speak_line(line: Str, options: Speak) {
   formula = notation.parse(line)
+  if options.form is some(form) { return Console.print(translate.to_script(formula, form)) }
+
   Console.print(line.trim())
-  Console.print("  full:  {translate.to_script(formula)}")
+  Console.print("  full:  {translate.to_script(formula, :full)}")
+  Console.print("  short: {translate.to_script(formula, :short)}")
 }
 
 // Returns what to tell the user if the line has a mistake.
@@ -58,6 +62,6 @@ fn answer_each_line(file: cli.File?, answer: fn(Str) fails Mistake) -> u8 {
 fn main() -> u8 {
   options = cli.read<Options>("aloud") catch e { return cli.report(e) }
   match options.command {
-    :speak(speak) => answer_each_line(speak.file, speak_line)
+    :speak(speak) => answer_each_line(speak.file, line => speak_line(line, speak))
   }
 }

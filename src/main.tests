@@ -7,9 +7,22 @@ fn with_tool(scene: fn()) {
 
 test "a worksheet is spoken, without its comments and blank lines" with scenarios {
   with_tool(() => {
-    expect run_command("speak sheet")
-      == CommandResult { stdout: "a + b/c\n  full:  a plus fraction b over c close fraction\n" }
+    expect run_command("speak sheet") == CommandResult {
+      stdout: "a + b/c\n  full:  a plus fraction b over c close fraction\n"
+        + "  short: a plus fraction b over c\n",
+    }
+
     expect run_command("speak", input: "") == CommandResult {}
+  })
+}
+
+test "--form prints just the scripts" with scenarios {
+  with_tool(() => {
+    expect run_command("speak --form short sheet")
+      == CommandResult { stdout: "a plus fraction b over c\n" }
+    expect run_command("speak --form full sheet")
+      == CommandResult { stdout: "a plus fraction b over c close fraction\n" }
+    expect run_command("speak --form long sheet").exit_code == 2
   })
 }
 
@@ -17,7 +30,7 @@ test "a mistake is reported with its place, and the other lines are spoken" with
   with_tool(() => {
     expect run_command("speak", input: "\nπ × ?\nx") == CommandResult {
       exit_code: 1,
-      stdout: "x\n  full:  x\n",
+      stdout: "x\n  full:  x\n  short: x\n",
       stderr: "aloud: line 2, column 5: \"?\" is not part of the notation\n",
     }
   })

@@ -126,6 +126,8 @@ fn Listener.exponent(edit self) -> Row? {
   exponent
 }
 
+// A group ends at its closing word, or else where its side or a group around it does.
 fn Listener.close(edit self, group: Group) {
-  if not @eat(:close(group)) { fail @surprise() }
+  if @eat(:close(group)) { return }
+  if @heard.get(@at) is not (none | some(:relation(_) | :close(_))) { fail @surprise() }
 }

@@ -2,14 +2,18 @@
 import ./formula { Formula, max_nesting }
 import ./mistake { Mistake }
 import ./reader
+import ./shortening
 import ./speaker
 import ./wording
 
+pub type Form = full | short
+
 // Reads the finished text back, so that no fault in any step can reach a recording.
-pub fn to_script(formula: Formula) -> Text {
+pub fn to_script(formula: Formula, form: Form) -> Text {
   claim from_script(result) == formula
 
-  script = wording.write(speaker.speak(formula))
+  full = speaker.speak(formula)
+  script = wording.write(if form is :short { shortening.shorten(full) } else { full })
   heard = from_script(script) catch mistake { panic("a script is unreadable: {mistake.message}") }
   if heard != formula { panic("a script reads back as a different formula") }
   script

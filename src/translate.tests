@@ -1,7 +1,8 @@
 import ./notation
 import ./samples
 
-fn full(typed: Str) -> Text { to_script(notation.parse(typed)) }
+fn full(typed: Str) -> Text { to_script(notation.parse(typed), :full) }
+fn short(typed: Str) -> Text { to_script(notation.parse(typed), :short) }
 
 test "the two meanings of a plus b over c sound different" {
   expect full("a + b/c") == "a plus fraction b over c close fraction"
@@ -40,7 +41,7 @@ fn refusal(script: Str) -> (Int, Text) {
 test "every script reads back to its formula" {
   for seed in 0..2000 {
     formula = samples.formula_from(seed)
-    expect from_script(to_script(formula)) == formula
+    for form in Form.all { expect from_script(to_script(formula, form)) == formula }
   }
 }
 
@@ -69,4 +70,37 @@ test "the reader says where a script goes wrong" {
   expect refusal("times 3") == (0, reader.Problem.misplaced_term.message)
   expect refusal("open bracket ".repeat(1001) + "x")
     == (0, "more than 1000 groups are inside one another")
+}
+
+test "a closing word is left out where its side or another kind of group ends" {
+  expect short("a + b/c") == "a plus fraction b over c"
+  expect short("(a + b)/c") == "fraction a plus b over c"
+  expect short("2^(n+1) = 2(x + 1)") == "2 to the power n plus 1 equals 2 open bracket x plus 1"
+  expect short("sqrt(x^n) + 1") == "square root of x to the power n close root plus 1"
+}
+
+test "a closing word stays where the next words could join its group" {
+  expect short("sqrt(x) + 1") == "square root of x close root plus 1"
+  expect short("x^n y") == "x to the power n close power y"
+  expect short("(x + 1)^2") == "open bracket x plus 1 close bracket squared"
+  expect short("sqrt(x)/2") == "fraction square root of x close root over 2"
+  expect short("sqrt(sqrt(x)) + 1")
+    == "square root of square root of x close root close root plus 1"
+}
+
+test "leaving out a closing word does not hand an outer one to an inner group" {
+  expect short("sqrt(1/sqrt(x)) + 1")
+    == "square root of fraction 1 over square root of x close root close root plus 1"
+}
+
+test "the short form has no closing word to spare" {
+  for seed in 0..500 {
+    formula = samples.formula_from(seed)
+    said = wording.split(to_script(formula, :short)).phrases
+    for at, phrase in said {
+      if phrase is not :close(_) { continue }
+      heard = reader.read(said[..at] + said[at + 1..]) catch _ { continue }
+      expect heard != formula
+    }
+  }
 }
