@@ -15,7 +15,9 @@ pub table Greek | sign: Str {
 // A number is kept as it was typed, so that it can have any length and 1.50 keeps its zero.
 pub type Numeral = Text where is_numeral(it)
 pub type Letter = Char where it is 'a'..='z' | 'A'..='Z'
-pub type Symbol = number(Numeral) | letter(Letter) | greek(Greek)
+
+// A part is a name that a script gives to a deep piece of a formula. It cannot be typed.
+pub type Symbol = number(Numeral) | letter(Letter) | greek(Greek) | part(Int)
 
 // A sign is an operator that may also begin a row, as in -x.
 pub table Operator | typed: Str | spoken: Str     | is_sign: Bool {

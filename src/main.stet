@@ -4,6 +4,7 @@ import io
 import system
 import ./mistake { Mistake }
 import ./notation
+import ./outline { Depth }
 import ./translate { Form }
 
 // Turns typed formulas into scripts for reading aloud.
@@ -13,8 +14,9 @@ type Command =
   | speak(Speak)  // write the script for each typed formula
 
 data Speak {
-  file: cli.File?,  // one formula on each line; standard input if left out
-  form: Form?,      // print just this form, with one script on each line
+  file: cli.File?,                         // one formula on each line; standard input if left out
+  form: Form?,                             // print just this form, with one script on each line
+  depth: Depth = translate.default_depth,  // name a part when more than N groups would be open
 }
 
 Options is cli.Cli { command as "COMMAND" }
@@ -25,11 +27,13 @@ const exit_unreadable: u8 = 2
 
 fn speak_line(line: Str, options: Speak) {
   formula = notation.parse(line)
-  if options.form is some(form) { return Console.print(translate.to_script(formula, form)) }
+  if options.form is some(form) {
+    return Console.print(translate.to_script(formula, form, options.depth))
+  }
 
   Console.print(line.trim())
-  Console.print("  full:  {translate.to_script(formula, :full)}")
-  Console.print("  short: {translate.to_script(formula, :short)}")
+  Console.print("  full:  {translate.to_script(formula, :full, options.depth)}")
+  Console.print("  short: {translate.to_script(formula, :short, options.depth)}")
 }
 
 // Returns what to tell the user if the line has a mistake.

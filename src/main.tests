@@ -26,6 +26,16 @@ test "--form prints just the scripts" with scenarios {
   })
 }
 
+test "--depth says when parts are named" with scenarios {
+  with_tool(() => {
+    expect run_command("speak --form short --depth 1", input: "sqrt(1/x)") == CommandResult {
+      stdout: "Part 1 means 1 over x. The formula reads square root of part 1.\n",
+    }
+
+    expect run_command("speak --depth 0 sheet").exit_code == 2
+  })
+}
+
 test "a mistake is reported with its place, and the other lines are spoken" with scenarios {
   with_tool(() => {
     expect run_command("speak", input: "\nπ × ?\nx") == CommandResult {

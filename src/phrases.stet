@@ -15,6 +15,8 @@ pub type Phrase =
   | open_power
   | over
   | close(Group)
+  | part_means(number: Int)  // These two begin the sentences of a script that has named parts.
+  | formula_reads
 
 // Returns the single word for an exponent of 2 or 3. It opens no group, so none has to be closed.
 pub fn power_word(exponent: [Term]) -> Phrase? {

@@ -1,12 +1,14 @@
 // Hears a script's phrases as a careful listener would. It takes as many words as it can into each
 // group, and refuses to guess.
 import ./formula { Base, Comparison, Formula, Operator, Row, Term, max_nesting, row_of }
+import ./outline { Outline }
 import ./phrases { Group, Phrase, needs_no_grouping }
 
 pub table Problem | message: Str {
   no_term         | "expected a number, a letter or a group"
   misplaced_term  | "a row cannot begin with this operator, or have a number with none before it"
   no_over         | "expected \"over\""
+  no_sentence     | "expected the next part, or \"The formula reads\""
   unclear_over    | "this \"over\" can be heard in two ways"
   unexpected      | "these words do not fit here"
 }
@@ -16,11 +18,12 @@ pub data Confusion { at: Size, problem: Problem }
 
 type Listener { heard: [Phrase], at: Size = 0 }
 
-pub fn read(heard: [Phrase]) -> Formula {
+pub fn read(heard: [Phrase]) -> Outline {
   var listener = Listener { heard }
+  parts = listener.parts()
   formula = listener.formula()
   if listener.at < heard.size { fail listener.surprise() }
-  formula
+  Outline { parts, formula }
 }
 
 fn Listener.eat(edit self, phrase: Phrase) -> Bool {
@@ -38,6 +41,13 @@ fn Listener.surprise(self) -> Confusion {
 fn Listener.is_at_term(self) -> Bool {
   @heard.get(@at)
     is some(:operator(_) | :symbol(_) | :open_bracket | :open_fraction | :open_root(_))
+}
+
+fn Listener.parts(edit self) -> List<Row> {
+  var parts = List<Row>()
+  while @eat(:part_means(parts.size + 1)) { parts.push(@enclosed()) }
+  if not parts.is_empty() and not @eat(:formula_reads) { fail @confusion(:no_sentence) }
+  parts
 }
 
 fn Listener.formula(edit self) -> Formula {
@@ -129,5 +139,6 @@ fn Listener.exponent(edit self) -> Row? {
 // A group ends at its closing word, or else where its side or a group around it does.
 fn Listener.close(edit self, group: Group) {
   if @eat(:close(group)) { return }
-  if @heard.get(@at) is not (none | some(:relation(_) | :close(_))) { fail @surprise() }
+  next = @heard.get(@at) else return
+  if next is not :close(_) | :relation(_) | :part_means(_) | :formula_reads { fail @surprise() }
 }

@@ -5,7 +5,7 @@ import ./phrases { Group, Phrase }
 // kind would be taken as this group's own, and "over" could begin a fraction inside it.
 fn shows_end(group: Group, next: Phrase?) -> Bool {
   match next {
-    none | some(:relation(_)) => true
+    none | some(:relation(_) | :part_means(_) | :formula_reads) => true
     some(:close(outer)) => outer != group
     else => false
   }

@@ -1,16 +1,26 @@
 // Chooses the phrases that say a formula.
 import ./formula { Base, Formula, Term, lone_base }
+import ./outline { Outline }
 import ./phrases { Phrase, needs_no_grouping, power_word }
 
-pub fn speak(formula: Formula) -> List<Phrase> {
+pub fn speak(outline: Outline) -> List<Phrase> {
   var out = List<Phrase>()
+  for index, part in outline.parts {
+    out.push(:part_means(index + 1))
+    say_enclosed(edit out, part)
+  }
+
+  if not outline.parts.is_empty() { out.push(:formula_reads) }
+  say_formula(edit out, outline.formula)
+  out
+}
+
+fn say_formula(edit out: List<Phrase>, formula: Formula) {
   say_enclosed(edit out, formula.first)
   for comparison in formula.rest {
     out.push(:relation(comparison.relation))
     say_enclosed(edit out, comparison.side)
   }
-
-  out
 }
 
 // Says a row that fills a side or a bracket. Only there can a plain "a over b" not be joined to the

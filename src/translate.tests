@@ -41,7 +41,10 @@ fn refusal(script: Str) -> (Int, Text) {
 test "every script reads back to its formula" {
   for seed in 0..2000 {
     formula = samples.formula_from(seed)
-    for form in Form.all { expect from_script(to_script(formula, form)) == formula }
+    depth = 1 + seed % 6
+    for form in Form.all {
+      expect from_script(to_script(formula, form, depth)) == formula
+    }
   }
 }
 
@@ -99,8 +102,52 @@ test "the short form has no closing word to spare" {
     said = wording.split(to_script(formula, :short)).phrases
     for at, phrase in said {
       if phrase is not :close(_) { continue }
-      heard = reader.read(said[..at] + said[at + 1..]) catch _ { continue }
+      heard = outline.assemble(reader.read(said[..at] + said[at + 1..])) catch _ { continue }
       expect heard != formula
     }
   }
+}
+
+test "a part is named only when it would open a fourth group" {
+  expect short("sqrt(sqrt(sqrt(x^2 + 1)))")
+    == "square root of square root of square root of x squared plus 1"
+  expect short("1/(1 + 1/(1 + 1/(1 + 1/x)))")
+    == "Part 1 means 1 plus fraction 1 over x. The formula reads fraction 1 over 1 plus "
+      + "fraction 1 over 1 plus fraction 1 over part 1."
+}
+
+test "a part within a part is explained first" {
+  expect to_script(notation.parse("2^sqrt(1/x) < 3(y^n)"), :full, depth: 1)
+    == "Part 1 means 1 over x. Part 2 means square root of part 1 close root. "
+      + "Part 3 means y to the power n close power. The formula reads 2 to the power part 2 "
+      + "close power is less than 3 open bracket part 3 close bracket."
+}
+
+test "no sentence has more groups open at once than the depth allows" {
+  for seed in 0..1000 {
+    depth = 1 + seed % 4
+    var open = 0
+    for phrase in wording.split(to_script(samples.formula_from(seed), :full, depth)).phrases {
+      if phrase is :open_bracket | :open_fraction | :open_root(_) | :open_power { open += 1 }
+      if phrase is :close(_) { open -= 1 }
+      expect open <= depth
+    }
+  }
+}
+
+test "the deepest formula that can be typed is spoken" {
+  (before, after, count) = each(("(", ")", 1000), ("sqrt(", ")", 1000), ("1/x^sqrt(", ")", 333))
+  formula = notation.parse(before.repeat(count) + "x" + after.repeat(count))
+  expect from_script(to_script(formula, each(Form.all), each(1, 5000))) == formula
+}
+
+test "the reader refuses a misused part" {
+  expect refusal("square root of part 1") == (15, "part 1 is used before it is explained")
+  expect refusal(
+    "Part 1 means cube root of part 2. Part 2 means x. The formula reads cube root of part 1."
+  ) == (26, "part 2 is used before it is explained")
+  expect refusal("Part 1 means a plus b. The formula reads 2 part 1.")
+    == (43, "part 1 has to be all that is inside its group")
+  expect refusal("Part 1 means x.") == (15, "expected the next part, or \"The formula reads\"")
+  expect refusal("Part one means x.") == (4, "expected a part's number")
 }

@@ -6,7 +6,20 @@ import ./formula { Greek, Letter, Numeral, Operator, Relation, Symbol }
 import ./mistake { Mistake }
 import ./phrases { Group, Phrase }
 
-pub fn write(phrases: [Phrase]) -> Text { phrases.map(words_for).join(" ") }
+// Full stops only help the person who reads a script aloud. Its meaning never depends on a pause.
+pub fn write(phrases: [Phrase]) -> Text {
+  var script = ""
+  for phrase in phrases {
+    if not script.is_empty() {
+      script.add(if phrase is :part_means(_) | :formula_reads { ". " } else { " " })
+    }
+
+    script.add(words_for(phrase))
+  }
+
+  if phrases.has(:formula_reads) { script.add(".") }
+  script
+}
 
 fn words_for(phrase: Phrase) -> Text {
   match phrase {
@@ -23,6 +36,8 @@ fn words_for(phrase: Phrase) -> Text {
     :open_power => "to the power"
     :over => "over"
     :close(group) => "close {group.name}"
+    :part_means(number) => "Part {number} means"
+    :formula_reads => "The formula reads"
   }
 }
 
@@ -31,6 +46,7 @@ fn symbol_words(symbol: Symbol) -> Text {
     :number(numeral) => numeral
     :letter(letter) => if letter is 'A'..='Z' { "capital {letter}" } else { "{letter}" }
     :greek(greek) => greek.name
+    :part(number) => "part {number}"
   }
 }
 
@@ -45,6 +61,7 @@ const spaces = ascii_set(" \t")
 
 fn fixed_phrases() -> List<Phrase> {
   var all: List<Phrase> = [:squared, :cubed, :over, :open_bracket, :open_fraction, :open_power]
+  all.push(:formula_reads)
   all.push(:open_root(:number("2")))
   all.push(:open_root(:number("3")))
   for operator in Operator.all { all.push(:operator(operator)) }
@@ -65,7 +82,7 @@ pub fn split(script: Str) -> Transcript {
 
 fn next_word(edit input: scan.Scanner) -> Str {
   input.skip_while(spaces)
-  input.eat_until_one_of(spaces)
+  input.eat_until_one_of(spaces).trim_suffix(".")
 }
 
 // Consumes all of the words, or none of them.
@@ -84,13 +101,31 @@ fn next_phrase(edit input: scan.Scanner) -> Phrase {
     if eat_words(edit input, words) { return phrase }
   }
 
-  if not eat_words(edit input, "root with index") { return :symbol(next_symbol(edit input)) }
-  index = next_symbol(edit input)
-  if not eat_words(edit input, "of") {
-    fail Mistake { offset: input.offset(), message: "expected \"of\"" }
+  if eat_words(edit input, "root with index") {
+    index = next_symbol(edit input)
+    require_word(edit input, "of")
+    return :open_root(index)
   }
 
-  :open_root(index)
+  if eat_words(edit input, "Part") {
+    number = next_part_number(edit input)
+    require_word(edit input, "means")
+    return :part_means(number)
+  }
+
+  if eat_words(edit input, "part") { return :symbol(:part(next_part_number(edit input))) }
+  :symbol(next_symbol(edit input))
+}
+
+fn require_word(edit input: scan.Scanner, word: Str) {
+  if not eat_words(edit input, word) {
+    fail Mistake { offset: input.offset(), message: "expected \"{word}\"" }
+  }
+}
+
+fn next_part_number(edit input: scan.Scanner) -> Int {
+  offset = input.offset()
+  next_word(edit input).to_int() else fail Mistake { offset, message: "expected a part's number" }
 }
 
 fn next_symbol(edit input: scan.Scanner) -> Symbol {
