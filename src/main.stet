@@ -6,12 +6,14 @@ import ./mistake { Mistake }
 import ./notation
 import ./outline { Depth }
 import ./translate { Form }
+import ./typing
 
 // Turns typed formulas into scripts for reading aloud.
 data Options { command: Command }
 
 type Command =
   | speak(Speak)  // write the script for each typed formula
+  | read(Read)    // write the formula that each script means
 
 data Speak {
   file: cli.File?,                         // one formula on each line; standard input if left out
@@ -19,8 +21,13 @@ data Speak {
   depth: Depth = translate.default_depth,  // name a part when more than N groups would be open
 }
 
+data Read {
+  file: cli.File?,  // one script on each line; standard input if left out
+}
+
 Options is cli.Cli { command as "COMMAND" }
 Speak is cli.Cli { file as "FILE", form as "--form" }
+Read is cli.Cli { file as "FILE" }
 
 const exit_mistake: u8 = 1
 const exit_unreadable: u8 = 2
@@ -35,6 +42,8 @@ fn speak_line(line: Str, options: Speak) {
   Console.print("  full:  {translate.to_script(formula, :full, options.depth)}")
   Console.print("  short: {translate.to_script(formula, :short, options.depth)}")
 }
+
+fn read_line(line: Str) { Console.print(typing.write(translate.from_script(line))) }
 
 // Returns what to tell the user if the line has a mistake.
 fn try_line(bytes: [u8], answer: fn(Str) fails Mistake) -> Text? {
@@ -67,5 +76,6 @@ fn main() -> u8 {
   options = cli.read<Options>("aloud") catch e { return cli.report(e) }
   match options.command {
     :speak(speak) => answer_each_line(speak.file, line => speak_line(line, speak))
+    :read(Read { file }) => answer_each_line(file, read_line)
   }
 }

@@ -1,5 +1,6 @@
 // These tests run the real main on a simulated machine.
 import server/scenarios { CommandResult, run_command, start_command, write_file }
+import ./samples
 
 fn with_tool(scene: fn()) {
   scenarios.run(main, autostart: false, files: [("sheet", "# Sheet 1\r\n\r\n a + b/c \r\n")], scene)
@@ -46,6 +47,17 @@ test "a mistake is reported with its place, and the other lines are spoken" with
   })
 }
 
+test "read shows what a script means, and refuses one with two meanings" with scenarios {
+  with_tool(() => {
+    expect run_command("read", input: "a plus b over c\nfraction a plus b over c\n")
+      == CommandResult {
+        exit_code: 1,
+        stdout: "(a + b)/c\n",
+        stderr: "aloud: line 1, column 10: this \"over\" can be heard in two ways\n",
+      }
+  })
+}
+
 test "input that cannot be read is reported" with scenarios {
   with_tool(() => {
     expect run_command("speak missing")
@@ -65,4 +77,16 @@ test "a reader that goes away ends the tool with 141" with scenarios {
     process.close_output()
     expect process.wait_for_exit(1m) == 141
   })
+}
+
+fn damaged(line: Str, position: u16, insertion: Str) -> List<u8> {
+  at = Int(position) % line.size
+  concat([line.bytes[..at], insertion, line.bytes[at + 1..]])
+}
+
+test "a damaged line is answered or refused, and never panics" (seed: u16, at: u16, junk: Text) {
+  formula = samples.formula_from(seed)
+  options = Speak { file: none, form: none, depth: 2 }
+  _ = try_line(damaged(typing.write(formula), at, junk), line => speak_line(line, options))
+  _ = try_line(damaged(translate.to_script(formula, :short, 2), at, junk), read_line)
 }

@@ -24,6 +24,7 @@ pub fn to_script(formula: Formula, form: Form, depth: Depth = default_depth) -> 
 
 pub fn from_script(script: Str) -> Formula fails Mistake {
   transcript = wording.split(script)
+  check_parts_used_once(transcript)
   outline.assemble(reader.read(transcript.phrases)) catch failure {
     fail match failure {
       reader.Confusion(confusion) => Mistake {
@@ -40,6 +41,21 @@ pub fn from_script(script: Str) -> Formula fails Mistake {
       TooDeep(_) => {
         Mistake { offset: 0, message: "more than {max_nesting} groups are inside one another" }
       }
+    }
+  }
+}
+
+// An unused part would be lost without a word, and parts that each used the last one twice could
+// make a few lines stand for a formula too large for any memory.
+fn check_parts_used_once(transcript: wording.Transcript) {
+  var uses = Map<Int, Int>()
+  for phrase in transcript.phrases {
+    if phrase is :symbol(:part(number)) { uses.increment(number) }
+  }
+
+  for at, phrase in transcript.phrases {
+    if phrase is :part_means(number) and uses.get(number) != 1 {
+      fail Mistake { offset: transcript.offsets[at], message: "part {number} has to be used once" }
     }
   }
 }

@@ -148,6 +148,9 @@ test "the reader refuses a misused part" {
   ) == (26, "part 2 is used before it is explained")
   expect refusal("Part 1 means a plus b. The formula reads 2 part 1.")
     == (43, "part 1 has to be all that is inside its group")
-  expect refusal("Part 1 means x.") == (15, "expected the next part, or \"The formula reads\"")
+  expect refusal("Part 1 means x. Part 3 means cube root of part 1. The formula reads part 3.")
+    == (16, "expected the next part, or \"The formula reads\"")
+  expect refusal(each("Part 1 means x.", "Part 1 means x. The formula reads part 1 over part 1."))
+    == (0, "part 1 has to be used once")
   expect refusal("Part one means x.") == (4, "expected a part's number")
 }
