@@ -48,6 +48,7 @@ fn Parser.formula(edit self) -> Formula {
 }
 
 fn Parser.row(edit self) -> Row {
+  // allow(deep-input): test/large.sh runs the full depth through the built program.
   max_depth max_nesting + 1
 
   var terms = @product(@sign())
@@ -95,6 +96,7 @@ fn Parser.denominator(edit self) -> Row {
     fail @mistake("a/bc can mean two things: type a/(bc) or frac(a, b)c")
   }
 
+  // allow(slow-guard): the row has one term.
   without_bracket([bottom])
 }
 
@@ -103,6 +105,7 @@ fn Parser.factor(edit self) -> Term {
   if not @eat(:caret) { return Term { base } }
 
   operator = @sign()
+  // allow(slow-guard): the row has one term.
   exponent = without_bracket([Term { operator, base: @base() }])
   if @peek() is :caret {
     fail @mistake("a^b^c can mean two things: type (a^b)^c or a^(b^c)")
