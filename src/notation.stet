@@ -47,8 +47,8 @@ fn Parser.formula(edit self) -> Formula {
   Formula { first, rest }
 }
 
+// allow(deep-input): test/large.sh runs the full depth through the built program.
 fn Parser.row(edit self) -> Row {
-  // allow(deep-input): test/large.sh runs the full depth through the built program.
   max_depth max_nesting + 1
 
   var terms = @product(@sign())
@@ -105,6 +105,7 @@ fn Parser.factor(edit self) -> Term {
   if not @eat(:caret) { return Term { base } }
 
   operator = @sign()
+
   // allow(slow-guard): the row has one term.
   exponent = without_bracket([Term { operator, base: @base() }])
   if @peek() is :caret {

@@ -1,6 +1,7 @@
 // Hears a script's phrases as a careful listener would. It takes as many words as it can into each
 // group, and refuses to guess.
 import ./formula { Base, Comparison, Formula, Operator, Row, Term, max_nesting, row_of }
+import ./grammar
 import ./outline { Outline }
 import ./phrases { Group, Phrase, needs_no_grouping }
 
@@ -13,48 +14,86 @@ pub table Problem | message: Str {
   unexpected      | "these words do not fit here"
 }
 
-// `at` is the position of the phrase that the listener could not make sense of.
-pub data Confusion { at: Size, problem: Problem }
+// `unheard` counts the phrases from the one that made no sense to the end of the script.
+pub data Confusion { unheard: Size, problem: Problem }
 
-type Listener { heard: [Phrase], at: Size = 0 }
+type Listener { rest: [Phrase] }
 
 pub fn read(heard: [Phrase]) -> Outline {
-  var listener = Listener { heard }
+  claim every expected: Outline {
+    if grammar.is_heard_as(expected, heard) { fails TooDeep or (succeeds and result == expected) }
+  }
+
+  var listener = Listener { rest: heard }
   parts = listener.parts()
   formula = listener.formula()
-  if listener.at < heard.size { fail listener.surprise() }
+  if not listener.rest.is_empty() { fail listener.surprise() }
   Outline { parts, formula }
 }
 
+fn Listener.skip(edit self) { @rest = @rest[1..] }
+
 fn Listener.eat(edit self, phrase: Phrase) -> Bool {
-  if @heard.get(@at) is not some(next) or next != phrase { return false }
-  @at += 1
+  if @rest.first() is not some(next) or next != phrase { return false }
+  @skip()
   true
 }
 
-fn Listener.confusion(self, problem: Problem) -> Confusion { Confusion { at: @at, problem } }
+fn Listener.confusion(self, problem: Problem) -> Confusion {
+  Confusion { unheard: @rest.size, problem }
+}
 
 fn Listener.surprise(self) -> Confusion {
-  @confusion(if @heard.get(@at) is some(:over) { :unclear_over } else { :unexpected })
+  @confusion(if @rest.first() is some(:over) { :unclear_over } else { :unexpected })
 }
 
 fn Listener.is_at_term(self) -> Bool {
-  @heard.get(@at)
-    is some(:operator(_) | :symbol(_) | :open_bracket | :open_fraction | :open_root(_))
+  @rest.first() is some(:operator(_) | :symbol(_) | :open_bracket | :open_fraction | :open_root(_))
 }
 
 fn Listener.parts(edit self) -> List<Row> {
+  claim every expected: List<Row> {
+    if grammar.after_parts(expected, 0, old @rest) is some(left) {
+      fails TooDeep or (succeeds and result == expected and @rest == left)
+    }
+  }
+
   var parts = List<Row>()
-  while @eat(:part_means(parts.size + 1)) { parts.push(@enclosed()) }
+  while @eat(:part_means(parts.size + 1)) {
+    invariant every expected: List<Row> {
+      if grammar.after_parts(expected, 0, old @rest) is some(left) {
+        parts.size <= expected.size
+          and parts == expected[..parts.size]
+          and grammar.after_parts(expected, parts.size, @rest) == left
+      }
+    }
+
+    parts.push(@enclosed())
+  }
+
   if not parts.is_empty() and not @eat(:formula_reads) { fail @confusion(:no_sentence) }
   parts
 }
 
 fn Listener.formula(edit self) -> Formula {
+  claim every expected: Formula {
+    if grammar.after_formula(expected, old @rest) is some(left) {
+      fails TooDeep or (succeeds and result == expected and @rest == left)
+    }
+  }
+
   first = @enclosed()
   var rest = List<Comparison>()
-  while @heard.get(@at) is some(:relation(relation)) {
-    @at += 1
+  while @rest.first() is some(:relation(relation)) {
+    invariant every expected: Formula {
+      if grammar.after_formula(expected, old @rest) is some(left) {
+        rest.size <= expected.rest.size
+          and rest == expected.rest[..rest.size]
+          and grammar.after_comparisons(expected.rest[rest.size..], @rest) == left
+      }
+    }
+
+    @skip()
     rest.push(Comparison { relation, side: @enclosed() })
   }
 
@@ -63,6 +102,12 @@ fn Listener.formula(edit self) -> Formula {
 
 // Reads a side or the inside of a bracket, which may be a plain "a over b".
 fn Listener.enclosed(edit self) -> Row {
+  claim every expected: Row {
+    if grammar.after_enclosed(expected, old @rest) is some(left) {
+      fails TooDeep or (succeeds and result == expected and @rest == left)
+    }
+  }
+
   top = @row()
   unclear = @confusion(:unclear_over)
   if not @eat(:over) { return top }
@@ -73,10 +118,24 @@ fn Listener.enclosed(edit self) -> Row {
 }
 
 fn Listener.row(edit self) -> Row {
+  claim every expected: Row {
+    if grammar.after_terms(expected, old @rest) is some(left) {
+      fails TooDeep or (succeeds and result == expected and @rest == left)
+    }
+  }
+
   max_depth max_nesting + 1
 
   var terms = List<Term>()
   while terms.is_empty() or @is_at_term() {
+    invariant every expected: Row {
+      if grammar.after_terms(expected, old @rest) is some(left) {
+        terms.size <= expected.size
+          and terms == expected[..terms.size]
+          and grammar.after_terms(expected[terms.size..], @rest) == left
+      }
+    }
+
     misplaced = @confusion(:misplaced_term)
     term = @term()
     fits = if terms.is_empty() { term.can_begin_row() } else { term.can_follow_term() }
@@ -88,21 +147,33 @@ fn Listener.row(edit self) -> Row {
 }
 
 fn Listener.term(edit self) -> Term {
+  claim every expected: Term {
+    if grammar.after_term(expected, old @rest) is some(left) {
+      fails TooDeep or (succeeds and result == expected and @rest == left)
+    }
+  }
+
   operator = @operator()
   base = @base()
   Term { operator, base, exponent: @exponent() }
 }
 
 fn Listener.operator(edit self) -> Operator? {
-  some(:operator(operator)) = @heard.get(@at) else return none
-  @at += 1
+  some(:operator(operator)) = @rest.first() else return none
+  @skip()
   operator
 }
 
 fn Listener.base(edit self) -> Base {
+  claim every expected: Base {
+    if grammar.after_base(expected, old @rest) is some(left) {
+      fails TooDeep or (succeeds and result == expected and @rest == left)
+    }
+  }
+
   no_term = @confusion(:no_term)
-  opening = @heard.get(@at) else fail no_term
-  @at += 1
+  opening = @rest.first() else fail no_term
+  @skip()
   match opening {
     :symbol(symbol) => :symbol(symbol)
     :open_bracket => {
@@ -127,6 +198,16 @@ fn Listener.base(edit self) -> Base {
 }
 
 fn Listener.exponent(edit self) -> Row? {
+  claim if not grammar.begins_exponent(old @rest) {
+    succeeds and result is none and @rest == old @rest
+  }
+
+  claim every expected: Row {
+    if grammar.after_exponent(expected, old @rest) is some(left) {
+      fails TooDeep or (succeeds and result == expected and @rest == left)
+    }
+  }
+
   if @eat(:squared) { return row_of(:symbol(:number("2"))) }
   if @eat(:cubed) { return row_of(:symbol(:number("3"))) }
   if not @eat(:open_power) { return none }
@@ -139,6 +220,6 @@ fn Listener.exponent(edit self) -> Row? {
 // A group ends at its closing word, or else where its side or a group around it does.
 fn Listener.close(edit self, group: Group) {
   if @eat(:close(group)) { return }
-  next = @heard.get(@at) else return
+  next = @rest.first() else return
   if next is not :close(_) | :relation(_) | :part_means(_) | :formula_reads { fail @surprise() }
 }

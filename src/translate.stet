@@ -28,7 +28,8 @@ pub fn from_script(script: Str) -> Formula fails Mistake {
   outline.assemble(reader.read(transcript.phrases)) catch failure {
     fail match failure {
       reader.Confusion(confusion) => Mistake {
-        offset: transcript.offsets.get(confusion.at) else script.size,
+        offset: transcript.offsets.get(transcript.offsets.size - confusion.unheard)
+          else script.size,
         message: confusion.problem.message,
       }
       outline.MisusedPart(part) => {
