@@ -102,3 +102,31 @@ fn row_nesting(row: [Term]) -> Int {
 
   deepest
 }
+
+// Whether the formula names no parts but the first `count`. A typed formula names none.
+pub spec fn Formula.names_only(self, count: Int) -> Bool {
+  row_names_only(@first, count)
+    and every comparison in @rest { row_names_only(comparison.side, count) }
+}
+
+pub spec fn row_names_only(row: [Term], count: Int) -> Bool {
+  every term in row { term_names_only(term, count) }
+}
+
+pub spec fn term_names_only(term: Term, count: Int) -> Bool {
+  base_names_only(term.base, count)
+    and (term.exponent is not some(exponent) or row_names_only(exponent, count))
+}
+
+pub spec fn base_names_only(base: Base, count: Int) -> Bool {
+  match base {
+    :symbol(symbol) => symbol_names_only(symbol, count)
+    :bracket(inside) => row_names_only(inside, count)
+    :fraction(top, bottom) => row_names_only(top, count) and row_names_only(bottom, count)
+    :root(index, inside) => symbol_names_only(index, count) and row_names_only(inside, count)
+  }
+}
+
+pub spec fn symbol_names_only(symbol: Symbol, count: Int) -> Bool {
+  symbol is not :part(number) or 1 <= number <= count
+}

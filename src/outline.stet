@@ -1,5 +1,8 @@
 // Gives names to the deep parts of a formula, and puts the parts back in place of their names.
-import ./formula { Base, Comparison, Formula, Row, Term, lone_base, max_nesting, row_of }
+import ./formula {
+  Base, Comparison, Formula, Row, Term, lone_base, max_nesting, row_of, row_names_only,
+  term_names_only,
+}
 import ./phrases { power_word }
 
 // Part 1 is `parts[0]`. A name stands for the whole inside of a group, so it needs no brackets.
@@ -18,10 +21,20 @@ pub data MisusedPart { number: Int, misuse: Misuse }
 type Namer { depth: Depth, parts: List<Row> = [] }
 
 pub fn name_deep_parts(formula: Formula, depth: Depth) -> Outline {
+  claim if formula.names_only(0) { stands_for(result, formula) }
+
   var namer = Namer { depth }
   first = namer.row(formula.first, depth)
   var rest = List<Comparison>()
-  for comparison in formula.rest {
+  for at, comparison in formula.rest {
+    invariant rest.size == at
+    invariant every later: List<Row> {
+      if formula.names_only(0) and extends(later, namer.parts) {
+        row_outlined_as(formula.first, first, later)
+          and every i in 0..at { comparison_outlined_as(formula.rest[i], rest[i], later) }
+      }
+    }
+
     rest.push(Comparison { relation: comparison.relation, side: namer.row(comparison.side, depth) })
   }
 
@@ -34,12 +47,32 @@ fn opens_group(term: Term) -> Bool {
 
 // `room` is how many more groups may be opened.
 fn Namer.row(edit self, row: Row, room: Int) -> Row {
+  claim extends(@parts, old @parts)
+  claim every later: List<Row> {
+    if row_names_only(row, 0) and extends(later, @parts) { row_outlined_as(row, result, later) }
+  }
+
   var terms = List<Term>()
-  for term in row { terms.push(@term(term, room)) }
+  for at, term in row {
+    invariant terms.size == at and extends(@parts, old @parts)
+    invariant every later: List<Row> {
+      if row_names_only(row, 0) and extends(later, @parts) {
+        every i in 0..at { term_outlined_as(row[i], terms[i], later) }
+      }
+    }
+
+    terms.push(@term(term, room))
+  }
+
   terms
 }
 
 fn Namer.term(edit self, term: Term, room: Int) -> Term {
+  claim extends(@parts, old @parts)
+  claim every later: List<Row> {
+    if term_names_only(term, 0) and extends(later, @parts) { term_outlined_as(term, result, later) }
+  }
+
   base: Base = match term.base {
     :symbol(symbol) => :symbol(symbol)
     :bracket(inside) => :bracket(@inside(inside, room - 1))
@@ -52,6 +85,11 @@ fn Namer.term(edit self, term: Term, room: Int) -> Term {
 }
 
 fn Namer.inside(edit self, row: Row, room: Int) -> Row {
+  claim extends(@parts, old @parts)
+  claim every later: List<Row> {
+    if row_names_only(row, 0) and extends(later, @parts) { inside_outlined_as(row, result, later) }
+  }
+
   if room > 0 or not row.any(opens_group) { return @row(row, room) }
 
   // The parts within this one get their numbers first, and so are explained first.
@@ -61,9 +99,17 @@ fn Namer.inside(edit self, row: Row, room: Int) -> Row {
 }
 
 pub fn assemble(outline: Outline) -> Formula {
+  claim every original: Formula {
+    if stands_for(outline, original) { fails TooDeep or (succeeds and result == original) }
+  }
+
   first = fill_row(outline.formula.first, outline.parts)
   var rest = List<Comparison>()
-  for comparison in outline.formula.rest {
+  for at, comparison in outline.formula.rest {
+    invariant every original: Formula {
+      if stands_for(outline, original) { rest == original.rest[..at] }
+    }
+
     side = fill_row(comparison.side, outline.parts)
     rest.push(Comparison { relation: comparison.relation, side })
   }
@@ -72,14 +118,33 @@ pub fn assemble(outline: Outline) -> Formula {
 }
 
 fn fill_row(row: Row, explained: [Row]) -> Row {
+  claim every original: Row {
+    if row_outlined_as(original, row, explained) {
+      fails TooDeep or (succeeds and result == original)
+    }
+  }
+
   max_depth max_nesting + 1
 
   var terms = List<Term>()
-  for term in row { terms.push(fill_term(term, explained)) }
+  for at, term in row {
+    invariant every original: Row {
+      if row_outlined_as(original, row, explained) { terms == original[..at] }
+    }
+
+    terms.push(fill_term(term, explained))
+  }
+
   terms
 }
 
 fn fill_term(term: Term, explained: [Row]) -> Term {
+  claim every original: Term {
+    if term_outlined_as(original, term, explained) {
+      fails TooDeep or (succeeds and result == original)
+    }
+  }
+
   base: Base = match term.base {
     :symbol(:part(number)) => fail MisusedPart { number, misuse: :not_alone }
     :symbol(symbol) => :symbol(symbol)
@@ -93,7 +158,101 @@ fn fill_term(term: Term, explained: [Row]) -> Term {
 }
 
 fn fill_inside(row: Row, explained: [Row]) -> Row {
+  claim every original: Row {
+    if inside_outlined_as(original, row, explained) {
+      fails TooDeep or (succeeds and result == original)
+    }
+  }
+
   some(:symbol(:part(number))) = lone_base(row) else return fill_row(row, explained)
   if not (1 <= number <= explained.size) { fail MisusedPart { number, misuse: :unexplained } }
   fill_row(explained[number - 1], explained[..number - 1])
+}
+
+// ## What an outline means
+
+pub spec fn stands_for(outline: Outline, original: Formula) -> Bool {
+  named = outline.formula
+  row_outlined_as(original.first, named.first, outline.parts)
+    and named.rest.size == original.rest.size
+    and every i in 0..original.rest.size {
+      comparison_outlined_as(original.rest[i], named.rest[i], outline.parts)
+    }
+}
+
+spec fn comparison_outlined_as(original: Comparison, named: Comparison, parts: [Row]) -> Bool {
+  named.relation == original.relation and row_outlined_as(original.side, named.side, parts)
+}
+
+spec fn row_outlined_as(original: Row, named: Row, parts: [Row]) -> Bool {
+  decreases (row_weight(original), 0)
+
+  named.size == original.size
+    and every i, term in original { term_outlined_as(term, named[i], parts) }
+}
+
+spec fn term_outlined_as(original: Term, named: Term, parts: [Row]) -> Bool {
+  decreases term_weight(original)
+
+  if named.operator != original.operator { return false }
+  if not base_outlined_as(original.base, named.base, parts) { return false }
+  exponent = original.exponent else return named.exponent is none
+  named.exponent is some(row) and inside_outlined_as(exponent, row, parts)
+}
+
+spec fn base_outlined_as(original: Base, named: Base, parts: [Row]) -> Bool {
+  decreases base_weight(original)
+
+  match original {
+    :symbol(symbol) => symbol is not :part(_) and named == original
+    :bracket(inside) => named is :bracket(row) and inside_outlined_as(inside, row, parts)
+    :fraction(top, bottom) => {
+      named is :fraction(above, below)
+        and inside_outlined_as(top, above, parts)
+        and inside_outlined_as(bottom, below, parts)
+    }
+    :root(index, inside) => {
+      named is :root(same, row) and same == index and inside_outlined_as(inside, row, parts)
+    }
+  }
+}
+
+spec fn inside_outlined_as(original: Row, named: Row, parts: [Row]) -> Bool {
+  decreases (row_weight(original), 1)
+
+  if lone_base(named) is some(:symbol(:part(number))) {
+    1 <= number <= parts.size and row_outlined_as(original, parts[number - 1], parts[..number - 1])
+  } else {
+    row_outlined_as(original, named, parts)
+  }
+}
+
+// A piece keeps its meaning as more parts are named, so the Namer claims it for every longer list.
+spec fn extends(later: [Row], earlier: [Row]) -> Bool {
+  earlier.size <= later.size and later[..earlier.size] == earlier
+}
+
+// The weights count a tree's nodes, and only serve to show that the recursion above ends.
+spec fn row_weight(row: [Term]) -> Int {
+  claim result >= 1
+
+  1 + row.sum(term => term_weight(term))
+}
+
+spec fn term_weight(term: Term) -> Int {
+  claim result >= 1
+
+  1
+    + base_weight(term.base)
+    + if term.exponent is some(exponent) { row_weight(exponent) } else { 0 }
+}
+
+spec fn base_weight(base: Base) -> Int {
+  claim result >= 1
+
+  match base {
+    :symbol(_) => 1
+    :bracket(inside) | :root(_, inside) => 1 + row_weight(inside)
+    :fraction(top, bottom) => 1 + row_weight(top) + row_weight(bottom)
+  }
 }
