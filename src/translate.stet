@@ -1,7 +1,11 @@
 // Joins the steps that lead from a formula to the text of its script, and back.
-import ./formula { Formula, max_nesting }
+part proofs/hearing
+
+import ./formula { Base, Comparison, Formula, Row, Term, lone_base, max_nesting }
+import ./grammar
 import ./mistake { Mistake }
-import ./outline { Depth }
+import ./outline { Depth, Outline }
+import ./phrases { Group, Phrase, needs_no_grouping, power_word }
 import ./reader
 import ./shortening
 import ./speaker
@@ -11,12 +15,33 @@ pub type Form = full | short
 
 pub const default_depth: Depth = 3
 
+fn to_phrases(formula: Formula, form: Form, depth: Depth) -> List<Phrase> {
+  claim any named: Outline {
+    grammar.is_heard_as(named, result)
+      and if formula.names_only(0) { outline.stands_for(named, formula) }
+  }
+
+  named = outline.name_deep_parts(formula, depth)
+  proof outline_is_heard(form, named)
+  full = speaker.speak(named)
+  if form is :short { shortening.shorten(full) } else { full }
+}
+
+fn from_phrases(heard: [Phrase]) -> Formula { outline.assemble(reader.read(heard)) }
+
+// The reader hears exactly the formula that was spoken, unless it stops at its limit on nesting.
+// This function is only here to state that rule.
+pub fn reads_back(formula: Formula, form: Form, depth: Depth) -> Bool {
+  claim if formula.names_only(0) { fails TooDeep or (succeeds and result) }
+
+  from_phrases(to_phrases(formula, form, depth)) == formula
+}
+
 // Reads the finished text back, so that no fault in any step can reach a recording.
 pub fn to_script(formula: Formula, form: Form, depth: Depth = default_depth) -> Text {
   claim from_script(result) == formula
 
-  full = speaker.speak(outline.name_deep_parts(formula, depth))
-  script = wording.write(if form is :short { shortening.shorten(full) } else { full })
+  script = wording.write(to_phrases(formula, form, depth))
   heard = from_script(script) catch mistake { panic("a script is unreadable: {mistake.message}") }
   if heard != formula { panic("a script reads back as a different formula") }
   script
@@ -25,7 +50,7 @@ pub fn to_script(formula: Formula, form: Form, depth: Depth = default_depth) -> 
 pub fn from_script(script: Str) -> Formula fails Mistake {
   transcript = wording.split(script)
   check_parts_used_once(transcript)
-  outline.assemble(reader.read(transcript.phrases)) catch failure {
+  from_phrases(transcript.phrases) catch failure {
     fail match failure {
       reader.Confusion(confusion) => Mistake {
         offset: transcript.offsets.get(transcript.offsets.size - confusion.unheard)

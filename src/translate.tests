@@ -102,7 +102,7 @@ test "the short form has no closing word to spare" {
     said = wording.split(to_script(formula, :short)).phrases
     for at, phrase in said {
       if phrase is not :close(_) { continue }
-      heard = outline.assemble(reader.read(said[..at] + said[at + 1..])) catch _ { continue }
+      heard = from_phrases(said[..at] + said[at + 1..]) catch _ { continue }
       expect heard != formula
     }
   }
