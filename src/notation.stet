@@ -7,6 +7,8 @@ import ./tokens { Bracket, Function, Kind, Token }
 type Parser { tokens: List<Token>, at: Size = 0 }
 
 pub fn parse(line: Str) -> Formula fails Mistake {
+  claim if succeeds { result.names_only(0) }
+
   var parser = Parser { tokens: tokens.split(line) }
   too_deep = "more than {max_nesting} groups are inside one another"
   parsed = parser.formula() catch TooDeep(_) { fail parser.mistake(too_deep) }
@@ -35,6 +37,8 @@ fn Parser.require_next(edit self, kind: Kind, typed: Str) {
 fn Parser.is_at_factor(self) -> Bool { @peek() is :symbol(_) | :open(_) | :function(_) }
 
 fn Parser.formula(edit self) -> Formula {
+  claim if succeeds { result.names_only(0) }
+
   first = @row()
   var rest = List<Comparison>()
   while @peek() is :relation(relation) {
@@ -50,6 +54,7 @@ fn Parser.formula(edit self) -> Formula {
 // allow(deep-input): test/large.sh runs the full depth through the built program.
 fn Parser.row(edit self) -> Row {
   max_depth max_nesting + 1
+  claim if succeeds { formula.row_names_only(result, 0) }
 
   var terms = @product(@sign())
   while @peek() is :operator(operator) {
@@ -69,6 +74,8 @@ fn Parser.sign(edit self) -> Operator? {
 
 // Reads the factors that stand side by side. If a slash follows, they are all its numerator.
 fn Parser.product(edit self, operator: Operator?) -> List<Term> {
+  claim if succeeds { formula.row_names_only(result, 0) }
+
   var terms: List<Term> = [@factor()]
   while @is_at_factor() {
     if @peek() is :symbol(:number(_)) {
@@ -87,6 +94,8 @@ fn Parser.product(edit self, operator: Operator?) -> List<Term> {
 }
 
 fn Parser.denominator(edit self) -> Row {
+  claim if succeeds { formula.row_names_only(result, 0) }
+
   bottom = @factor()
   if @peek() is :slash {
     fail @mistake("a/b/c can mean two things: type (a/b)/c or a/(b/c)")
@@ -101,6 +110,8 @@ fn Parser.denominator(edit self) -> Row {
 }
 
 fn Parser.factor(edit self) -> Term {
+  claim if succeeds { formula.term_names_only(result, 0) }
+
   base = @base()
   if not @eat(:caret) { return Term { base } }
 
@@ -116,6 +127,8 @@ fn Parser.factor(edit self) -> Term {
 }
 
 fn Parser.base(edit self) -> Base {
+  claim if succeeds { formula.base_names_only(result, 0) }
+
   match @peek() {
     :symbol(symbol) => {
       @at += 1
@@ -150,6 +163,8 @@ fn Parser.opening(edit self) -> Bracket {
 fn Parser.closing(edit self, bracket: Bracket) { @require_next(:close(bracket), bracket.closing) }
 
 fn Parser.arguments(edit self, function: Function) -> Base {
+  claim if succeeds { formula.base_names_only(result, 0) }
+
   match function {
     :sqrt => :root(:number("2"), @row())
     :cbrt => :root(:number("3"), @row())

@@ -23,7 +23,7 @@ pub type Kind =
   | comma
   | end
 
-pub data Token { kind: Kind, offset: Size }
+pub data Token { kind: Kind, offset: Size } where kind is not :symbol(:part(_))
 
 // Longer spellings come first, so that <= is not taken for <.
 const spellings: List<(Text, Kind)> = all_spellings().sorted_by(((text, _)) => -text.size)

@@ -39,6 +39,7 @@ pub fn reads_back(formula: Formula, form: Form, depth: Depth) -> Bool {
 
 // Reads the finished text back, so that no fault in any step can reach a recording.
 pub fn to_script(formula: Formula, form: Form, depth: Depth = default_depth) -> Text {
+  proved require formula.names_only(0)
   claim from_script(result) == formula
 
   script = wording.write(to_phrases(formula, form, depth))
