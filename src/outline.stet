@@ -21,16 +21,19 @@ pub data MisusedPart { number: Int, misuse: Misuse }
 type Namer { depth: Depth, parts: List<Row> = [] }
 
 pub fn name_deep_parts(formula: Formula, depth: Depth) -> Outline {
-  claim if formula.names_only(0) { stands_for(result, formula) }
+  claim if formula.names_only(0) { stands_for(result, formula) and result.is_in_order() }
 
   var namer = Namer { depth }
   first = namer.row(formula.first, depth)
   var rest = List<Comparison>()
   for at, comparison in formula.rest {
     invariant rest.size == at
+    invariant if formula.names_only(0) { are_in_order(namer.parts) }
     invariant every later: List<Row> {
       if formula.names_only(0) and extends(later, namer.parts) {
         row_outlined_as(formula.first, first, later)
+          and row_names_only(first, later.size)
+          and (every done in rest { row_names_only(done.side, later.size) })
           and every i in 0..at { comparison_outlined_as(formula.rest[i], rest[i], later) }
       }
     }
@@ -48,16 +51,21 @@ fn opens_group(term: Term) -> Bool {
 // `room` is how many more groups may be opened.
 fn Namer.row(edit self, row: Row, room: Int) -> Row {
   claim extends(@parts, old @parts)
+  claim if row_names_only(row, 0) and are_in_order(old @parts) { are_in_order(@parts) }
   claim every later: List<Row> {
-    if row_names_only(row, 0) and extends(later, @parts) { row_outlined_as(row, result, later) }
+    if row_names_only(row, 0) and extends(later, @parts) {
+      row_outlined_as(row, result, later) and row_names_only(result, later.size)
+    }
   }
 
   var terms = List<Term>()
   for at, term in row {
     invariant terms.size == at and extends(@parts, old @parts)
+    invariant if row_names_only(row, 0) and are_in_order(old @parts) { are_in_order(@parts) }
     invariant every later: List<Row> {
       if row_names_only(row, 0) and extends(later, @parts) {
         every i in 0..at { term_outlined_as(row[i], terms[i], later) }
+          and row_names_only(terms, later.size)
       }
     }
 
@@ -69,8 +77,11 @@ fn Namer.row(edit self, row: Row, room: Int) -> Row {
 
 fn Namer.term(edit self, term: Term, room: Int) -> Term {
   claim extends(@parts, old @parts)
+  claim if term_names_only(term, 0) and are_in_order(old @parts) { are_in_order(@parts) }
   claim every later: List<Row> {
-    if term_names_only(term, 0) and extends(later, @parts) { term_outlined_as(term, result, later) }
+    if term_names_only(term, 0) and extends(later, @parts) {
+      term_outlined_as(term, result, later) and term_names_only(result, later.size)
+    }
   }
 
   base: Base = match term.base {
@@ -86,8 +97,11 @@ fn Namer.term(edit self, term: Term, room: Int) -> Term {
 
 fn Namer.inside(edit self, row: Row, room: Int) -> Row {
   claim extends(@parts, old @parts)
+  claim if row_names_only(row, 0) and are_in_order(old @parts) { are_in_order(@parts) }
   claim every later: List<Row> {
-    if row_names_only(row, 0) and extends(later, @parts) { inside_outlined_as(row, result, later) }
+    if row_names_only(row, 0) and extends(later, @parts) {
+      inside_outlined_as(row, result, later) and row_names_only(result, later.size)
+    }
   }
 
   if room > 0 or not row.any(opens_group) { return @row(row, room) }
@@ -170,6 +184,15 @@ fn fill_inside(row: Row, explained: [Row]) -> Row {
 }
 
 // ## What an outline means
+
+// Each part names only the ones before it, and the formula names only parts that there are.
+pub spec fn Outline.is_in_order(self) -> Bool {
+  are_in_order(@parts) and @formula.names_only(@parts.size)
+}
+
+spec fn are_in_order(parts: [Row]) -> Bool {
+  every i, part in parts { row_names_only(part, i) }
+}
 
 pub spec fn stands_for(outline: Outline, original: Formula) -> Bool {
   named = outline.formula

@@ -1,5 +1,5 @@
 // Joins the steps that lead from a formula to the text of its script, and back.
-part proofs/hearing
+part proofs/hearing, proofs/order
 
 import ./formula { Base, Comparison, Formula, Row, Term, lone_base, max_nesting }
 import ./grammar
@@ -15,7 +15,29 @@ pub type Form = full | short
 
 pub const default_depth: Depth = 3
 
+// Whether the parts are explained in order, and each is used only after its own sentence has ended.
+// `begun` counts the sentences that were opened before these phrases.
+spec fn explains_before_use(said: [Phrase], begun: Int) -> Bool {
+  decreases said.size
+
+  first = said.first() else return true
+  match first {
+    :part_means(number) => number == begun + 1 and explains_before_use(said[1..], begun + 1)
+    :formula_reads => explains_before_use(said[1..], begun + 1)
+    else => is_explained(first, begun) and explains_before_use(said[1..], begun)
+  }
+}
+
+spec fn is_explained(phrase: Phrase, begun: Int) -> Bool {
+  if phrase is :symbol(:part(number)) | :open_root(:part(number)) {
+    1 <= number < begun
+  } else {
+    true
+  }
+}
+
 fn to_phrases(formula: Formula, form: Form, depth: Depth) -> List<Phrase> {
+  claim if formula.names_only(0) { explains_before_use(result, 0) }
   claim any named: Outline {
     grammar.is_heard_as(named, result)
       and if formula.names_only(0) { outline.stands_for(named, formula) }
@@ -24,6 +46,13 @@ fn to_phrases(formula: Formula, form: Form, depth: Depth) -> List<Phrase> {
   named = outline.name_deep_parts(formula, depth)
   proof outline_is_heard(form, named)
   full = speaker.speak(named)
+  prove if formula.names_only(0) {
+    explains_before_use(full, 0) and explains_before_use(shortening.short_form(full), 0)
+  } by {
+    sentences_are_in_order(named, 0)
+    shortening_keeps_order(full, 0)
+  }
+
   if form is :short { shortening.shorten(full) } else { full }
 }
 
