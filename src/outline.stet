@@ -14,6 +14,7 @@ pub type Depth = Int where it >= 1
 pub table Misuse | message: Str {
   unexplained    | "is used before it is explained"
   not_alone      | "has to be all that is inside its group"
+  not_used_once  | "has to be used once"
 }
 
 pub data MisusedPart { number: Int, misuse: Misuse }

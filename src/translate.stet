@@ -89,10 +89,7 @@ pub fn from_script(script: Str) -> Formula fails Mistake {
       }
       outline.MisusedPart(part) => {
         at = transcript.phrases.find(:symbol(:part(part.number))) else panic("the part was heard")
-        Mistake {
-          offset: transcript.offsets[at],
-          message: "part {part.number} {part.misuse.message}",
-        }
+        part_mistake(transcript.offsets[at], part.number, part.misuse)
       }
       TooDeep(_) => {
         Mistake { offset: 0, message: "more than {max_nesting} groups are inside one another" }
@@ -104,14 +101,27 @@ pub fn from_script(script: Str) -> Formula fails Mistake {
 // An unused part would be lost without a word, and parts that each used the last one twice could
 // make a few lines stand for a formula too large for any memory.
 fn check_parts_used_once(transcript: wording.Transcript) {
-  var uses = Map<Int, Int>()
-  for phrase in transcript.phrases {
-    if phrase is :symbol(:part(number)) { uses.increment(number) }
+  var uses = Map<Int, Int>(), explained = 0, current = 0
+  for at, phrase in transcript.phrases {
+    if phrase is :part_means(_) | :formula_reads { explained = current }
+    if phrase is :part_means(next) { current = next }
+    :symbol(:part(number)) = phrase else continue
+
+    // A part that only names itself would otherwise count as used.
+    if number > explained {
+      fail part_mistake(transcript.offsets[at], number, :unexplained)
+    }
+
+    uses.increment(number)
   }
 
   for at, phrase in transcript.phrases {
     if phrase is :part_means(number) and uses.get(number) != 1 {
-      fail Mistake { offset: transcript.offsets[at], message: "part {number} has to be used once" }
+      fail part_mistake(transcript.offsets[at], number, :not_used_once)
     }
   }
+}
+
+fn part_mistake(offset: Size, number: Int, misuse: outline.Misuse) -> Mistake {
+  Mistake { offset, message: "part {number} {misuse.message}" }
 }

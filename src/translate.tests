@@ -152,5 +152,41 @@ test "the reader refuses a misused part" {
     == (16, "expected the next part, or \"The formula reads\"")
   expect refusal(each("Part 1 means x.", "Part 1 means x. The formula reads part 1 over part 1."))
     == (0, "part 1 has to be used once")
+  expect refusal("Part 1 means cube root of part 1. The formula reads x.")
+    == (26, "part 1 is used before it is explained")
+  expect refusal("cube root of part -1") == (13, "part -1 is used before it is explained")
   expect refusal("Part one means x.") == (4, "expected a part's number")
+}
+
+// The speaker and the reader share their rule for a plain "over", so this looks at the words alone.
+test "a plain over has one symbol on each side, and nothing around it that could join in" {
+  var plain_overs = 0
+  for seed in 0..3000 {
+    said = wording.split(to_script(samples.formula_from(seed), :full, 1 + seed % 4)).phrases
+
+    // For each open group, whether it is a fraction that is still waiting for its "over".
+    var waiting = List<Bool>()
+    for at, phrase in said {
+      match phrase {
+        :open_fraction => waiting.push(true)
+        :open_bracket | :open_root(_) | :open_power => waiting.push(false)
+        :close(_) => _ = waiting.pop()
+        :over if waiting.last() == true => waiting[waiting.size - 1] = false
+        :over => {
+          plain_overs += 1
+          start = if said[at - 1] is :squared | :cubed { at - 2 } else { at - 1 }
+          expect said[start] is :symbol(_) and said[at + 1] is :symbol(_)
+          expect is_boundary(said.get(start - 1), :open_bracket)
+          expect is_boundary(said.get(at + 2), :close(:bracket))
+        }
+        else => {}
+      }
+    }
+  }
+
+  expect plain_overs > 100
+}
+
+fn is_boundary(phrase: Phrase?, bracket: Phrase) -> Bool {
+  phrase == bracket or phrase is none | some(:relation(_) | :part_means(_) | :formula_reads)
 }
