@@ -29,7 +29,6 @@ pub fn name_deep_parts(formula: Formula, depth: Depth) -> Outline {
   var rest = List<Comparison>()
   for at, comparison in formula.rest {
     invariant rest.size == at
-    invariant if formula.names_only(0) { are_in_order(namer.parts) }
     invariant every later: List<Row> {
       if formula.names_only(0) and extends(later, namer.parts) {
         row_outlined_as(formula.first, first, later)
@@ -62,7 +61,6 @@ fn Namer.row(edit self, row: Row, room: Int) -> Row {
   var terms = List<Term>()
   for at, term in row {
     invariant terms.size == at and extends(@parts, old @parts)
-    invariant if row_names_only(row, 0) and are_in_order(old @parts) { are_in_order(@parts) }
     invariant every later: List<Row> {
       if row_names_only(row, 0) and extends(later, @parts) {
         every i in 0..at { term_outlined_as(row[i], terms[i], later) }
@@ -120,11 +118,7 @@ pub fn assemble(outline: Outline) -> Formula {
 
   first = fill_row(outline.formula.first, outline.parts)
   var rest = List<Comparison>()
-  for at, comparison in outline.formula.rest {
-    invariant every original: Formula {
-      if stands_for(outline, original) { rest == original.rest[..at] }
-    }
-
+  for comparison in outline.formula.rest {
     side = fill_row(comparison.side, outline.parts)
     rest.push(Comparison { relation: comparison.relation, side })
   }

@@ -18,6 +18,7 @@ pub fn shorten(full: [Phrase]) -> List<Phrase> {
 
   var kept = List<Phrase>()
   for at, phrase in reverse full {
+    // What is kept so far is the short form of the script's end, backward.
     invariant kept.reversed() == short_form(full[at..])
 
     if phrase is :close(group) and shows_end(group, kept.last()) { continue }

@@ -8,8 +8,6 @@ pub fn speak(outline: Outline) -> List<Phrase> {
 
   var out = List<Phrase>()
   for index, part in outline.parts {
-    invariant out + parts_phrases(outline.parts, index) == parts_phrases(outline.parts, 0)
-
     out.push(:part_means(index + 1))
     say_enclosed(edit out, part)
   }

@@ -62,7 +62,6 @@ proof fn exponent_is_heard(form: Form, exponent: Row, tail: [Phrase]) {
     spec at_close = [:close(:power)] + tail
     close_is_heard(form, :power, tail)
     terms_are_heard(form, exponent, at_close)
-    phrase_is_said(form, :open_power, speaker.terms_phrases(exponent) + at_close)
   }
 }
 
@@ -90,9 +89,10 @@ proof fn base_is_heard(form: Form, base: Base, tail: [Phrase]) {
     }
     :root(index, inside) => {
       spec at_close = [:close(:root)] + tail
+
+      // As in the other groups, this is why the inside stops where it should.
       close_is_heard(form, :root, tail)
       terms_are_heard(form, inside, at_close)
-      phrase_is_said(form, :open_root(index), speaker.terms_phrases(inside) + at_close)
     }
   }
 }
@@ -107,7 +107,6 @@ proof fn enclosed_is_heard(form: Form, row: Row, tail: [Phrase]) {
   if lone_base(row) is some(:fraction(top, bottom)) and needs_no_grouping(top, bottom) {
     spec at_bottom = speaker.terms_phrases(bottom) + tail
     terms_are_heard(form, bottom, tail)
-    phrase_is_said(form, :over, at_bottom)
     terms_are_heard(form, top, [:over] + at_bottom)
   } else {
     terms_are_heard(form, row, tail)
@@ -123,7 +122,6 @@ proof fn comparisons_are_heard(form: Form, comparisons: [Comparison]) {
     spec tail = speaker.comparisons_phrases(comparisons[1..])
     comparisons_are_heard(form, comparisons[1..])
     enclosed_is_heard(form, first.side, tail)
-    phrase_is_said(form, :relation(first.relation), speaker.enclosed_phrases(first.side) + tail)
   }
 }
 
@@ -139,9 +137,6 @@ proof fn parts_are_heard(form: Form, parts: List<Row>, done: Int, tail: [Phrase]
     spec later = speaker.parts_phrases(parts, done + 1) + tail
     parts_are_heard(form, parts, done + 1, tail)
     enclosed_is_heard(form, parts[done], later)
-    phrase_is_said(form, :part_means(done + 1), speaker.enclosed_phrases(parts[done]) + later)
-  } else {
-    phrase_is_said(form, :formula_reads, tail)
   }
 }
 

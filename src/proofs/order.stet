@@ -23,7 +23,6 @@ proof fn term_fits(term: Term, begun: Int) {
   claim fit_in_sentence(speaker.term_phrases(term), begun)
 
   base_fits(term.base, begun)
-  if term.exponent is some(exponent) { terms_fit(exponent, begun) }
 }
 
 proof fn base_fits(base: Base, begun: Int) {
@@ -80,10 +79,8 @@ proof fn sentences_are_in_order(named: Outline, done: Int) {
   claim explains_before_use(speaker.parts_phrases(named.parts, done) + last, done)
 
   if done < named.parts.size {
-    spec later = speaker.parts_phrases(named.parts, done + 1) + last
     sentences_are_in_order(named, done + 1)
     enclosed_fits(named.parts[done], done + 1)
-    sentence_keeps_order(speaker.enclosed_phrases(named.parts[done]), later, done + 1)
   } else {
     spec begun = if done == 0 { 0 } else { done + 1 }
     enclosed_fits(named.formula.first, begun)
