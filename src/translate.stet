@@ -36,10 +36,15 @@ spec fn is_explained(phrase: Phrase, begun: Int) -> Bool {
   }
 }
 
+spec fn in_form(form: Form, full: [Phrase]) -> [Phrase] {
+  if form is :short { shortening.short_form(full) } else { full }
+}
+
 fn to_phrases(formula: Formula, form: Form, depth: Depth) -> List<Phrase> {
   claim if formula.names_only(0) { explains_before_use(result, 0) }
   claim any named: Outline {
-    grammar.is_heard_as(named, result)
+    result == in_form(form, speaker.full_form(named))
+      and grammar.is_heard_as(named, result)
       and if formula.names_only(0) { outline.stands_for(named, formula) }
   }
 

@@ -3,10 +3,6 @@
 // the piece's last closing words are said.
 part of translate
 
-spec fn in_form(form: Form, full: [Phrase]) -> [Phrase] {
-  if form is :short { shortening.short_form(full) } else { full }
-}
-
 proof fn phrase_is_said(form: Form, phrase: Phrase, tail: [Phrase]) {
   require phrase is not :close(_)
   claim in_form(form, [phrase] + tail) == [phrase] + in_form(form, tail)
