@@ -16,3 +16,25 @@
 3. A named part is always explained before it is used.
 4. A child never hears a phrase such as "a plus b over c", which can mean two things.
 5. A typed formula that can mean two things is refused, and never guessed at.
+
+## Other rules that a user would notice
+
+- A formula is spoken as it stands on the page. Nothing is simplified or reordered, `ab` is "a b",
+  `a*b` is "a times b", and a number keeps the digits that were typed.
+- Brackets around a whole numerator, denominator or exponent are only for typing, and are not spoken.
+- All three shapes of bracket are spoken as "bracket", and each has to be closed by its own shape.
+- A slash takes as its numerator all the factors that stand side by side before it, and stops at any
+  operator. So `2x/3` is `(2x)/3`, and `-a/b` and `c*a/b` have the numerator `a`.
+- An exponent without brackets is one factor, perhaps with a sign. So `x^2y` is x squared, times y.
+- A sign after another operator or a slash needs brackets, as in `2*(-3)`.
+- A root's index is one number or letter.
+- Letters that spell a word of the notation are that word, so p times i is typed `p i`. The names
+  sin, cos, tan, cot, sec, log, ln, exp and abs are refused, and not spelled out as products.
+- "fraction" is left unsaid only for one symbol, perhaps squared or cubed, over one symbol, where
+  that is a whole side, bracket or named part.
+- A closing word is always kept before "over", since "over" could begin a fraction in its group.
+- "squared" and "cubed" open no group, and do not count toward `--depth`.
+- A named part is the whole inside of a group. It is used once, so a piece that occurs twice gets two
+  names, and each formula's parts are numbered from 1. `read` refuses any other use of a part.
+- `read` expects the words and capitals that `speak` writes, and ignores full stops.
+- A formula with more than 1,000 groups inside one another is refused, to keep within the stack.
