@@ -28,8 +28,9 @@
 - An exponent without brackets is one factor, perhaps with a sign. So `x^2y` is x squared, times y.
 - A sign after another operator or a slash needs brackets, as in `2*(-3)`.
 - A root's index is one number or letter.
-- Letters that spell a word of the notation are that word, so p times i is typed `p i`. The names
-  sin, cos, tan, cot, sec, log, ln, exp and abs are refused, and not spelled out as products.
+- Letters that spell a word of the notation are that word, so p times i is typed `p i`. With a capital
+  among them, as in `Sqrt` or `PI`, they are refused. The names sin, cos, tan, cot, sec, csc, log, ln,
+  exp and abs are refused with or without capitals, and not spelled out as products.
 - "fraction" is left unsaid only for one symbol, perhaps squared or cubed, over one symbol, where
   that is a whole side, bracket or named part.
 - A closing word is always kept before "over", since "over" could begin a fraction in its group.

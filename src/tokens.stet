@@ -28,8 +28,13 @@ pub data Token { kind: Kind, offset: Size } where kind is not :symbol(:part(_))
 // Longer spellings come first, so that <= is not taken for <.
 const spellings: List<(Text, Kind)> = all_spellings().sorted_by(((text, _)) => -text.size)
 
+const known_words: List<Text> =
+  spellings.map(((text, _)) => text).filter(text => text[0].is_letter())
+
 // These are refused, since sin x would otherwise be spoken as the product "s i n x".
-const unknown_functions: List<Text> = ["sin", "cos", "tan", "cot", "sec", "log", "ln", "exp", "abs"]
+const unknown_words: List<Text> = [
+  "sin", "cos", "tan", "cot", "sec", "csc", "log", "ln", "exp", "abs",
+]
 
 const number_characters = ascii_set("0123456789.")
 
@@ -75,9 +80,21 @@ fn next_kind(edit input: scan.Scanner) -> Kind {
     if input.eat(text) { return kind }
   }
 
-  for name in unknown_functions {
-    if input.eat(name) {
-      fail Mistake { offset, message: "{name} is not part of the notation" }
+  // A keyboard may add the capital of Sqrt by itself, but PI may really be P times I.
+  for word in known_words {
+    if input.rest.bytes.starts_with_no_case_ascii(word) {
+      typed = input.rest.first_bytes(word.size)
+      fail Mistake {
+        offset,
+        message: "{typed} can mean two things: type {word}, or space its letters",
+      }
+    }
+  }
+
+  for word in unknown_words {
+    if input.rest.bytes.starts_with_no_case_ascii(word) {
+      typed = input.rest.first_bytes(word.size)
+      fail Mistake { offset, message: "{typed} is not part of the notation" }
     }
   }
 
