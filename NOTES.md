@@ -25,6 +25,8 @@
 - All three shapes of bracket are spoken as "bracket", and each has to be closed by its own shape.
 - A slash takes as its numerator all the factors that stand side by side before it, and stops at any
   operator. So `2x/3` is `(2x)/3`, and `-a/b` and `c*a/b` have the numerator `a`.
+- `div` covers one factor or fraction, and goes from left to right with `*`. So `3/4 div 1/2` divides
+  by a half, and `a div b * c` divides only by b. A factor beside the divisor is refused, by `read` too.
 - An exponent without brackets is one factor, perhaps with a sign. So `x^2y` is x squared, times y.
 - A sign after another operator or a slash needs brackets, as in `2*(-3)`.
 - A root's index is one number or letter.

@@ -50,12 +50,14 @@ for a wrong option or a file that cannot be read.
 | `( )`, `[ ]`, `{ }` | brackets |
 
 You can also type − ± × ÷ ≠ ≤ ≥ π θ α β γ. What people read in different ways is refused, with a
-hint: `1/2x`, `a/b/c`, `2^3^4`, `2 1/2`, `x2` and `a+-b`.
+hint: `1/2x`, `a div bc`, `6 div 2(1 + 2)`, `a/b/c`, `2^3^4`, `2 1/2`, `x2`, `a+-b` and `Sqrt(x)`.
 
 ## What to tell a listener
 
 - Brackets are always spoken. So "a b squared" squares only b, and "a plus b times c" multiplies
   only b.
+- "divided by" covers just the next number, letter or group, with its power. So "a divided by b times
+  c" divides only by b, and "a divided by b c" is never said.
 - "fraction", "root", "to the power" and "open bracket" each begin a group. It runs until its
   closing word, such as "close root".
 - If that is left out, the group runs until a relation such as "equals", the end of its sentence, or

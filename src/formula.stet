@@ -63,13 +63,16 @@ fn is_numeral(text: Str) -> Bool {
 
 pub fn Term.can_begin_row(self) -> Bool { @operator is not some(operator) or operator.is_sign }
 
-// A number needs an operator before it, since 20 beside 3 would be heard as 23.
-pub fn Term.can_follow_term(self) -> Bool {
-  @operator is not none or @base is not :symbol(:number(_))
+// A number needs an operator before it, since 20 beside 3 would be heard as 23. So does whatever
+// follows a divisor, since "a divided by b c" may or may not divide by c.
+pub fn Term.can_follow(self, previous: Term) -> Bool {
+  @operator is not none or (@base is not :symbol(:number(_)) and previous.operator != :divided_by)
 }
 
 pub fn is_row(terms: [Term]) -> Bool {
-  terms.size > 0 and terms[0].can_begin_row() and terms[1..].all(term => term.can_follow_term())
+  terms.size > 0
+    and terms[0].can_begin_row()
+    and every at in 1..terms.size { terms[at].can_follow(terms[at - 1]) }
 }
 
 pub fn row_of(take base: Base) -> Row { [Term { base }] }

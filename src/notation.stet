@@ -82,6 +82,10 @@ fn Parser.product(edit self, operator: Operator?) -> List<Term> {
       fail @mistake("a number needs an operator before it, as in x*2, x^2 or 2 + 1/2")
     }
 
+    if operator is some(:divided_by) {
+      fail @mistake("a div bc can mean two things: type a div (bc) or (a div b)c")
+    }
+
     terms.push(@factor())
   }
 

@@ -59,6 +59,18 @@ test "what can mean two things is refused" {
     == (2, "a sign here needs brackets, as in 2*(-3), and plus or minus is typed +/-")
 }
 
+test "a factor beside a divisor is refused" {
+  (line, offset) = each(
+    ("a div bc", 7),
+    ("6 div 2(1+2)", 7),
+    ("6÷2(1+2)", 4),
+    ("a div b^2 c", 10),
+    ("a div 2x/3", 7),
+    ("sqrt(a div frac(1, 2)x)", 21),
+  )
+  expect refusal(line) == (offset, "a div bc can mean two things: type a div (bc) or (a div b)c")
+}
+
 test "a slip is reported where it is" {
   expect refusal("a +") == (3, "expected a number, a letter or a bracket")
   expect refusal("*a") == (0, "expected a number, a letter or a bracket")

@@ -11,6 +11,7 @@ pub table Problem | message: Str {
   no_over         | "expected \"over\""
   no_sentence     | "expected the next part, or \"The formula reads\""
   unclear_over    | "this \"over\" can be heard in two ways"
+  unclear_divisor | "\"divided by\" may or may not cover this"
   unexpected      | "these words do not fit here"
 }
 
@@ -136,14 +137,20 @@ fn Listener.row(edit self) -> Row {
       }
     }
 
-    misplaced = @confusion(:misplaced_term)
+    unheard = @rest.size
     term = @term()
-    fits = if terms.is_empty() { term.can_begin_row() } else { term.can_follow_term() }
-    if not fits { fail misplaced }
+    if misfit(terms, term) is some(problem) { fail Confusion { unheard, problem } }
     terms.push(term)
   }
 
   terms
+}
+
+// Returns why the term cannot come after these others in a row, or none if it can.
+fn misfit(earlier: [Term], term: Term) -> Problem? {
+  previous = earlier.last() else return if term.can_begin_row() { none } else { :misplaced_term }
+  if term.can_follow(previous) { return none }
+  if previous.operator == :divided_by { :unclear_divisor } else { :misplaced_term }
 }
 
 fn Listener.term(edit self) -> Term {

@@ -37,7 +37,7 @@ fn any_row(edit rng: random.Rng, depth: Int) -> Row {
     var term = Term { base: any_base(edit rng, depth) }
     if rng.below(3) == 0 { term.operator = any_operator(edit rng) }
     if depth > 0 and rng.below(4) == 0 { term.exponent = any_row(edit rng, rng.below(depth)) }
-    fits = if terms.is_empty() { term.can_begin_row() } else { term.can_follow_term() }
+    fits = if terms.last() is some(last) { term.can_follow(last) } else { term.can_begin_row() }
     if fits { terms.push(term) }
   }
 

@@ -61,6 +61,14 @@ test "the reader refuses an over that has two meanings" {
   expect refusal(script).1 == "this \"over\" can be heard in two ways"
 }
 
+test "divided by covers one factor or fraction" {
+  expect full("a div (bc)") == "a divided by open bracket b c close bracket"
+  expect full("2a div b^2 * c") == "2 a divided by b squared times c"
+  expect short("3/4 div 1/2") == "fraction 3 over 4 close fraction divided by fraction 1 over 2"
+  expect refusal(each("a divided by b c", "6 divided by 2 open bracket 1 plus 2"))
+    == (15, "\"divided by\" may or may not cover this")
+}
+
 test "the reader says where a script goes wrong" {
   expect refusal("a plus") == (6, "expected a number, a letter or a group")
   expect refusal("fraction a close fraction") == (11, "expected \"over\"")
