@@ -1,3 +1,5 @@
+import ./habits
+
 fn letter(name: formula.Letter) -> Base { :symbol(:letter(name)) }
 
 fn refusal(line: Str) -> (Int, Text) {
@@ -69,6 +71,44 @@ test "a factor beside a divisor is refused" {
     ("sqrt(a div frac(1, 2)x)", 21),
   )
   expect refusal(line) == (offset, "a div bc can mean two things: type a div (bc) or (a div b)c")
+}
+
+// Returns every way to join the first `count` letters.
+fn lines_of(count: Int) -> List<List<Text>> {
+  if count == 1 { return [["a"]] }
+  last = "abcde"[count - 1..count]
+  lines_of(count - 1).flat_map(line => habits.joins.map(join => line + [join, last]))
+}
+
+fn expect_one_value_or_refusal(pieces: [Text]) {
+  line = pieces.join(" ")
+  values = Set.of(habits.all.map(habit => habits.line_value(pieces, habit))).keys()
+  parsed = parse(line) catch mistake {
+    expect (line, values.size > 1, mistake.message.contains("can mean two things"))
+      == (line, true, true)
+    return
+  }
+
+  expect (line, values) == (line, [habits.row_value(parsed.first)])
+}
+
+test "a line is refused exactly when people would work it out differently" {
+  minus: List<Text> = ["-"]
+  for line in lines_of(each(1..=5)) {
+    expect_one_value_or_refusal(line)
+    expect_one_value_or_refusal(minus + line)
+  }
+}
+
+test "the same holds with a bracket around any of its letters" {
+  first = each(0..4)
+  last = each(first..4)
+  for line in lines_of(4) {
+    var pieces = copy line
+    pieces.insert(2 * last + 1, ")")
+    pieces.insert(2 * first, "(")
+    expect_one_value_or_refusal(pieces)
+  }
 }
 
 test "a slip is reported where it is" {
