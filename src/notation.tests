@@ -1,4 +1,6 @@
 import ./habits
+import ./samples
+import ./teacher
 
 fn letter(name: formula.Letter) -> Base { :symbol(:letter(name)) }
 
@@ -44,6 +46,18 @@ test "these pairs are the same formula" {
     ("2[a - \{b}]", "2(a - (b))"),
   )
   expect parse(one) == parse(other)
+}
+
+test "a formula is the same however a teacher types it" {
+  var taken = List<teacher.Shortcut>()
+  for seed in 0..8000 {
+    drawn = samples.formula_from(seed)
+    (line, shortcuts) = teacher.type_out(drawn, seed)
+    expect (line, parse(line)) == (line, drawn)
+    taken.extend(shortcuts)
+  }
+
+  for shortcut in teacher.Shortcut.all { expect taken.count(other => other == shortcut) > 100 }
 }
 
 test "these pairs look different on the page" {

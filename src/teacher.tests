@@ -1,0 +1,137 @@
+// Types a formula as a teacher might: with few brackets and spaces, any shape of bracket, and
+// either spelling of a sign. It follows the rules in NOTES.md, and shares no code with typing.stet.
+import random
+import ./formula { Base, Formula, Operator, Relation, Symbol, Term }
+
+// The ways to leave a bracket out, as in 2x/3, x^2/4, a/b^2, x^-1 and x^2y.
+pub type Shortcut = factors_over | power_over | over_power | signed_exponent | factor_after_exponent
+
+type Teacher { rng: random.Rng, shortcuts: List<Shortcut> = [] }
+
+// Returns the line, and the shortcuts that it takes.
+pub fn type_out(formula: Formula, seed: Int) -> (Text, List<Shortcut>) {
+  var teacher = Teacher { rng: random.new(seed) }
+  var line = teacher.row(formula.first)
+  for comparison in formula.rest {
+    line.add(teacher.spaced(teacher.relation(comparison.relation)))
+    line.add(teacher.row(comparison.side))
+  }
+
+  (line, teacher.shortcuts)
+}
+
+fn Teacher.either(edit self, one: Str, other: Str) -> Text {
+  if @rng.below(2) == 0 { one } else { other }
+}
+
+fn Teacher.is_brief(edit self) -> Bool { @rng.below(4) > 0 }
+
+fn Teacher.spaced(edit self, sign: Text) -> Text { @either(sign, " {sign} ") }
+
+fn Teacher.bracketed(edit self, inside: Text) -> Text {
+  match @rng.below(4) {
+    0 => "[{inside}]"
+    1 => "\{{inside}}"
+    else => "({inside})"
+  }
+}
+
+fn Teacher.relation(edit self, relation: Relation) -> Text {
+  match relation {
+    :equal => "="
+    :unequal => @either("!=", "≠")
+    :less => "<"
+    :at_most => @either("<=", "≤")
+    :greater => ">"
+    :at_least => @either(">=", "≥")
+  }
+}
+
+fn Teacher.operator(edit self, operator: Operator?) -> Text {
+  match operator else return "" {
+    :plus => "+"
+    :minus => @either("-", "−")
+    :plus_or_minus => @either("+/-", "±")
+    :times => @either("*", "×")
+    :divided_by => @either("div", "÷")
+  }
+}
+
+fn Teacher.row(edit self, row: [Term]) -> Text {
+  var text = ""
+  for at, term in row {
+    if term.operator is not none { text.add(@spaced(@operator(term.operator))) }
+
+    is_alone = (at == 0 or term.operator is not none)
+      and (row.get(at + 1) is not some(next) or next.operator is not none)
+    if term.base is :fraction(top, bottom) and term.exponent is none and is_alone and @is_brief() {
+      text.add(@numerator(top, term.operator == :divided_by))
+      text.add(@spaced("/"))
+      text.add(@denominator(bottom))
+      continue
+    }
+
+    if at > 0
+        and term.operator is none
+        and row[at - 1].exponent is not none
+        and not ")]}".has(text[text.size - 1]) {
+      @shortcuts.push(:factor_after_exponent)
+    }
+
+    factor = @factor(term)
+    if text.ends_with("p") and factor.starts_with("i") { text.add(" ") }
+    text.add(factor)
+  }
+
+  text
+}
+
+// A bare bracket would be taken as only for typing, so it needs a second one around it.
+fn is_bare_bracket(row: [Term]) -> Bool {
+  row is [Term { operator: none, base: :bracket(_), exponent: none }]
+}
+
+fn Teacher.numerator(edit self, top: [Term], is_divisor: Bool) -> Text {
+  may_be_bare = top.all(term => term.operator is none) and not (is_divisor and top.size > 1)
+  if not may_be_bare or is_bare_bracket(top) or not @is_brief() { return @bracketed(@row(top)) }
+  if top.size == 1 and top[0].exponent is none { return @factor(top[0]) }
+
+  @shortcuts.push(if top.size > 1 { :factors_over } else { :power_over })
+  @row(top)
+}
+
+fn Teacher.denominator(edit self, bottom: [Term]) -> Text {
+  may_be_bare = bottom is [Term { operator: none, .. }] and not is_bare_bracket(bottom)
+  if not may_be_bare or not @is_brief() { return @bracketed(@row(bottom)) }
+  if bottom[0].exponent is not none { @shortcuts.push(:over_power) }
+  @factor(bottom[0])
+}
+
+fn Teacher.factor(edit self, term: Term) -> Text {
+  base = @base(term.base)
+  exponent = term.exponent else return base
+  may_be_bare = exponent is [Term { exponent: none, .. }] and not is_bare_bracket(exponent)
+  if not may_be_bare or not @is_brief() { return "{base}^{@bracketed(@row(exponent))}" }
+  if exponent[0].operator is not none { @shortcuts.push(:signed_exponent) }
+  "{base}^{@operator(exponent[0].operator)}{@base(exponent[0].base)}"
+}
+
+fn Teacher.base(edit self, base: Base) -> Text {
+  match base {
+    :symbol(symbol) => @symbol(symbol)
+    :bracket(inside) => @bracketed(@row(inside))
+    :fraction(top, bottom) => "frac" + @bracketed("{@row(top)},{@row(bottom)}")
+    :root(:number("2"), inside) if @is_brief() => "sqrt" + @bracketed(@row(inside))
+    :root(:number("3"), inside) if @is_brief() => "cbrt" + @bracketed(@row(inside))
+    :root(index, inside) => "root" + @bracketed("{@symbol(index)}, {@row(inside)}")
+  }
+}
+
+fn Teacher.symbol(edit self, symbol: Symbol) -> Text {
+  match symbol {
+    :number(numeral) => numeral
+    :letter(letter) => "{letter}"
+    :greek(greek) => @either(greek.name, greek.sign)
+    :part(_) => panic("a part cannot be typed")
+  }
+}
