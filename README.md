@@ -68,7 +68,7 @@ hint: `1/2x`, `a div bc`, `6 div 2(1 + 2)`, `a/b/c`, `2^3^4`, `2 1/2`, `x2`, `a+
 A script is first made as a list of phrases, such as "square root of", and then written as text.
 These are proved of the phrases, for every typed formula, both forms and any depth:
 
-- The reader hears exactly the original formula tree, unless it stops at its limit on nesting.
+- The reader hears exactly the original formula tree.
 - The short form leaves out only closing words. It leaves one out exactly when the words said next
   could neither join its group nor be taken as that closing word.
 - A named part is used only after the sentence that explains it has ended.
@@ -78,5 +78,5 @@ is checked on every call: the program would stop before it printed a script that
 
 These are only tested: that the notation is parsed as described above, the English wording, that a
 plain "a over b" is said only where it has one meaning, that no sentence goes deeper than `--depth`,
-that the deepest formula stays within the reader's limit, and what `read` prints and refuses.
+and what `read` prints and refuses.
 The scripts have not been tried with real listeners.

@@ -4,6 +4,13 @@
 // The code that walks a tree is recursive, so input that would exhaust the stack is refused.
 pub const max_nesting = 1000
 
+// Returns the levels that are left inside a group. Proofs can follow this count, unlike
+// `max_depth`.
+pub fn room_inside(room: Size) -> Size {
+  if room == 0 { fail TooDeep {} }
+  room - 1
+}
+
 pub table Greek | sign: Str {
   alpha         | "α"
   beta          | "β"
@@ -85,12 +92,17 @@ pub fn lone_base(row: [Term]) -> read Base? {
 
 // Returns the greatest number of groups that are inside one another.
 pub fn Formula.nesting(self) -> Int {
+  claim every room: Size { (result <= room) == @nests_within(room) }
+
   var deepest = row_nesting(@first)
   for comparison in @rest { deepest = max(deepest, row_nesting(comparison.side)) }
   deepest
 }
 
 fn row_nesting(row: [Term]) -> Int {
+  claim result >= 0
+  claim every room: Size { (result <= room) == row_nests_within(row, room) }
+
   var deepest = 0
   for term in row {
     in_base = match term.base {
@@ -105,6 +117,56 @@ fn row_nesting(row: [Term]) -> Int {
 
   deepest
 }
+
+// Whether no more than `room` brackets, fractions, roots and exponents are inside one another.
+pub spec fn Formula.nests_within(self, room: Int) -> Bool {
+  row_nests_within(@first, room)
+    and every comparison in @rest { row_nests_within(comparison.side, room) }
+}
+
+pub spec fn row_nests_within(row: [Term], room: Int) -> Bool {
+  room >= 0 and every term in row { term_nests_within(term, room) }
+}
+
+pub spec fn term_nests_within(term: Term, room: Int) -> Bool {
+  base_nests_within(term.base, room)
+    and (term.exponent is not some(exponent) or row_nests_within(exponent, room - 1))
+}
+
+pub spec fn base_nests_within(base: Base, room: Int) -> Bool {
+  match base {
+    :symbol(_) => true
+    :bracket(inside) | :root(_, inside) => row_nests_within(inside, room - 1)
+    :fraction(top, bottom) => row_nests_within(top, room - 1) and row_nests_within(bottom, room - 1)
+  }
+}
+
+pub proof fn row_needs_no_more_room(row: [Term], room: Int) {
+  require row_nests_within(row, room - 1)
+  claim row_nests_within(row, room)
+
+  prove every term in row { term_nests_within(term, room) } by {
+    term_needs_no_more_room(term, room)
+  }
+}
+
+proof fn term_needs_no_more_room(term: Term, room: Int) {
+  require term_nests_within(term, room - 1)
+  claim term_nests_within(term, room)
+
+  if term.exponent is some(exponent) { row_needs_no_more_room(exponent, room - 1) }
+  match term.base {
+    :symbol(_) => {}
+    :bracket(inside) | :root(_, inside) => row_needs_no_more_room(inside, room - 1)
+    :fraction(top, bottom) => {
+      row_needs_no_more_room(top, room - 1)
+      row_needs_no_more_room(bottom, room - 1)
+    }
+  }
+}
+
+// What the notation's parser guarantees of each formula that it accepts.
+pub spec fn Formula.is_typable(self) -> Bool { @names_only(0) and @nests_within(max_nesting) }
 
 // Whether the formula names no parts but the first `count`. A typed formula names none.
 pub spec fn Formula.names_only(self, count: Int) -> Bool {

@@ -7,7 +7,7 @@ import ./tokens { Bracket, Function, Kind, Token }
 type Parser { tokens: List<Token>, at: Size = 0 }
 
 pub fn parse(line: Str) -> Formula fails Mistake {
-  claim if succeeds { result.names_only(0) }
+  claim if succeeds { result.is_typable() }
 
   var parser = Parser { tokens: tokens.split(line) }
   too_deep = "more than {max_nesting} groups are inside one another"

@@ -1,7 +1,7 @@
 // Gives names to the deep parts of a formula, and puts the parts back in place of their names.
 import ./formula {
-  Base, Comparison, Formula, Row, Term, lone_base, max_nesting, row_of, row_names_only,
-  term_names_only,
+  Base, Comparison, Formula, Row, Term, lone_base, max_nesting, room_inside, row_of, row_names_only,
+  row_nests_within, term_nests_within, term_names_only,
 }
 import ./phrases { power_word }
 
@@ -23,6 +23,7 @@ type Namer { depth: Depth, parts: List<Row> = [] }
 
 pub fn name_deep_parts(formula: Formula, depth: Depth) -> Outline {
   claim if formula.names_only(0) { stands_for(result, formula) and result.is_in_order() }
+  claim if formula.nests_within(max_nesting) { result.is_shallow() }
 
   var namer = Namer { depth }
   first = namer.row(formula.first, depth)
@@ -52,6 +53,11 @@ fn opens_group(term: Term) -> Bool {
 fn Namer.row(edit self, row: Row, room: Int) -> Row {
   claim extends(@parts, old @parts)
   claim if row_names_only(row, 0) and are_in_order(old @parts) { are_in_order(@parts) }
+  claim every limit: Size {
+    if row_nests_within(row, limit) { row_nests_within(result, limit) }
+  }
+
+  claim if row_nests_within(row, max_nesting) and are_shallow(old @parts) { are_shallow(@parts) }
   claim every later: List<Row> {
     if row_names_only(row, 0) and extends(later, @parts) {
       row_outlined_as(row, result, later) and row_names_only(result, later.size)
@@ -77,6 +83,11 @@ fn Namer.row(edit self, row: Row, room: Int) -> Row {
 fn Namer.term(edit self, term: Term, room: Int) -> Term {
   claim extends(@parts, old @parts)
   claim if term_names_only(term, 0) and are_in_order(old @parts) { are_in_order(@parts) }
+  claim every limit: Size {
+    if term_nests_within(term, limit) { term_nests_within(result, limit) }
+  }
+
+  claim if term_nests_within(term, max_nesting) and are_shallow(old @parts) { are_shallow(@parts) }
   claim every later: List<Row> {
     if term_names_only(term, 0) and extends(later, @parts) {
       term_outlined_as(term, result, later) and term_names_only(result, later.size)
@@ -97,10 +108,22 @@ fn Namer.term(edit self, term: Term, room: Int) -> Term {
 fn Namer.inside(edit self, row: Row, room: Int) -> Row {
   claim extends(@parts, old @parts)
   claim if row_names_only(row, 0) and are_in_order(old @parts) { are_in_order(@parts) }
+  claim every limit: Size {
+    if row_nests_within(row, limit) { row_nests_within(result, limit) }
+  }
+
+  claim if row_nests_within(row, max_nesting - 1) and are_shallow(old @parts) {
+    are_shallow(@parts)
+  }
+
   claim every later: List<Row> {
     if row_names_only(row, 0) and extends(later, @parts) {
       inside_outlined_as(row, result, later) and row_names_only(result, later.size)
     }
+  }
+
+  proof if row_nests_within(row, max_nesting - 1) {
+    formula.row_needs_no_more_room(row, max_nesting)
   }
 
   if room > 0 or not row.any(opens_group) { return @row(row, room) }
@@ -113,69 +136,73 @@ fn Namer.inside(edit self, row: Row, room: Int) -> Row {
 
 pub fn assemble(outline: Outline) -> Formula {
   claim every original: Formula {
-    if stands_for(outline, original) { fails TooDeep or (succeeds and result == original) }
+    if stands_for(outline, original) and original.nests_within(max_nesting) {
+      succeeds and result == original
+    }
   }
 
-  first = fill_row(outline.formula.first, outline.parts)
+  first = fill_row(outline.formula.first, outline.parts, max_nesting)
   var rest = List<Comparison>()
   for comparison in outline.formula.rest {
-    side = fill_row(comparison.side, outline.parts)
+    side = fill_row(comparison.side, outline.parts, max_nesting)
     rest.push(Comparison { relation: comparison.relation, side })
   }
 
   Formula { first, rest }
 }
 
-fn fill_row(row: Row, explained: [Row]) -> Row {
+fn fill_row(row: Row, explained: [Row], room: Size) -> Row {
   claim every original: Row {
-    if row_outlined_as(original, row, explained) {
-      fails TooDeep or (succeeds and result == original)
+    if row_outlined_as(original, row, explained) and row_nests_within(original, room) {
+      succeeds and result == original
     }
   }
-
-  max_depth max_nesting + 1
 
   var terms = List<Term>()
   for at, term in row {
     invariant every original: Row {
-      if row_outlined_as(original, row, explained) { terms == original[..at] }
+      if row_outlined_as(original, row, explained) and row_nests_within(original, room) {
+        terms == original[..at]
+      }
     }
 
-    terms.push(fill_term(term, explained))
+    terms.push(fill_term(term, explained, room))
   }
 
   terms
 }
 
-fn fill_term(term: Term, explained: [Row]) -> Term {
+fn fill_term(term: Term, explained: [Row], room: Size) -> Term {
   claim every original: Term {
-    if term_outlined_as(original, term, explained) {
-      fails TooDeep or (succeeds and result == original)
+    if term_outlined_as(original, term, explained) and term_nests_within(original, room) {
+      succeeds and result == original
     }
   }
 
   base: Base = match term.base {
     :symbol(:part(number)) => fail MisusedPart { number, misuse: :not_alone }
     :symbol(symbol) => :symbol(symbol)
-    :bracket(inside) => :bracket(fill_inside(inside, explained))
-    :fraction(top, bottom) => :fraction(fill_inside(top, explained), fill_inside(bottom, explained))
-    :root(index, inside) => :root(index, fill_inside(inside, explained))
+    :bracket(inside) => :bracket(fill_inside(inside, explained, room))
+    :fraction(top, bottom) =>
+      :fraction(fill_inside(top, explained, room), fill_inside(bottom, explained, room))
+    :root(index, inside) => :root(index, fill_inside(inside, explained, room))
   }
 
   exponent = term.exponent else return Term { operator: term.operator, base }
-  Term { operator: term.operator, base, exponent: fill_inside(exponent, explained) }
+  Term { operator: term.operator, base, exponent: fill_inside(exponent, explained, room) }
 }
 
-fn fill_inside(row: Row, explained: [Row]) -> Row {
+fn fill_inside(row: Row, explained: [Row], room: Size) -> Row {
   claim every original: Row {
-    if inside_outlined_as(original, row, explained) {
-      fails TooDeep or (succeeds and result == original)
+    if inside_outlined_as(original, row, explained) and row_nests_within(original, room - 1) {
+      succeeds and result == original
     }
   }
 
-  some(:symbol(:part(number))) = lone_base(row) else return fill_row(row, explained)
+  left = room_inside(room)
+  some(:symbol(:part(number))) = lone_base(row) else return fill_row(row, explained, left)
   if not (1 <= number <= explained.size) { fail MisusedPart { number, misuse: :unexplained } }
-  fill_row(explained[number - 1], explained[..number - 1])
+  fill_row(explained[number - 1], explained[..number - 1], left)
 }
 
 // ## What an outline means
@@ -183,6 +210,15 @@ fn fill_inside(row: Row, explained: [Row]) -> Row {
 // Each part names only the ones before it, and the formula names only parts that there are.
 pub spec fn Outline.is_in_order(self) -> Bool {
   are_in_order(@parts) and @formula.names_only(@parts.size)
+}
+
+// No sentence is nested more deeply than the reader allows.
+pub spec fn Outline.is_shallow(self) -> Bool {
+  are_shallow(@parts) and @formula.nests_within(max_nesting)
+}
+
+pub spec fn are_shallow(parts: [Row]) -> Bool {
+  every part in parts { row_nests_within(part, max_nesting) }
 }
 
 spec fn are_in_order(parts: [Row]) -> Bool {

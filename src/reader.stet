@@ -1,6 +1,9 @@
 // Hears a script's phrases as a careful listener would. It takes as many words as it can into each
 // group, and refuses to guess.
-import ./formula { Base, Comparison, Formula, Operator, Row, Term, max_nesting, row_of }
+import ./formula {
+  Base, Comparison, Formula, Operator, Row, Term, max_nesting, room_inside, row_of,
+  base_nests_within, row_nests_within, term_nests_within,
+}
 import ./grammar
 import ./outline { Outline }
 import ./phrases { Group, Phrase, needs_no_grouping }
@@ -22,7 +25,9 @@ type Listener { rest: [Phrase] }
 
 pub fn read(heard: [Phrase]) -> Outline {
   claim every expected: Outline {
-    if grammar.is_heard_as(expected, heard) { fails TooDeep or (succeeds and result == expected) }
+    if grammar.is_heard_as(expected, heard) and expected.is_shallow() {
+      succeeds and result == expected
+    }
   }
 
   var listener = Listener { rest: heard }
@@ -54,22 +59,23 @@ fn Listener.is_at_term(self) -> Bool {
 
 fn Listener.parts(edit self) -> List<Row> {
   claim every expected: List<Row> {
-    if grammar.after_parts(expected, 0, old @rest) is some(left) {
-      fails TooDeep or (succeeds and result == expected and @rest == left)
+    if grammar.after_parts(expected, 0, old @rest) is some(left) and outline.are_shallow(expected) {
+      succeeds and result == expected and @rest == left
     }
   }
 
   var parts = List<Row>()
   while @eat(:part_means(parts.size + 1)) {
     invariant every expected: List<Row> {
-      if grammar.after_parts(expected, 0, old @rest) is some(left) {
+      if grammar.after_parts(expected, 0, old @rest) is some(left)
+          and outline.are_shallow(expected) {
         parts.size <= expected.size
           and parts == expected[..parts.size]
           and grammar.after_parts(expected, parts.size, @rest) == left
       }
     }
 
-    parts.push(@enclosed())
+    parts.push(@enclosed(max_nesting))
   }
 
   if not parts.is_empty() and not @eat(:formula_reads) { fail @confusion(:no_sentence) }
@@ -78,16 +84,18 @@ fn Listener.parts(edit self) -> List<Row> {
 
 fn Listener.formula(edit self) -> Formula {
   claim every expected: Formula {
-    if grammar.after_formula(expected, old @rest) is some(left) {
-      fails TooDeep or (succeeds and result == expected and @rest == left)
+    if grammar.after_formula(expected, old @rest) is some(left)
+        and expected.nests_within(max_nesting) {
+      succeeds and result == expected and @rest == left
     }
   }
 
-  first = @enclosed()
+  first = @enclosed(max_nesting)
   var rest = List<Comparison>()
   while @rest.first() is some(:relation(relation)) {
     invariant every expected: Formula {
-      if grammar.after_formula(expected, old @rest) is some(left) {
+      if grammar.after_formula(expected, old @rest) is some(left)
+          and expected.nests_within(max_nesting) {
         rest.size <= expected.rest.size
           and rest == expected.rest[..rest.size]
           and grammar.after_comparisons(expected.rest[rest.size..], @rest) == left
@@ -95,42 +103,43 @@ fn Listener.formula(edit self) -> Formula {
     }
 
     @skip()
-    rest.push(Comparison { relation, side: @enclosed() })
+    rest.push(Comparison { relation, side: @enclosed(max_nesting) })
   }
 
   Formula { first, rest }
 }
 
-// Reads a side or the inside of a bracket, which may be a plain "a over b".
-fn Listener.enclosed(edit self) -> Row {
+// Reads a side or the inside of a bracket, which may be a plain "a over b". `room` is how many more
+// groups may be inside one another.
+fn Listener.enclosed(edit self, room: Size) -> Row {
   claim every expected: Row {
-    if grammar.after_enclosed(expected, old @rest) is some(left) {
-      fails TooDeep or (succeeds and result == expected and @rest == left)
+    if grammar.after_enclosed(expected, old @rest) is some(left)
+        and row_nests_within(expected, room) {
+      succeeds and result == expected and @rest == left
     }
   }
 
-  top = @row()
+  top = @row(room)
   unclear = @confusion(:unclear_over)
   if not @eat(:over) { return top }
 
-  bottom = @row()
+  bottom = @row(room)
   if not needs_no_grouping(top, bottom) { fail unclear }
   row_of(:fraction(top, bottom))
 }
 
-fn Listener.row(edit self) -> Row {
+fn Listener.row(edit self, room: Size) -> Row {
   claim every expected: Row {
-    if grammar.after_terms(expected, old @rest) is some(left) {
-      fails TooDeep or (succeeds and result == expected and @rest == left)
+    if grammar.after_terms(expected, old @rest) is some(left) and row_nests_within(expected, room) {
+      succeeds and result == expected and @rest == left
     }
   }
-
-  max_depth max_nesting + 1
 
   var terms = List<Term>()
   while terms.is_empty() or @is_at_term() {
     invariant every expected: Row {
-      if grammar.after_terms(expected, old @rest) is some(left) {
+      if grammar.after_terms(expected, old @rest) is some(left)
+          and row_nests_within(expected, room) {
         terms.size <= expected.size
           and terms == expected[..terms.size]
           and grammar.after_terms(expected[terms.size..], @rest) == left
@@ -138,7 +147,7 @@ fn Listener.row(edit self) -> Row {
     }
 
     unheard = @rest.size
-    term = @term()
+    term = @term(room)
     if misfit(terms, term) is some(problem) { fail Confusion { unheard, problem } }
     terms.push(term)
   }
@@ -153,16 +162,16 @@ fn misfit(earlier: [Term], term: Term) -> Problem? {
   if previous.operator == :divided_by { :unclear_divisor } else { :misplaced_term }
 }
 
-fn Listener.term(edit self) -> Term {
+fn Listener.term(edit self, room: Size) -> Term {
   claim every expected: Term {
-    if grammar.after_term(expected, old @rest) is some(left) {
-      fails TooDeep or (succeeds and result == expected and @rest == left)
+    if grammar.after_term(expected, old @rest) is some(left) and term_nests_within(expected, room) {
+      succeeds and result == expected and @rest == left
     }
   }
 
   operator = @operator()
-  base = @base()
-  Term { operator, base, exponent: @exponent() }
+  base = @base(room)
+  Term { operator, base, exponent: @exponent(room) }
 }
 
 fn Listener.operator(edit self) -> Operator? {
@@ -171,10 +180,10 @@ fn Listener.operator(edit self) -> Operator? {
   operator
 }
 
-fn Listener.base(edit self) -> Base {
+fn Listener.base(edit self, room: Size) -> Base {
   claim every expected: Base {
-    if grammar.after_base(expected, old @rest) is some(left) {
-      fails TooDeep or (succeeds and result == expected and @rest == left)
+    if grammar.after_base(expected, old @rest) is some(left) and base_nests_within(expected, room) {
+      succeeds and result == expected and @rest == left
     }
   }
 
@@ -184,19 +193,19 @@ fn Listener.base(edit self) -> Base {
   match opening {
     :symbol(symbol) => :symbol(symbol)
     :open_bracket => {
-      inside = @enclosed()
+      inside = @enclosed(room_inside(room))
       @close(:bracket)
       :bracket(inside)
     }
     :open_fraction => {
-      top = @row()
+      top = @row(room_inside(room))
       if not @eat(:over) { fail @confusion(:no_over) }
-      bottom = @row()
+      bottom = @row(room_inside(room))
       @close(:fraction)
       :fraction(top, bottom)
     }
     :open_root(index) => {
-      inside = @row()
+      inside = @row(room_inside(room))
       @close(:root)
       :root(index, inside)
     }
@@ -204,14 +213,15 @@ fn Listener.base(edit self) -> Base {
   }
 }
 
-fn Listener.exponent(edit self) -> Row? {
+fn Listener.exponent(edit self, room: Size) -> Row? {
   claim if not grammar.begins_exponent(old @rest) {
     succeeds and result is none and @rest == old @rest
   }
 
   claim every expected: Row {
-    if grammar.after_exponent(expected, old @rest) is some(left) {
-      fails TooDeep or (succeeds and result == expected and @rest == left)
+    if grammar.after_exponent(expected, old @rest) is some(left)
+        and row_nests_within(expected, room - 1) {
+      succeeds and result == expected and @rest == left
     }
   }
 
@@ -219,7 +229,7 @@ fn Listener.exponent(edit self) -> Row? {
   if @eat(:cubed) { return row_of(:symbol(:number("3"))) }
   if not @eat(:open_power) { return none }
 
-  exponent = @row()
+  exponent = @row(room_inside(room))
   @close(:power)
   exponent
 }

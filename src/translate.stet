@@ -46,6 +46,7 @@ fn to_phrases(formula: Formula, form: Form, depth: Depth) -> List<Phrase> {
     result == in_form(form, speaker.full_form(named))
       and grammar.is_heard_as(named, result)
       and if formula.names_only(0) { outline.stands_for(named, formula) }
+      and if formula.nests_within(max_nesting) { named.is_shallow() }
   }
 
   named = outline.name_deep_parts(formula, depth)
@@ -63,17 +64,17 @@ fn to_phrases(formula: Formula, form: Form, depth: Depth) -> List<Phrase> {
 
 fn from_phrases(heard: [Phrase]) -> Formula { outline.assemble(reader.read(heard)) }
 
-// The reader hears exactly the formula that was spoken, unless it stops at its limit on nesting.
+// The reader hears exactly the formula that was spoken.
 // This function is only here to state that rule.
 pub fn reads_back(formula: Formula, form: Form, depth: Depth) -> Bool {
-  claim if formula.names_only(0) { fails TooDeep or (succeeds and result) }
+  claim if formula.is_typable() { succeeds and result }
 
   from_phrases(to_phrases(formula, form, depth)) == formula
 }
 
 // Reads the finished text back, so that no fault in any step can reach a recording.
 pub fn to_script(formula: Formula, form: Form, depth: Depth = default_depth) -> Text {
-  proved require formula.names_only(0)
+  proved require formula.is_typable()
   claim from_script(result) == formula
 
   script = wording.write(to_phrases(formula, form, depth))

@@ -149,6 +149,15 @@ test "the deepest formula that can be typed is spoken" {
   expect from_script(to_script(formula, each(Form.all), each(1, 5000))) == formula
 }
 
+test "the reader accepts 1000 groups and no more, in one sentence or across two" {
+  inner = each("", "Part 1 means square root of x. The formula reads ")
+  (outer, last) = if inner.is_empty() { (1000, "x") } else { (999, "part 1") }
+  opening = each("open bracket ", "cube root of ", "2 to the power ", "fraction 1 over ")
+  expect from_script("{inner}{opening.repeat(outer)}{last}").nesting() == 1000
+  expect refusal("{inner}{opening.repeat(outer + 1)}{last}")
+    == (0, "more than 1000 groups are inside one another")
+}
+
 test "the reader refuses a misused part" {
   expect refusal("square root of part 1") == (15, "part 1 is used before it is explained")
   expect refusal(
