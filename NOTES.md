@@ -36,7 +36,7 @@
 - "fraction" is left unsaid only for one symbol, perhaps squared or cubed, over one symbol, where
   that is a whole side, bracket or named part.
 - A closing word is always kept before "over", since "over" could begin a fraction in its group.
-- "squared" and "cubed" open no group, and do not count toward `--depth`.
+- "squared", "cubed" and a plain "a over b" open no group, and do not count toward `--depth`.
 - A named part is the whole inside of a group. It is used once, so a piece that occurs twice gets two
   names, and each formula's parts are numbered from 1. `read` refuses any other use of a part.
 - `read` expects the words and capitals that `speak` writes, and ignores full stops.

@@ -3,7 +3,7 @@ import ./formula {
   Base, Comparison, Formula, Row, Term, lone_base, max_nesting, room_inside, row_of, row_names_only,
   row_nests_within, term_nests_within, term_names_only,
 }
-import ./phrases { power_word }
+import ./phrases { is_plain_fraction, power_word }
 
 // Part 1 is `parts[0]`. A name stands for the whole inside of a group, so it needs no brackets.
 pub data Outline { parts: List<Row>, formula: Formula }
@@ -96,7 +96,7 @@ fn Namer.term(edit self, term: Term, room: Int) -> Term {
 
   base: Base = match term.base {
     :symbol(symbol) => :symbol(symbol)
-    :bracket(inside) => :bracket(@inside(inside, room - 1))
+    :bracket(inside) => :bracket(@inside(inside, room - 1, is_bracket: true))
     :fraction(top, bottom) => :fraction(@inside(top, room - 1), @inside(bottom, room - 1))
     :root(index, inside) => :root(index, @inside(inside, room - 1))
   }
@@ -105,7 +105,7 @@ fn Namer.term(edit self, term: Term, room: Int) -> Term {
   Term { operator: term.operator, base, exponent: @inside(exponent, room - 1) }
 }
 
-fn Namer.inside(edit self, row: Row, room: Int) -> Row {
+fn Namer.inside(edit self, row: Row, room: Int, is_bracket: Bool = false) -> Row {
   claim extends(@parts, old @parts)
   claim if row_names_only(row, 0) and are_in_order(old @parts) { are_in_order(@parts) }
   claim every limit: Size {
@@ -130,6 +130,9 @@ fn Namer.inside(edit self, row: Row, room: Int) -> Row {
 
   // The parts within this one get their numbers first, and so are explained first.
   part = @row(row, @depth)
+
+  // In a bracket, a plain "a over b" opens no group.
+  if is_bracket and is_plain_fraction(part) { return part }
   @parts.push(part)
   row_of(:symbol(:part(@parts.size)))
 }

@@ -24,6 +24,11 @@ pub fn power_word(exponent: [Term]) -> Phrase? {
   if numeral == "2" { :squared } else if numeral == "3" { :cubed } else { none }
 }
 
+// Whether the row is said as a plain "a over b" when it fills a side or a bracket.
+pub fn is_plain_fraction(row: [Term]) -> Bool {
+  lone_base(row) is some(:fraction(top, bottom)) and needs_no_grouping(top, bottom)
+}
+
 // Whether "top over bottom" has just one meaning when nothing stands beside it. "x squared over 2"
 // has, but "1 over x squared" and "2 x over 3" have two.
 pub fn needs_no_grouping(top: [Term], bottom: [Term]) -> Bool {

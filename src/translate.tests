@@ -134,13 +134,62 @@ test "a part within a part is explained first" {
 test "no sentence has more groups open at once than the depth allows" {
   for seed in 0..1000 {
     depth = 1 + seed % 4
-    var open = 0
-    for phrase in wording.split(to_script(samples.formula_from(seed), :full, depth)).phrases {
-      if phrase is :open_bracket | :open_fraction | :open_root(_) | :open_power { open += 1 }
-      if phrase is :close(_) { open -= 1 }
-      expect open <= depth
+    said = wording.split(to_script(samples.formula_from(seed), :full, depth)).phrases
+    expect most_open(said) <= depth
+  }
+}
+
+test "a plain over opens no group, so it needs no name" {
+  expect short("sqrt(sqrt((1/2)^2))")
+    == "square root of square root of open bracket 1 over 2 close bracket squared"
+  expect to_script(notation.parse("2(sqrt(a)/b)"), :short, depth: 1)
+    == "Part 1 means square root of a. The formula reads 2 open bracket part 1 over b."
+}
+
+fn most_open(said: [Phrase]) -> Int {
+  var open = 0, most = 0
+  for phrase in said {
+    if phrase is :open_bracket | :open_fraction | :open_root(_) | :open_power { open += 1 }
+    if phrase is :close(_) { open -= 1 }
+    most = max(most, open)
+  }
+
+  most
+}
+
+// Returns the row with one part in place of its name.
+fn put_back(row: Row, parts: [Row], number: Int) -> Row {
+  if lone_base(row) == :symbol(:part(number)) { return parts[number - 1] }
+  row.map(term => Term {
+    operator: term.operator,
+    base: match term.base {
+      :symbol(symbol) => :symbol(symbol)
+      :bracket(inside) => :bracket(put_back(inside, parts, number))
+      :fraction(top, bottom) =>
+        :fraction(put_back(top, parts, number), put_back(bottom, parts, number))
+      :root(index, inside) => :root(index, put_back(inside, parts, number))
+    },
+    exponent: term.exponent.map(exponent => put_back(exponent, parts, number)),
+  })
+}
+
+test "no part could be said in place of its name without going too deep" {
+  var parts_tried = 0
+  for seed in 0..1000 {
+    depth = 1 + seed % 4
+    named = outline.name_deep_parts(samples.formula_from(seed), depth)
+    rows =
+      named.parts + [named.formula.first] + named.formula.rest.map(comparison => comparison.side)
+    for number in 1..=named.parts.size {
+      parts_tried += 1
+      sentences = rows.map(row => Formula { first: put_back(row, named.parts, number) })
+      expect sentences.any(
+        formula => most_open(speaker.speak(Outline { parts: [], formula })) > depth
+      )
     }
   }
+
+  expect parts_tried > 500
 }
 
 test "the deepest formula that can be typed is spoken" {
