@@ -3,6 +3,7 @@ import ./formula {
   Base, Comparison, Formula, Row, Term, lone_base, max_nesting, room_inside, row_of, row_names_only,
   row_nests_within, term_nests_within, term_names_only,
 }
+import ./groups
 import ./phrases { is_plain_fraction, power_word }
 
 // Part 1 is `parts[0]`. A name stands for the whole inside of a group, so it needs no brackets.
@@ -20,10 +21,12 @@ pub table Misuse | message: Str {
 pub data MisusedPart { number: Int, misuse: Misuse }
 
 type Namer { depth: Depth, parts: List<Row> = [] }
+  claim every part in @parts { groups.row_fits(part, @depth) }
 
 pub fn name_deep_parts(formula: Formula, depth: Depth) -> Outline {
   claim if formula.names_only(0) { stands_for(result, formula) and result.is_in_order() }
   claim if formula.nests_within(max_nesting) { result.is_shallow() }
+  claim result.fits(depth)
 
   var namer = Namer { depth }
   first = namer.row(formula.first, depth)
@@ -52,6 +55,8 @@ fn opens_group(term: Term) -> Bool {
 // `room` is how many more groups may be opened.
 fn Namer.row(edit self, row: Row, room: Int) -> Row {
   claim extends(@parts, old @parts)
+  claim if room > 0 { groups.row_fits(result, room) }
+  claim if not row.any(opens_group) { result == row and @parts == old @parts }
   claim if row_names_only(row, 0) and are_in_order(old @parts) { are_in_order(@parts) }
   claim every limit: Size {
     if row_nests_within(row, limit) { row_nests_within(result, limit) }
@@ -82,6 +87,8 @@ fn Namer.row(edit self, row: Row, room: Int) -> Row {
 
 fn Namer.term(edit self, term: Term, room: Int) -> Term {
   claim extends(@parts, old @parts)
+  claim if room > 0 { groups.term_fits(result, room) }
+  claim if not opens_group(term) { result == term and @parts == old @parts }
   claim if term_names_only(term, 0) and are_in_order(old @parts) { are_in_order(@parts) }
   claim every limit: Size {
     if term_nests_within(term, limit) { term_nests_within(result, limit) }
@@ -107,6 +114,8 @@ fn Namer.term(edit self, term: Term, room: Int) -> Term {
 
 fn Namer.inside(edit self, row: Row, room: Int, is_bracket: Bool = false) -> Row {
   claim extends(@parts, old @parts)
+  claim groups.row_fits(result, room) or (is_bracket and is_plain_fraction(result))
+  claim if not row.any(opens_group) { result == row and @parts == old @parts }
   claim if row_names_only(row, 0) and are_in_order(old @parts) { are_in_order(@parts) }
   claim every limit: Size {
     if row_nests_within(row, limit) { row_nests_within(result, limit) }
@@ -213,6 +222,12 @@ fn fill_inside(row: Row, explained: [Row], room: Size) -> Row {
 // Each part names only the ones before it, and the formula names only parts that there are.
 pub spec fn Outline.is_in_order(self) -> Bool {
   are_in_order(@parts) and @formula.names_only(@parts.size)
+}
+
+// No sentence has more than `depth` groups open at once.
+pub spec fn Outline.fits(self, depth: Int) -> Bool {
+  groups.formula_fits(@formula, depth)
+    and every part in @parts { groups.enclosed_fits(part, depth) }
 }
 
 // No sentence is nested more deeply than the reader allows.

@@ -1,8 +1,9 @@
 // Joins the steps that lead from a formula to the text of its script, and back.
-part proofs/hearing, proofs/order
+part proofs/hearing, proofs/open_groups, proofs/order
 
 import ./formula { Base, Comparison, Formula, Row, Term, lone_base, max_nesting }
 import ./grammar
+import ./groups { stays_within }
 import ./mistake { Mistake }
 import ./outline { Depth, Outline }
 import ./phrases { Group, Phrase, needs_no_grouping, power_word }
@@ -45,12 +46,14 @@ fn to_phrases(formula: Formula, form: Form, depth: Depth) -> List<Phrase> {
   claim any named: Outline {
     result == in_form(form, speaker.full_form(named))
       and grammar.is_heard_as(named, result)
+      and stays_within(speaker.full_form(named), depth)
       and if formula.names_only(0) { outline.stands_for(named, formula) }
       and if formula.nests_within(max_nesting) { named.is_shallow() }
   }
 
   named = outline.name_deep_parts(formula, depth)
   proof outline_is_heard(form, named)
+  proof sentences_stay_within(named, 0, depth)
   full = speaker.speak(named)
   prove if formula.names_only(0) {
     explains_before_use(full, 0) and explains_before_use(shortening.short_form(full), 0)
