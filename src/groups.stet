@@ -47,3 +47,38 @@ pub spec fn base_fits(base: Base, room: Int) -> Bool {
     :root(_, inside) => room >= 1 and row_fits(inside, room - 1)
   }
 }
+
+// ## Whether each name in a piece is needed
+// A name is needed if no more groups may be opened where it stands, and its part would open one.
+
+pub spec fn formula_needs_its_names(formula: Formula, room: Int, parts: [Row]) -> Bool {
+  row_needs_its_names(formula.first, room, parts)
+    and every comparison in formula.rest { row_needs_its_names(comparison.side, room, parts) }
+}
+
+pub spec fn row_needs_its_names(row: [Term], room: Int, parts: [Row]) -> Bool {
+  every term in row { term_needs_its_names(term, room, parts) }
+}
+
+pub spec fn term_needs_its_names(term: Term, room: Int, parts: [Row]) -> Bool {
+  in_base = match term.base {
+    :symbol(symbol) => symbol is not :part(_)
+    :bracket(inside) => inside_needs_its_names(inside, room - 1, parts, true)
+    :fraction(top, bottom) => {
+      inside_needs_its_names(top, room - 1, parts, false)
+        and inside_needs_its_names(bottom, room - 1, parts, false)
+    }
+    :root(_, inside) => inside_needs_its_names(inside, room - 1, parts, false)
+  }
+
+  in_base
+    and if term.exponent is some(exponent) {
+      inside_needs_its_names(exponent, room - 1, parts, false)
+    }
+}
+
+pub spec fn inside_needs_its_names(row: [Term], room: Int, parts: [Row], is_bracket: Bool) -> Bool {
+  some(:symbol(:part(number))) = lone_base(row) else return row_needs_its_names(row, room, parts)
+  if room > 0 or not (1 <= number <= parts.size) { return false }
+  not if is_bracket { enclosed_fits(parts[number - 1], 0) } else { row_fits(parts[number - 1], 0) }
+}

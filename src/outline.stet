@@ -27,6 +27,7 @@ pub fn name_deep_parts(formula: Formula, depth: Depth) -> Outline {
   claim if formula.names_only(0) { stands_for(result, formula) and result.is_in_order() }
   claim if formula.nests_within(max_nesting) { result.is_shallow() }
   claim result.fits(depth)
+  claim if formula.names_only(0) { result.needs_its_names(depth) }
 
   var namer = Namer { depth }
   first = namer.row(formula.first, depth)
@@ -39,6 +40,14 @@ pub fn name_deep_parts(formula: Formula, depth: Depth) -> Outline {
           and row_names_only(first, later.size)
           and (every done in rest { row_names_only(done.side, later.size) })
           and every i in 0..at { comparison_outlined_as(formula.rest[i], rest[i], later) }
+      }
+    }
+
+    invariant every later: List<Row> {
+      if formula.names_only(0) and extends(later, namer.parts) {
+        groups.row_needs_its_names(first, depth, later)
+          and (every done in rest { groups.row_needs_its_names(done.side, depth, later) })
+          and parts_need_names(later, 0, namer.parts.size, depth)
       }
     }
 
@@ -56,6 +65,7 @@ fn opens_group(term: Term) -> Bool {
 fn Namer.row(edit self, row: Row, room: Int) -> Row {
   claim extends(@parts, old @parts)
   claim if room > 0 { groups.row_fits(result, room) }
+  claim if row.any(opens_group) { not groups.row_fits(result, 0) }
   claim if not row.any(opens_group) { result == row and @parts == old @parts }
   claim if row_names_only(row, 0) and are_in_order(old @parts) { are_in_order(@parts) }
   claim every limit: Size {
@@ -65,7 +75,10 @@ fn Namer.row(edit self, row: Row, room: Int) -> Row {
   claim if row_nests_within(row, max_nesting) and are_shallow(old @parts) { are_shallow(@parts) }
   claim every later: List<Row> {
     if row_names_only(row, 0) and extends(later, @parts) {
-      row_outlined_as(row, result, later) and row_names_only(result, later.size)
+      row_outlined_as(row, result, later)
+        and row_names_only(result, later.size)
+        and groups.row_needs_its_names(result, room, later)
+        and parts_need_names(later, old @parts.size, @parts.size, @depth)
     }
   }
 
@@ -76,6 +89,8 @@ fn Namer.row(edit self, row: Row, room: Int) -> Row {
       if row_names_only(row, 0) and extends(later, @parts) {
         every i in 0..at { term_outlined_as(row[i], terms[i], later) }
           and row_names_only(terms, later.size)
+          and groups.row_needs_its_names(terms, room, later)
+          and parts_need_names(later, old @parts.size, @parts.size, @depth)
       }
     }
 
@@ -88,6 +103,7 @@ fn Namer.row(edit self, row: Row, room: Int) -> Row {
 fn Namer.term(edit self, term: Term, room: Int) -> Term {
   claim extends(@parts, old @parts)
   claim if room > 0 { groups.term_fits(result, room) }
+  claim if opens_group(term) { not groups.term_fits(result, 0) }
   claim if not opens_group(term) { result == term and @parts == old @parts }
   claim if term_names_only(term, 0) and are_in_order(old @parts) { are_in_order(@parts) }
   claim every limit: Size {
@@ -97,7 +113,10 @@ fn Namer.term(edit self, term: Term, room: Int) -> Term {
   claim if term_nests_within(term, max_nesting) and are_shallow(old @parts) { are_shallow(@parts) }
   claim every later: List<Row> {
     if term_names_only(term, 0) and extends(later, @parts) {
-      term_outlined_as(term, result, later) and term_names_only(result, later.size)
+      term_outlined_as(term, result, later)
+        and term_names_only(result, later.size)
+        and groups.term_needs_its_names(result, room, later)
+        and parts_need_names(later, old @parts.size, @parts.size, @depth)
     }
   }
 
@@ -114,6 +133,7 @@ fn Namer.term(edit self, term: Term, room: Int) -> Term {
 
 fn Namer.inside(edit self, row: Row, room: Int, is_bracket: Bool = false) -> Row {
   claim extends(@parts, old @parts)
+  claim if power_word(row) is none { power_word(result) is none }
   claim groups.row_fits(result, room) or (is_bracket and is_plain_fraction(result))
   claim if not row.any(opens_group) { result == row and @parts == old @parts }
   claim if row_names_only(row, 0) and are_in_order(old @parts) { are_in_order(@parts) }
@@ -127,7 +147,10 @@ fn Namer.inside(edit self, row: Row, room: Int, is_bracket: Bool = false) -> Row
 
   claim every later: List<Row> {
     if row_names_only(row, 0) and extends(later, @parts) {
-      inside_outlined_as(row, result, later) and row_names_only(result, later.size)
+      inside_outlined_as(row, result, later)
+        and row_names_only(result, later.size)
+        and groups.inside_needs_its_names(result, room, later, is_bracket)
+        and parts_need_names(later, old @parts.size, @parts.size, @depth)
     }
   }
 
@@ -228,6 +251,18 @@ pub spec fn Outline.is_in_order(self) -> Bool {
 pub spec fn Outline.fits(self, depth: Int) -> Bool {
   groups.formula_fits(@formula, depth)
     and every part in @parts { groups.enclosed_fits(part, depth) }
+}
+
+// No part could be said in place of its name without opening more than `depth` groups.
+pub spec fn Outline.needs_its_names(self, depth: Int) -> Bool {
+  groups.formula_needs_its_names(@formula, depth, @parts)
+    and parts_need_names(@parts, 0, @parts.size, depth)
+}
+
+spec fn parts_need_names(parts: [Row], from: Int, to: Int, depth: Int) -> Bool {
+  every i, part in parts {
+    if from <= i < to { groups.row_needs_its_names(part, depth, parts) }
+  }
 }
 
 // No sentence is nested more deeply than the reader allows.

@@ -47,7 +47,9 @@ fn to_phrases(formula: Formula, form: Form, depth: Depth) -> List<Phrase> {
     result == in_form(form, speaker.full_form(named))
       and grammar.is_heard_as(named, result)
       and stays_within(speaker.full_form(named), depth)
-      and if formula.names_only(0) { outline.stands_for(named, formula) }
+      and if formula.names_only(0) {
+        outline.stands_for(named, formula) and named.needs_its_names(depth)
+      }
       and if formula.nests_within(max_nesting) { named.is_shallow() }
   }
 
