@@ -27,7 +27,9 @@ pub fn name_deep_parts(formula: Formula, depth: Depth) -> Outline {
   claim if formula.names_only(0) { stands_for(result, formula) and result.is_in_order() }
   claim if formula.nests_within(max_nesting) { result.is_shallow() }
   claim result.fits(depth)
-  claim if formula.names_only(0) { result.needs_its_names(depth) }
+  claim if formula.names_only(0) {
+    result.needs_its_names(depth) and result.uses_each_part_once()
+  }
 
   var namer = Namer { depth }
   first = namer.row(formula.first, depth)
@@ -48,6 +50,12 @@ pub fn name_deep_parts(formula: Formula, depth: Depth) -> Outline {
         groups.row_needs_its_names(first, depth, later)
           and (every done in rest { groups.row_needs_its_names(done.side, depth, later) })
           and parts_need_names(later, 0, namer.parts.size, depth)
+      }
+    }
+
+    invariant every number: Int {
+      if formula.names_only(0) {
+        row_uses(first, number) + comparisons_uses(rest, number) == uses_owed(namer.parts, number)
       }
     }
 
@@ -73,6 +81,12 @@ fn Namer.row(edit self, row: Row, room: Int) -> Row {
   }
 
   claim if row_nests_within(row, max_nesting) and are_shallow(old @parts) { are_shallow(@parts) }
+  claim every number: Int {
+    if row_names_only(row, 0) {
+      row_uses(result, number) == uses_owed(@parts, number) - uses_owed(old @parts, number)
+    }
+  }
+
   claim every later: List<Row> {
     if row_names_only(row, 0) and extends(later, @parts) {
       row_outlined_as(row, result, later)
@@ -85,6 +99,12 @@ fn Namer.row(edit self, row: Row, room: Int) -> Row {
   var terms = List<Term>()
   for at, term in row {
     invariant terms.size == at and extends(@parts, old @parts)
+    invariant every number: Int {
+      if row_names_only(row, 0) {
+        row_uses(terms, number) == uses_owed(@parts, number) - uses_owed(old @parts, number)
+      }
+    }
+
     invariant every later: List<Row> {
       if row_names_only(row, 0) and extends(later, @parts) {
         every i in 0..at { term_outlined_as(row[i], terms[i], later) }
@@ -111,6 +131,12 @@ fn Namer.term(edit self, term: Term, room: Int) -> Term {
   }
 
   claim if term_nests_within(term, max_nesting) and are_shallow(old @parts) { are_shallow(@parts) }
+  claim every number: Int {
+    if term_names_only(term, 0) {
+      term_uses(result, number) == uses_owed(@parts, number) - uses_owed(old @parts, number)
+    }
+  }
+
   claim every later: List<Row> {
     if term_names_only(term, 0) and extends(later, @parts) {
       term_outlined_as(term, result, later)
@@ -143,6 +169,12 @@ fn Namer.inside(edit self, row: Row, room: Int, is_bracket: Bool = false) -> Row
 
   claim if row_nests_within(row, max_nesting - 1) and are_shallow(old @parts) {
     are_shallow(@parts)
+  }
+
+  claim every number: Int {
+    if row_names_only(row, 0) {
+      row_uses(result, number) == uses_owed(@parts, number) - uses_owed(old @parts, number)
+    }
   }
 
   claim every later: List<Row> {
@@ -276,6 +308,43 @@ pub spec fn are_shallow(parts: [Row]) -> Bool {
 
 spec fn are_in_order(parts: [Row]) -> Bool {
   every i, part in parts { row_names_only(part, i) }
+}
+
+pub spec fn Outline.uses_each_part_once(self) -> Bool {
+  every number in 1..=@parts.size {
+    parts_uses(@parts, number)
+        + row_uses(@formula.first, number)
+        + comparisons_uses(@formula.rest, number)
+      == 1
+  }
+}
+
+// This is 1 for a part that has been named, until another part uses it.
+spec fn uses_owed(parts: [Row], number: Int) -> Int {
+  Int(1 <= number <= parts.size) - parts_uses(parts, number)
+}
+
+pub spec fn parts_uses(parts: [Row], number: Int) -> Int {
+  parts.sum(part => row_uses(part, number))
+}
+
+pub spec fn comparisons_uses(comparisons: [Comparison], number: Int) -> Int {
+  comparisons.sum(comparison => row_uses(comparison.side, number))
+}
+
+pub spec fn row_uses(row: [Term], number: Int) -> Int { row.sum(term => term_uses(term, number)) }
+
+pub spec fn term_uses(term: Term, number: Int) -> Int {
+  base_uses(term.base, number)
+    + if term.exponent is some(exponent) { row_uses(exponent, number) } else { 0 }
+}
+
+pub spec fn base_uses(base: Base, number: Int) -> Int {
+  match base {
+    :symbol(symbol) => Int(symbol is :part(used) and used == number)
+    :bracket(inside) | :root(_, inside) => row_uses(inside, number)
+    :fraction(top, bottom) => row_uses(top, number) + row_uses(bottom, number)
+  }
 }
 
 pub spec fn stands_for(outline: Outline, original: Formula) -> Bool {

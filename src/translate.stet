@@ -1,5 +1,5 @@
 // Joins the steps that lead from a formula to the text of its script, and back.
-part proofs/hearing, proofs/open_groups, proofs/order
+part proofs/hearing, proofs/open_groups, proofs/order, proofs/uses
 
 import ./formula { Base, Comparison, Formula, Row, Term, lone_base, max_nesting }
 import ./grammar
@@ -24,8 +24,15 @@ spec fn explains_before_use(said: [Phrase], begun: Int) -> Bool {
   first = said.first() else return true
   match first {
     :part_means(number) => number == begun + 1 and explains_before_use(said[1..], begun + 1)
-    :formula_reads => explains_before_use(said[1..], begun + 1)
+    :formula_reads => fit_in_sentence(said[1..], begun + 1)
     else => is_explained(first, begun) and explains_before_use(said[1..], begun)
+  }
+}
+
+// Whether these phrases can follow `begun` sentence openings, and begin no sentence themselves.
+spec fn fit_in_sentence(said: [Phrase], begun: Int) -> Bool {
+  every phrase in said {
+    phrase is not :part_means(_) | :formula_reads and is_explained(phrase, begun)
   }
 }
 
@@ -37,12 +44,29 @@ spec fn is_explained(phrase: Phrase, begun: Int) -> Bool {
   }
 }
 
+spec fn uses_each_part_once(said: [Phrase]) -> Bool {
+  every number: Int {
+    if explains(said, number) { uses(said, number) == 1 }
+  }
+}
+
+spec fn explains(said: [Phrase], number: Int) -> Bool {
+  any phrase in said { phrase is :part_means(explained) and explained == number }
+}
+
+spec fn uses(said: [Phrase], number: Int) -> Int {
+  said.count(phrase => phrase is :symbol(:part(used)) and used == number)
+}
+
 spec fn in_form(form: Form, full: [Phrase]) -> [Phrase] {
   if form is :short { shortening.short_form(full) } else { full }
 }
 
 fn to_phrases(formula: Formula, form: Form, depth: Depth) -> List<Phrase> {
-  claim if formula.names_only(0) { explains_before_use(result, 0) }
+  claim if formula.names_only(0) {
+    explains_before_use(result, 0) and uses_each_part_once(result)
+  }
+
   claim any named: Outline {
     result == in_form(form, speaker.full_form(named))
       and grammar.is_heard_as(named, result)
@@ -62,6 +86,14 @@ fn to_phrases(formula: Formula, form: Form, depth: Depth) -> List<Phrase> {
   } by {
     sentences_are_in_order(named, 0)
     shortening_keeps_order(full, 0)
+  }
+
+  prove every number: Int {
+    if formula.names_only(0) and explains(in_form(form, full), number) {
+      uses(in_form(form, full), number) == 1
+    }
+  } by {
+    part_is_used_once(form, named, number)
   }
 
   if form is :short { shortening.shorten(full) } else { full }
@@ -112,8 +144,17 @@ pub fn from_script(script: Str) -> Formula fails Mistake {
 // An unused part would be lost without a word, and parts that each used the last one twice could
 // make a few lines stand for a formula too large for any memory.
 fn check_parts_used_once(transcript: wording.Transcript) {
-  var uses = Map<Int, Int>(), explained = 0, current = 0
+  spec said = transcript.phrases
+  claim if explains_before_use(said, 0) and uses_each_part_once(said) { succeeds }
+
+  var counts = Map<Int, Int>(), explained = 0, current = 0
   for at, phrase in transcript.phrases {
+    invariant every number: Int { (counts.get(number) else 0) == uses(said[..at], number) }
+    invariant if explains_before_use(said, 0) {
+      (explains_before_use(said[at..], current) and explained >= current - 1)
+        or fit_in_sentence(said[at..], explained + 1)
+    }
+
     if phrase is :part_means(_) | :formula_reads { explained = current }
     if phrase is :part_means(next) { current = next }
     :symbol(:part(number)) = phrase else continue
@@ -123,11 +164,11 @@ fn check_parts_used_once(transcript: wording.Transcript) {
       fail part_mistake(transcript.offsets[at], number, :unexplained)
     }
 
-    uses.increment(number)
+    counts.increment(number)
   }
 
   for at, phrase in transcript.phrases {
-    if phrase is :part_means(number) and uses.get(number) != 1 {
+    if phrase is :part_means(number) and counts.get(number) != 1 {
       fail part_mistake(transcript.offsets[at], number, :not_used_once)
     }
   }

@@ -1,13 +1,6 @@
 // Shows that a script explains each part before it uses it.
 part of translate
 
-// Whether these phrases can follow `begun` sentence openings, and begin no sentence themselves.
-spec fn fit_in_sentence(said: [Phrase], begun: Int) -> Bool {
-  every phrase in said {
-    phrase is not :part_means(_) | :formula_reads and is_explained(phrase, begun)
-  }
-}
-
 proof fn terms_fit(terms: [Term], begun: Int) {
   require formula.row_names_only(terms, max(begun - 1, 0))
   claim fit_in_sentence(speaker.terms_phrases(terms), begun)
@@ -94,7 +87,17 @@ proof fn shortening_keeps_order(full: [Phrase], begun: Int) {
   claim explains_before_use(shortening.short_form(full), begun)
 
   if full.size > 0 {
-    spec next = if full[0] is :part_means(_) | :formula_reads { begun + 1 } else { begun }
-    shortening_keeps_order(full[1..], next)
+    match full[0] {
+      :part_means(_) => shortening_keeps_order(full[1..], begun + 1)
+      :formula_reads => shortening_keeps_sentence(full[1..], begun + 1)
+      else => shortening_keeps_order(full[1..], begun)
+    }
   }
+}
+
+proof fn shortening_keeps_sentence(full: [Phrase], begun: Int) {
+  require fit_in_sentence(full, begun)
+  claim fit_in_sentence(shortening.short_form(full), begun)
+
+  if full.size > 0 { shortening_keeps_sentence(full[1..], begun) }
 }
