@@ -27,21 +27,21 @@ pub type Letter = Char where it is 'a'..='z' | 'A'..='Z'
 pub type Symbol = number(Numeral) | letter(Letter) | greek(Greek) | part(Int)
 
 // A sign is an operator that may also begin a row, as in -x.
-pub table Operator | typed: Str | spoken: Str     | is_sign: Bool {
-  plus             | "+"        | "plus"          | true
-  minus            | "-"        | "minus"         | true
-  plus_or_minus    | "+/-"      | "plus or minus" | true
-  times            | "*"        | "times"         | false
-  divided_by       | "div"      | "divided by"    | false
+pub table Operator | typed: Str | is_sign: Bool {
+  plus             | "+"        | true
+  minus            | "-"        | true
+  plus_or_minus    | "+/-"      | true
+  times            | "*"        | false
+  divided_by       | "div"      | false
 }
 
-pub table Relation | typed: Str | spoken: Str {
-  equal            | "="        | "equals"
-  unequal          | "!="       | "is not equal to"
-  less             | "<"        | "is less than"
-  at_most          | "<="       | "is less than or equal to"
-  greater          | ">"        | "is greater than"
-  at_least         | ">="       | "is greater than or equal to"
+pub table Relation | typed: Str {
+  equal            | "="
+  unequal          | "!="
+  less             | "<"
+  at_most          | "<="
+  greater          | ">"
+  at_least         | ">="
 }
 
 pub type Base =

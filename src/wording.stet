@@ -1,7 +1,6 @@
 // The English words for each phrase. A group ends with "close" and not "end", since "end fraction"
 // sounds like "n fraction", and a root's index is not an ordinal, since "20 fourth root" sounds
 // like "twenty-fourth root".
-import scan
 import ./formula { Greek, Letter, Numeral, Operator, Relation, Symbol }
 import ./mistake { Mistake }
 import ./phrases { Group, Phrase }
@@ -10,54 +9,71 @@ import ./phrases { Group, Phrase }
 pub fn write(phrases: [Phrase]) -> Text {
   var script = ""
   for phrase in phrases {
-    if not script.is_empty() {
-      script.add(if phrase is :part_means(_) | :formula_reads { ". " } else { " " })
-    }
-
-    script.add(words_for(phrase))
+    if not script.is_empty() and phrase is :part_means(_) | :formula_reads { script.add(".") }
+    for word in words_for(phrase) { add_word(edit script, word) }
   }
 
   if phrases.has(:formula_reads) { script.add(".") }
   script
 }
 
-fn words_for(phrase: Phrase) -> Text {
+fn add_word(edit script: Text, word: Str) {
+  if not script.is_empty() { script.add(" ") }
+  script.add(word)
+}
+
+fn words_for(phrase: Phrase) -> List<Text> {
   match phrase {
     :symbol(symbol) => symbol_words(symbol)
-    :operator(operator) => operator.spoken
-    :relation(relation) => relation.spoken
-    :squared => "squared"
-    :cubed => "cubed"
-    :open_bracket => "open bracket"
-    :open_fraction => "fraction"
-    :open_root(:number("2")) => "square root of"
-    :open_root(:number("3")) => "cube root of"
-    :open_root(index) => "root with index {symbol_words(index)} of"
-    :open_power => "to the power"
-    :over => "over"
-    :close(group) => "close {group.name}"
-    :part_means(number) => "Part {number} means"
-    :formula_reads => "The formula reads"
+    :operator(:plus) => ["plus"]
+    :operator(:minus) => ["minus"]
+    :operator(:plus_or_minus) => ["plus", "or", "minus"]
+    :operator(:times) => ["times"]
+    :operator(:divided_by) => ["divided", "by"]
+    :relation(:equal) => ["equals"]
+    :relation(:unequal) => ["is", "not", "equal", "to"]
+    :relation(:less) => ["is", "less", "than"]
+    :relation(:at_most) => ["is", "less", "than", "or", "equal", "to"]
+    :relation(:greater) => ["is", "greater", "than"]
+    :relation(:at_least) => ["is", "greater", "than", "or", "equal", "to"]
+    :squared => ["squared"]
+    :cubed => ["cubed"]
+    :open_bracket => ["open", "bracket"]
+    :open_fraction => ["fraction"]
+    :open_root(:number("2")) => ["square", "root", "of"]
+    :open_root(:number("3")) => ["cube", "root", "of"]
+    :open_root(index) => {
+      var words: List<Text> = ["root", "with", "index"]
+      words.append(symbol_words(index))
+      words.push("of")
+      words
+    }
+    :open_power => ["to", "the", "power"]
+    :over => ["over"]
+    :close(group) => ["close", group.name]
+    :part_means(number) => ["Part", "{number}", "means"]
+    :formula_reads => ["The", "formula", "reads"]
   }
 }
 
-fn symbol_words(symbol: Symbol) -> Text {
+fn symbol_words(symbol: Symbol) -> List<Text> {
   match symbol {
-    :number(numeral) => numeral
-    :letter(letter) => if letter is 'A'..='Z' { "capital {letter}" } else { "{letter}" }
-    :greek(greek) => greek.name
-    :part(number) => "part {number}"
+    :number(numeral) => [numeral]
+    :letter(letter) => if letter is 'A'..='Z' { ["capital", "{letter}"] } else { ["{letter}"] }
+    :greek(greek) => [greek.name]
+    :part(number) => ["part", "{number}"]
   }
 }
 
 // The phrases of a script, and the offset in its text at which each begins.
 pub data Transcript { phrases: List<Phrase>, offsets: List<Size> }
 
-// Longer wordings come first, so that "plus or minus" is not taken for "plus".
-const fixed_wordings: List<(Text, Phrase)> =
-  fixed_phrases().map(phrase => (words_for(phrase), phrase)).sorted_by(((words, _)) => -words.size)
+data Wording { phrase: Phrase, words: List<Text> }
 
-const spaces = ascii_set(" \t")
+// Longer wordings come first, so that "plus or minus" is not taken for "plus".
+const fixed_wordings: List<Wording> = fixed_phrases()
+  .map(phrase => Wording { phrase, words: words_for(phrase) })
+  .sorted_by(wording => -wording.words.size)
 
 fn fixed_phrases() -> List<Phrase> {
   var all: List<Phrase> = [:squared, :cubed, :over, :open_bracket, :open_fraction, :open_power]
@@ -70,69 +86,97 @@ fn fixed_phrases() -> List<Phrase> {
   all
 }
 
+// Where a word stands in its script.
+data Span { start: Size, end: Size }
+
+// `rest` is the words that have not been read, without their full stops.
+type Cursor { script: Str, spans: [Span], rest: [Str] }
+
 pub fn split(script: Str) -> Transcript {
-  var input = scan.new(script), transcript = Transcript { phrases: [], offsets: [] }
-  while input.skip_to_token() is not none {
-    transcript.offsets.push(input.offset())
-    transcript.phrases.push(next_phrase(edit input))
+  words = script.words().list().map(word => word.trim_suffix("."))
+  spans = word_spans(script)
+  var input = Cursor { script, spans, rest: words }
+  var transcript = Transcript { phrases: [], offsets: [] }
+  while not input.rest.is_empty() {
+    transcript.offsets.push(input.next_start())
+    transcript.phrases.push(input.phrase())
   }
 
   transcript
 }
 
-fn next_word(edit input: scan.Scanner) -> Str {
-  input.skip_while(spaces)
-  input.eat_until_one_of(spaces).trim_suffix(".")
-}
-
-// Consumes all of the words, or none of them.
-fn eat_words(edit input: scan.Scanner, words: Str) -> Bool {
-  var ahead = input
-  for word in words.words() {
-    if next_word(edit ahead) != word { return false }
+fn word_spans(script: Str) -> List<Span> {
+  var spans = List<Span>(), end = 0
+  for word in script.words() {
+    start = script.size - script[end..].trim_start().size
+    end = start + word.size
+    spans.push(Span { start, end })
   }
 
-  input = ahead
+  spans
+}
+
+fn Cursor.next_start(self) -> Size {
+  @spans.get(@spans.size - @rest.size)?.start else @script.size
+}
+
+fn Cursor.last_end(self) -> Size { @spans[@spans.size - @rest.size - 1].end }
+
+// Returns "" at the end of the script.
+fn Cursor.word(edit self) -> Str {
+  word = @rest.first() else return ""
+  @rest = @rest[1..]
+  word
+}
+
+fn Cursor.eat(edit self, word: Str) -> Bool {
+  if @rest.first() != word { return false }
+  @rest = @rest[1..]
   true
 }
 
-fn next_phrase(edit input: scan.Scanner) -> Phrase {
-  for (words, phrase) in fixed_wordings {
-    if eat_words(edit input, words) { return phrase }
+fn begins_with(words: [Str], wanted: [Text]) -> Bool {
+  wanted.size <= words.size and every at, word in wanted { words[at] == word }
+}
+
+fn Cursor.phrase(edit self) -> Phrase {
+  if fixed_wordings.first_where(wording => begins_with(@rest, wording.words)) is some(wording) {
+    @rest = @rest[wording.words.size..]
+    return wording.phrase
   }
 
-  if eat_words(edit input, "root with index") {
-    index = next_symbol(edit input)
-    require_word(edit input, "of")
+  if @rest is ["root", "with", "index", ..] {
+    @rest = @rest[3..]
+    index = @symbol()
+    @require_word("of")
     return :open_root(index)
   }
 
-  if eat_words(edit input, "Part") {
-    number = next_part_number(edit input)
-    require_word(edit input, "means")
+  if @eat("Part") {
+    number = @part_number()
+    @require_word("means")
     return :part_means(number)
   }
 
-  if eat_words(edit input, "part") { return :symbol(:part(next_part_number(edit input))) }
-  :symbol(next_symbol(edit input))
+  if @eat("part") { return :symbol(:part(@part_number())) }
+  :symbol(@symbol())
 }
 
-fn require_word(edit input: scan.Scanner, word: Str) {
-  if not eat_words(edit input, word) {
-    fail Mistake { offset: input.offset(), message: "expected \"{word}\"" }
+fn Cursor.require_word(edit self, word: Str) {
+  if not @eat(word) {
+    fail Mistake { offset: @last_end(), message: "expected \"{word}\"" }
   }
 }
 
-fn next_part_number(edit input: scan.Scanner) -> Int {
-  offset = input.offset()
-  next_word(edit input).to_int() else fail Mistake { offset, message: "expected a part's number" }
+fn Cursor.part_number(edit self) -> Int {
+  offset = @last_end()
+  @word().to_int() else fail Mistake { offset, message: "expected a part's number" }
 }
 
-fn next_symbol(edit input: scan.Scanner) -> Symbol {
-  input.skip_while(spaces)
-  offset = input.offset()
-  is_capital = eat_words(edit input, "capital")
-  word = next_word(edit input)
+fn Cursor.symbol(edit self) -> Symbol {
+  offset = @next_start()
+  is_capital = @eat("capital")
+  word = @word()
   if word.size == 1 and Letter.of(Char(word[0])) is some(letter) {
     if is_capital == (letter is 'A'..='Z') { return :letter(letter) }
   } else if not is_capital {
@@ -140,5 +184,7 @@ fn next_symbol(edit input: scan.Scanner) -> Symbol {
     if Greek.from_name(word) is some(greek) { return :greek(greek) }
   }
 
-  fail Mistake { offset, message: "\"{input.text_since(offset)}\" is not a phrase of a script" }
+  // Nothing was read if the script had already ended.
+  text = @script[offset..max(offset, @last_end())]
+  fail Mistake { offset, message: "\"{text}\" is not a phrase of a script" }
 }
