@@ -1,28 +1,55 @@
 // The English words for each phrase. A group ends with "close" and not "end", since "end fraction"
 // sounds like "n fraction", and a root's index is not an ordinal, since "20 fourth root" sounds
 // like "twenty-fourth root".
+part proofs/words
+
 import ./formula { Greek, Letter, Numeral, Operator, Relation, Symbol }
 import ./mistake { Mistake }
 import ./phrases { Group, Phrase }
 
 // Full stops only help the person who reads a script aloud. Its meaning never depends on a pause.
 pub fn write(phrases: [Phrase]) -> Text {
+  claim words_in(result) == all_words(phrases)
+
   var script = ""
-  for phrase in phrases {
-    if not script.is_empty() and phrase is :part_means(_) | :formula_reads { script.add(".") }
-    for word in words_for(phrase) { add_word(edit script, word) }
+  for at, phrase in phrases {
+    invariant words_in(script) == all_words(phrases[..at])
+    invariant if at == 0 { script.size == 0 } else { ends_in_word(script) }
+
+    if at > 0 and phrase is :part_means(_) | :formula_reads { add_stop(edit script) }
+    add_words(edit script, words_for(phrase))
   }
 
-  if phrases.has(:formula_reads) { script.add(".") }
+  if phrases.has(:formula_reads) { add_stop(edit script) }
   script
 }
 
-fn add_word(edit script: Text, word: Str) {
-  if not script.is_empty() { script.add(" ") }
-  script.add(word)
+fn add_stop(edit script: Text) {
+  proved require ends_in_word(script)
+  claim words_in(script) == words_in(old script)
+
+  proof stop_is_ignored(script)
+  script.add(".")
+}
+
+fn add_words(edit script: Text, words: [Text]) {
+  proved require words.size > 0, every word in words { is_word(word) }
+  claim words_in(script) == words_in(old script) + words and ends_in_word(script)
+
+  for at, word in words {
+    invariant words_in(script) == words_in(old script) + words[..at]
+    invariant at == 0 or ends_in_word(script)
+
+    proof word_is_added(script, word)
+    if not script.is_empty() { script.add(" ") }
+    script.add(word)
+  }
 }
 
 fn words_for(phrase: Phrase) -> List<Text> {
+  claim never panics
+  claim result.size > 0 and every word in result { is_word(word) }
+
   match phrase {
     :symbol(symbol) => symbol_words(symbol)
     :operator(:plus) => ["plus"]
@@ -93,11 +120,35 @@ data Span { start: Size, end: Size }
 type Cursor { script: Str, spans: [Span], rest: [Str] }
 
 pub fn split(script: Str) -> Transcript {
+  claim every expected: List<Phrase> {
+    if spells(script, expected) { succeeds and result.phrases == expected }
+  }
+
   words = script.words().list().map(word => word.trim_suffix("."))
+  prove words == words_in(script)
   spans = word_spans(script)
   var input = Cursor { script, spans, rest: words }
   var transcript = Transcript { phrases: [], offsets: [] }
   while not input.rest.is_empty() {
+    invariant every expected: List<Phrase> {
+      if spells(script, expected) {
+        transcript.phrases.size <= expected.size
+          and transcript.phrases == expected[..transcript.phrases.size]
+          and input.rest == all_words(expected[transcript.phrases.size..])
+      }
+    }
+
+    spec done = transcript.phrases.size
+    prove every expected: List<Phrase> {
+      if spells(script, expected) {
+        done < expected.size
+          and is_next(expected[done], input.rest)
+          and input.rest[phrase_words(expected[done]).size..] == all_words(expected[done + 1..])
+      }
+    } by {
+      if done < expected.size { first_phrase_is_next(expected[done..]) }
+    }
+
     transcript.offsets.push(input.next_start())
     transcript.phrases.push(input.phrase())
   }
@@ -139,8 +190,29 @@ fn begins_with(words: [Str], wanted: [Text]) -> Bool {
   wanted.size <= words.size and every at, word in wanted { words[at] == word }
 }
 
+fn fixed_wording_of(words: [Str]) -> read Wording? {
+  claim if result is some(wording) { wording.words == phrase_words(wording.phrase) }
+  claim every expected: Phrase {
+    if is_next(expected, words) {
+      if is_fixed(expected) {
+        result is some(wording) and wording.phrase == expected
+      } else {
+        result is none
+      }
+    }
+  }
+
+  fixed_wordings.first_where(wording => begins_with(words, wording.words))
+}
+
 fn Cursor.phrase(edit self) -> Phrase {
-  if fixed_wordings.first_where(wording => begins_with(@rest, wording.words)) is some(wording) {
+  claim every expected: Phrase {
+    if is_next(expected, old @rest) and has_words(expected) {
+      succeeds and result == expected and @rest == (old @rest)[phrase_words(expected).size..]
+    }
+  }
+
+  if fixed_wording_of(@rest) is some(wording) {
     @rest = @rest[wording.words.size..]
     return wording.phrase
   }
@@ -174,6 +246,12 @@ fn Cursor.part_number(edit self) -> Int {
 }
 
 fn Cursor.symbol(edit self) -> Symbol {
+  claim every expected: Symbol {
+    if expected is not :part(_) and opens_with(old @rest, symbol_words(expected)) {
+      succeeds and result == expected and @rest == (old @rest)[symbol_words(expected).size..]
+    }
+  }
+
   offset = @next_start()
   is_capital = @eat("capital")
   word = @word()
@@ -187,4 +265,52 @@ fn Cursor.symbol(edit self) -> Symbol {
   // Nothing was read if the script had already ended.
   text = @script[offset..max(offset, @last_end())]
   fail Mistake { offset, message: "\"{text}\" is not a phrase of a script" }
+}
+
+// ## The words of a text and of its phrases, for proofs
+
+pub spec fn words_in(script: [u8]) -> [[u8]] { script.word_list().map(word => without_stop(word)) }
+
+spec fn without_stop(word: [u8]) -> [u8] {
+  if word.size > 0 and word[word.size - 1] == '.' { word[..word.size - 1] } else { word }
+}
+
+pub spec fn all_words(phrases: [Phrase]) -> [[u8]] {
+  phrases.flat_map(phrase => phrase_words(phrase))
+}
+
+spec fn phrase_words(phrase: Phrase) -> [[u8]] { words_for(phrase) }
+
+spec fn is_word(word: [u8]) -> Bool {
+  ends_in_word(word) and every byte in word { not byte.is_space() }
+}
+
+spec fn ends_in_word(text: [u8]) -> Bool {
+  text.last() is some(last) and last != '.' and not last.is_space()
+}
+
+// Whether the script is these phrases' words, with any spacing and full stops.
+pub spec fn spells(script: [u8], phrases: [Phrase]) -> Bool {
+  words_in(script) == all_words(phrases) and every phrase in phrases { has_words(phrase) }
+}
+
+// A root's index is never named.
+pub spec fn has_words(phrase: Phrase) -> Bool { phrase is not :open_root(:part(_)) }
+
+spec fn opens_with(words: [[u8]], first: [[u8]]) -> Bool {
+  first.size <= words.size and every at, word in first { words[at] == word }
+}
+
+// "or" is the only word that can make one phrase into another, and no phrase begins with it.
+spec fn is_next(phrase: Phrase, words: [[u8]]) -> Bool {
+  size = phrase_words(phrase).size
+  opens_with(words, phrase_words(phrase)) and (words.size == size or words[size] != "or")
+}
+
+spec fn is_fixed(phrase: Phrase) -> Bool {
+  match phrase {
+    :open_root(index) => index == :number("2") or index == :number("3")
+    :symbol(_) | :part_means(_) => false
+    else => true
+  }
 }
