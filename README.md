@@ -73,8 +73,8 @@ These are proved of the phrases, for every typed formula, both forms and any dep
   could neither join its group nor be taken as that closing word.
 - A named part is used only after the sentence that explains it has ended.
 
-The proofs cover calls that return, and do not rule out a crash. That the finished *text* reads back
-is checked on every call: the program would stop before it printed a script that did not.
+The proofs cover calls that return, and do not rule out a crash. The finished *text* is proved to read
+back too. It is also checked on every call, and that check is proved to pass.
 
 These are only tested: that the notation is parsed as described above, the English wording, that a
 plain "a over b" is said only where it has one meaning, that no sentence goes deeper than `--depth`,

@@ -188,7 +188,7 @@ pub spec fn base_names_only(base: Base, count: Int) -> Bool {
     :symbol(symbol) => symbol_names_only(symbol, count)
     :bracket(inside) => row_names_only(inside, count)
     :fraction(top, bottom) => row_names_only(top, count) and row_names_only(bottom, count)
-    :root(index, inside) => symbol_names_only(index, count) and row_names_only(inside, count)
+    :root(index, inside) => index is not :part(_) and row_names_only(inside, count)
   }
 }
 

@@ -37,11 +37,7 @@ spec fn fit_in_sentence(said: [Phrase], begun: Int) -> Bool {
 }
 
 spec fn is_explained(phrase: Phrase, begun: Int) -> Bool {
-  if phrase is :symbol(:part(number)) | :open_root(:part(number)) {
-    1 <= number < begun
-  } else {
-    true
-  }
+  if phrase is :symbol(:part(number)) { 1 <= number < begun } else { wording.has_words(phrase) }
 }
 
 spec fn uses_each_part_once(said: [Phrase]) -> Bool {
@@ -101,23 +97,25 @@ fn to_phrases(formula: Formula, form: Form, depth: Depth) -> List<Phrase> {
 
 fn from_phrases(heard: [Phrase]) -> Formula { outline.assemble(reader.read(heard)) }
 
-// The reader hears exactly the formula that was spoken.
-// This function is only here to state that rule.
-pub fn reads_back(formula: Formula, form: Form, depth: Depth) -> Bool {
-  claim if formula.is_typable() { succeeds and result }
-
-  from_phrases(to_phrases(formula, form, depth)) == formula
-}
-
-// Reads the finished text back, so that no fault in any step can reach a recording.
 pub fn to_script(formula: Formula, form: Form, depth: Depth = default_depth) -> Text {
   proved require formula.is_typable()
   claim from_script(result) == formula
+  claim wording.spells(result, to_phrases(formula, form, depth))
 
-  script = wording.write(to_phrases(formula, form, depth))
-  heard = from_script(script) catch mistake { panic("a script is unreadable: {mistake.message}") }
-  if heard != formula { panic("a script reads back as a different formula") }
+  said = to_phrases(formula, form, depth)
+  proof phrases_have_words(said, 0)
+  script = wording.write(said)
+  heard: Formula? = from_script(script) catch _ { none }
+  check_meaning(heard, formula)
   script
+}
+
+// The spec asks for each script to be read back. The caller has to prove that this check passes, so
+// it never stops a worksheet.
+fn check_meaning(heard: Formula?, typed: Formula) {
+  proved require heard == typed
+
+  if heard != typed { panic("a script does not read back as its formula") }
 }
 
 pub fn from_script(script: Str) -> Formula fails Mistake {

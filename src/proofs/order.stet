@@ -101,3 +101,12 @@ proof fn shortening_keeps_sentence(full: [Phrase], begun: Int) {
 
   if full.size > 0 { shortening_keeps_sentence(full[1..], begun) }
 }
+
+proof fn phrases_have_words(said: [Phrase], begun: Int) {
+  require explains_before_use(said, begun)
+  claim every phrase in said { wording.has_words(phrase) }
+
+  if said.size > 0 and said[0] is not :formula_reads {
+    phrases_have_words(said[1..], if said[0] is :part_means(_) { begun + 1 } else { begun })
+  }
+}
