@@ -4,6 +4,7 @@ part proofs/hearing, proofs/open_groups, proofs/order, proofs/uses
 import ./formula { Base, Comparison, Formula, Row, Term, lone_base, max_nesting }
 import ./grammar
 import ./groups { stays_within }
+import ./listener
 import ./mistake { Mistake }
 import ./outline { Depth, Outline }
 import ./phrases { Group, Phrase, needs_no_grouping, power_word }
@@ -66,6 +67,7 @@ fn to_phrases(formula: Formula, form: Form, depth: Depth) -> List<Phrase> {
   claim any named: Outline {
     result == in_form(form, speaker.full_form(named))
       and grammar.is_heard_as(named, result)
+      and listener.is_only_meaning(named, result)
       and stays_within(speaker.full_form(named), depth)
       and if formula.names_only(0) {
         outline.stands_for(named, formula) and named.needs_its_names(depth)
@@ -75,6 +77,7 @@ fn to_phrases(formula: Formula, form: Form, depth: Depth) -> List<Phrase> {
 
   named = outline.name_deep_parts(formula, depth)
   proof outline_is_heard(form, named)
+  proof listener.hears_what_reader_does(named, in_form(form, speaker.full_form(named)))
   proof sentences_stay_within(named, 0, depth)
   full = speaker.speak(named)
   prove if formula.names_only(0) {
