@@ -1,10 +1,13 @@
 // Reads the notation that teachers type. It refuses whatever people read in different ways, such
 // as 1/2x, and says what to type instead.
+must only panic explicitly
+
 import ./formula { Base, Comparison, Formula, Operator, Row, Term, lone_base, max_nesting, row_of }
 import ./mistake { Mistake }
 import ./tokens { Bracket, Function, Kind, Token }
 
 type Parser { tokens: List<Token>, at: Size = 0 }
+  claim @at < @tokens.size and @tokens[@tokens.size - 1].kind is :end
 
 pub fn parse(line: Str) -> Formula fails Mistake {
   claim if succeeds { result.is_typable() }
@@ -21,6 +24,8 @@ pub fn parse(line: Str) -> Formula fails Mistake {
 fn Parser.peek(self) -> Kind { @tokens[@at].kind }
 
 fn Parser.eat(edit self, kind: Kind) -> Bool {
+  proved require kind is not :end
+
   if @peek() != kind { return false }
   @at += 1
   true
@@ -31,6 +36,8 @@ fn Parser.mistake(self, message: Str) -> Mistake {
 }
 
 fn Parser.require_next(edit self, kind: Kind, typed: Str) {
+  proved require kind is not :end
+
   if not @eat(kind) { fail @mistake("expected \"{typed}\"") }
 }
 
@@ -58,6 +65,8 @@ fn Parser.row(edit self) -> Row {
 
   var terms = @product(@sign())
   while @peek() is :operator(operator) {
+    invariant formula.is_row(terms)
+
     @at += 1
     terms.append(@product(operator))
   }
@@ -75,9 +84,16 @@ fn Parser.sign(edit self) -> Operator? {
 // Reads the factors that stand side by side. If a slash follows, they are all its numerator.
 fn Parser.product(edit self, operator: Operator?) -> List<Term> {
   claim if succeeds { formula.row_names_only(result, 0) }
+  claim if succeeds { result.size > 0 and result[0].operator == operator }
+  claim if succeeds {
+    every at in 1..result.size { result[at].can_follow(result[at - 1]) }
+  }
 
   var terms: List<Term> = [@factor()]
   while @is_at_factor() {
+    invariant formula.is_row(terms) and every term in terms { term.operator is none }
+    invariant terms.size == 1 or operator != :divided_by
+
     if @peek() is :symbol(:number(_)) {
       fail @mistake("a number needs an operator before it, as in x*2, x^2 or 2 + 1/2")
     }
@@ -114,7 +130,13 @@ fn Parser.denominator(edit self) -> Row {
 }
 
 fn Parser.factor(edit self) -> Term {
-  claim if succeeds { formula.term_names_only(result, 0) }
+  claim if succeeds {
+    formula.term_names_only(result, 0) and result.operator is none
+  }
+
+  claim if succeeds and result.base is :symbol(:number(_)) {
+    (old self).peek() is :symbol(:number(_))
+  }
 
   base = @base()
   if not @eat(:caret) { return Term { base } }
@@ -132,6 +154,7 @@ fn Parser.factor(edit self) -> Term {
 
 fn Parser.base(edit self) -> Base {
   claim if succeeds { formula.base_names_only(result, 0) }
+  claim if succeeds and result is :symbol(:number(_)) { (old self).peek() is :symbol(:number(_)) }
 
   match @peek() {
     :symbol(symbol) => {
@@ -167,7 +190,9 @@ fn Parser.opening(edit self) -> Bracket {
 fn Parser.closing(edit self, bracket: Bracket) { @require_next(:close(bracket), bracket.closing) }
 
 fn Parser.arguments(edit self, function: Function) -> Base {
-  claim if succeeds { formula.base_names_only(result, 0) }
+  claim if succeeds {
+    formula.base_names_only(result, 0) and result is not :symbol(_)
+  }
 
   match function {
     :sqrt => :root(:number("2"), @row())

@@ -114,13 +114,18 @@ fn Namer.row(edit self, row: Row, room: Int) -> Row {
       }
     }
 
+    invariant every i in 0..at { has_same_place(terms[i], row[i]) }
+
     terms.push(@term(term, room))
   }
 
+  // So the Row's own test cannot stop the program here.
+  prove formula.is_row(terms)
   terms
 }
 
 fn Namer.term(edit self, term: Term, room: Int) -> Term {
+  claim has_same_place(result, term)
   claim extends(@parts, old @parts)
   claim if room > 0 { groups.term_fits(result, room) }
   claim if opens_group(term) { not groups.term_fits(result, 0) }
@@ -233,13 +238,18 @@ fn fill_row(row: Row, explained: [Row], room: Size) -> Row {
       }
     }
 
+    invariant terms.size == at and every i in 0..at { has_same_place(terms[i], row[i]) }
+
     terms.push(fill_term(term, explained, room))
   }
 
+  // So the Row's own test cannot stop the program here.
+  prove formula.is_row(terms)
   terms
 }
 
 fn fill_term(term: Term, explained: [Row], room: Size) -> Term {
+  claim if succeeds { has_same_place(result, term) }
   claim every original: Term {
     if term_outlined_as(original, term, explained) and term_nests_within(original, room) {
       succeeds and result == original
@@ -401,6 +411,12 @@ spec fn inside_outlined_as(original: Row, named: Row, parts: [Row]) -> Bool {
   } else {
     row_outlined_as(original, named, parts)
   }
+}
+
+// Whether two terms can stand in the same places of a row.
+spec fn has_same_place(one: Term, other: Term) -> Bool {
+  one.operator == other.operator
+    and (one.base is :symbol(:number(_))) == (other.base is :symbol(:number(_)))
 }
 
 // A piece keeps its meaning as more parts are named, so the Namer claims it for every longer list.

@@ -1,5 +1,7 @@
 // Hears a script's phrases as a careful listener would. It takes as many words as it can into each
 // group, and refuses to guess.
+must only panic explicitly
+
 import ./formula {
   Base, Comparison, Formula, Operator, Row, Term, max_nesting, room_inside, row_of,
   base_nests_within, row_nests_within, term_nests_within,
@@ -37,7 +39,11 @@ pub fn read(heard: [Phrase]) -> Outline {
   Outline { parts, formula }
 }
 
-fn Listener.skip(edit self) { @rest = @rest[1..] }
+fn Listener.skip(edit self) {
+  require not @rest.is_empty()
+
+  @rest = @rest[1..]
+}
 
 fn Listener.eat(edit self, phrase: Phrase) -> Bool {
   if @rest.first() is not some(next) or next != phrase { return false }
@@ -145,6 +151,8 @@ fn Listener.row(edit self, room: Size) -> Row {
           and grammar.after_terms(expected[terms.size..], @rest) == left
       }
     }
+
+    invariant terms.is_empty() or formula.is_row(terms)
 
     unheard = @rest.size
     term = @term(room)

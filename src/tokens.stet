@@ -105,8 +105,9 @@ fn next_kind(edit input: scan.Scanner) -> Kind {
   :symbol(:letter(letter))
 }
 
-// The last token is always :end.
 pub fn split(line: Str) -> List<Token> {
+  claim if succeeds { result.last() is some(last) and last.kind is :end }
+
   var input = scan.new(line), tokens = List<Token>()
   loop {
     _ = input.eat_chars_while(character => character.is_space())
