@@ -33,6 +33,12 @@ test "--depth says when parts are named" with scenarios {
       stdout: "Part 1 means 1 over x. The formula reads square root of part 1.\n",
     }
 
+    expect run_command("speak --depth 1", input: "sqrt(1/x)") == CommandResult {
+      stdout: "sqrt(1/x)\n"
+        + "  full:  Part 1 means 1 over x. The formula reads square root of part 1 close root.\n"
+        + "  short: Part 1 means 1 over x. The formula reads square root of part 1.\n",
+    }
+
     expect run_command("speak --depth 0 sheet").exit_code == 2
   })
 }
@@ -44,6 +50,18 @@ test "a mistake is reported with its place, and the other lines are spoken" with
       stdout: "x\n  full:  x\n  short: x\n",
       stderr: "aloud: line 2, column 5: \"?\" is not part of the notation\n",
     }
+  })
+}
+
+test "nothing is spoken for a line that can mean two things" with scenarios {
+  with_tool(() => {
+    expect run_command("speak --form short", input: "6÷2(1+2)\nSqrt(x)\n6÷2×(1+2)")
+      == CommandResult {
+        exit_code: 1,
+        stdout: "6 divided by 2 times open bracket 1 plus 2\n",
+        stderr: "aloud: line 1, column 4: a div bc can mean two things: type a div (bc) or (a div b)c\n"
+          + "aloud: line 2, column 1: Sqrt can mean two things: type sqrt, or space its letters\n",
+      }
   })
 }
 

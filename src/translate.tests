@@ -83,6 +83,18 @@ test "the reader says where a script goes wrong" {
     == (0, "more than 1000 groups are inside one another")
 }
 
+test "a script that breaks off is reported at its end" {
+  expect refusal("x plus capital") == (7, "\"capital\" is not a phrase of a script")
+  expect refusal("root with index ") == (16, "\"\" is not a phrase of a script")
+  expect refusal("root with index 4") == (17, "expected \"of\"")
+  expect refusal("  Part") == (6, "expected a part's number")
+  expect refusal("Part 1") == (6, "expected \"means\"")
+}
+
+test "read ignores spacing and full stops" {
+  expect from_script(" a\tplus.  or minus 1.5. ") == notation.parse("a +/- 1.5")
+}
+
 test "a closing word is left out where its side or another kind of group ends" {
   expect short("a + b/c") == "a plus fraction b over c"
   expect short("(a + b)/c") == "fraction a plus b over c"
