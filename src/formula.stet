@@ -159,6 +159,7 @@ proof fn term_needs_no_more_room(term: Term, room: Int) {
     :symbol(_) => {}
     :bracket(inside) | :root(_, inside) => row_needs_no_more_room(inside, room - 1)
     :fraction(top, bottom) => {
+      // The top and the bottom are each one level further in.
       row_needs_no_more_room(top, room - 1)
       row_needs_no_more_room(bottom, room - 1)
     }

@@ -6,8 +6,8 @@
 // formula.
 part proofs/overs, proofs/plain, proofs/possible, proofs/unique
 
-import ./grammar
 import ./formula { Base, Comparison, Formula, Row, Term, lone_base }
+import ./grammar
 import ./outline { Outline }
 import ./phrases { Group, Phrase, needs_no_grouping }
 

@@ -65,8 +65,6 @@ fn Parser.row(edit self) -> Row {
 
   var terms = @product(@sign())
   while @peek() is :operator(operator) {
-    invariant formula.is_row(terms)
-
     @at += 1
     terms.append(@product(operator))
   }

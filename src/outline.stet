@@ -99,11 +99,6 @@ fn Namer.row(edit self, row: Row, room: Int) -> Row {
   var terms = List<Term>()
   for at, term in row {
     invariant terms.size == at and extends(@parts, old @parts)
-    invariant every number: Int {
-      if row_names_only(row, 0) {
-        row_uses(terms, number) == uses_owed(@parts, number) - uses_owed(old @parts, number)
-      }
-    }
 
     invariant every later: List<Row> {
       if row_names_only(row, 0) and extends(later, @parts) {
@@ -113,8 +108,6 @@ fn Namer.row(edit self, row: Row, room: Int) -> Row {
           and parts_need_names(later, old @parts.size, @parts.size, @depth)
       }
     }
-
-    invariant every i in 0..at { has_same_place(terms[i], row[i]) }
 
     terms.push(@term(term, room))
   }

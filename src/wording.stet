@@ -13,7 +13,6 @@ pub fn write(phrases: [Phrase]) -> Text {
 
   var script = ""
   for at, phrase in phrases {
-    invariant words_in(script) == all_words(phrases[..at])
     invariant if at == 0 { script.size == 0 } else { ends_in_word(script) }
 
     if at > 0 and phrase is :part_means(_) | :formula_reads { add_stop(edit script) }
@@ -38,9 +37,7 @@ fn add_words(edit script: Text, words: [Text]) {
 
   for at, word in words {
     invariant words_in(script) == words_in(old script) + words[..at]
-    invariant at == 0 or ends_in_word(script)
 
-    proof word_is_added(script, word)
     if not script.is_empty() { script.add(" ") }
     script.add(word)
   }
@@ -125,7 +122,6 @@ pub fn split(script: Str) -> Transcript {
   }
 
   words = script.words().list().map(word => word.trim_suffix("."))
-  prove words == words_in(script)
   spans = word_spans(script)
   var input = Cursor { script, spans, rest: words }
   var transcript = Transcript { phrases: [], offsets: [] }

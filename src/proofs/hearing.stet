@@ -53,6 +53,7 @@ proof fn exponent_is_heard(form: Form, exponent: Row, tail: [Phrase]) {
   claim grammar.after_exponent(exponent, heard) == in_form(form, tail)
 
   if power_word(exponent) is some(word) {
+    // "squared" and "cubed" are said in both forms.
     phrase_is_said(form, word, tail)
   } else {
     spec at_close = [:close(:power)] + tail

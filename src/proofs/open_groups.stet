@@ -19,6 +19,7 @@ proof fn term_opens_groups(term: Term, tail: [Phrase], room: Int) {
     terms_open_groups(exponent, [:close(:power)] + tail, room - 1)
     base_opens_groups(term.base, speaker.exponent_phrases(exponent) + tail, room)
   } else {
+    // Only the base can open a group.
     base_opens_groups(term.base, tail, room)
   }
 }

@@ -79,7 +79,6 @@ proof fn term_begins(term: Term, said: [Phrase], from: Int, to: Int) {
         begins_term(said, start) and start < to <= said.size
       }
     } by {
-      base_begins(term.base, said, start, end)
       terms_begin(exponent, said, end + 1, to)
     }
   }
@@ -90,17 +89,8 @@ proof fn base_begins(base: Base, said: [Phrase], from: Int, to: Int) {
 
   match base {
     :symbol(_) => {}
-    :bracket(inside) | :root(_, inside) => {
-      terms_begin(inside, said, from + 1, to - 1)
-      terms_begin(inside, said, from + 1, to)
-    }
+    :bracket(inside) | :root(_, inside) => terms_begin(inside, said, from + 1, to)
     :fraction(top, bottom) => {
-      prove every over in from..to {
-        if hears_terms(top, said, from, over) { begins_term(said, from) }
-      } by {
-        terms_begin(top, said, from, over)
-      }
-
       prove every over in from..to {
         if hears_terms(bottom, said, over + 1, to) { to <= said.size }
       } by {
@@ -110,7 +100,7 @@ proof fn base_begins(base: Base, said: [Phrase], from: Int, to: Int) {
   }
 }
 
-// ## No way of hearing a piece has fewer than no spare "over"s
+// ## However a piece is heard, its count of spare "over"s is never negative
 
 proof fn terms_spare(terms: [Term], said: [Phrase], from: Int, to: Int) {
   claim if hears_terms(terms, said, from, to) { spare_between(said, from, to) >= 0 }
@@ -139,7 +129,6 @@ proof fn term_spare(term: Term, said: [Phrase], from: Int, to: Int) {
       }
     } by {
       base_spare(term.base, said, start, end)
-      exponent_spare(exponent, said, end, to)
     }
   }
 }
@@ -155,6 +144,7 @@ proof fn group_spare(inside: Row, group: Group, said: [Phrase], from: Int, to: I
     spare_between(said, from, to) >= Int(begins_plain(said, from))
   }
 
+  // The inside ends before its closing word, or at `to` if that is left out.
   enclosed_spare(inside, said, from, to - 1)
   enclosed_spare(inside, said, from, to)
 }
@@ -187,7 +177,6 @@ proof fn base_spare(base: Base, said: [Phrase], from: Int, to: Int) {
         }
       } by {
         terms_spare(top, said, from + 1, over)
-        group_spare(bottom, :fraction, said, over + 1, to)
       }
     }
   }
@@ -199,10 +188,5 @@ proof fn enclosed_spare(row: Row, said: [Phrase], from: Int, to: Int) {
   }
 
   terms_spare(row, said, from, to)
-  if begins_plain(said, from) {
-    plain_terms(row, said, from, to)
-    prove spare_between(said, from, plain_over(said, from) + 2) == 1 by {
-      unfold spare_overs(said, plain_over(said, from) + 2) 4
-    }
-  }
+  if begins_plain(said, from) { plain_terms(row, said, from, to) }
 }

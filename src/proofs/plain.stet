@@ -59,8 +59,6 @@ proof fn denominator_term(term: Term, said: [Phrase], from: Int, to: Int) {
   denominator_base(term.base, said, from, to)
   prove every end in from..=to {
     if hears_base(term.base, said, from, end) { end == from + 1 }
-  } by {
-    denominator_base(term.base, said, from, end)
   }
 }
 
@@ -108,8 +106,6 @@ proof fn plain_term(term: Term, said: [Phrase], from: Int, to: Int) {
       if hears_base(term.base, said, from, end) and hears_exponent(exponent, said, end, to) {
         is_factor_term(term, said, from, to)
       }
-    } by {
-      plain_base(term.base, said, from, end)
     }
   }
 }
@@ -130,19 +126,4 @@ proof fn plain_base(base: Base, said: [Phrase], from: Int, to: Int) {
       plain_terms(top, said, from, over)
     }
   }
-}
-
-proof fn plain_rows_agree(one: [Term], other: [Term], said: [Phrase], from: Int, to: Int) {
-  require is_whole_row(one, said, from, to), is_whole_row(other, said, from, to)
-  claim one == other
-
-  if one[0].base is :fraction(top, bottom) and other[0].base is :fraction(above, below) {
-    factors_agree(top, above, said, from, plain_over(said, from))
-    factors_agree(bottom, below, said, to - 1, to)
-  }
-}
-
-proof fn factors_agree(one: [Term], other: [Term], said: [Phrase], from: Int, to: Int) {
-  require is_factor(one, said, from, to), is_factor(other, said, from, to)
-  claim one == other
 }

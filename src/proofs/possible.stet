@@ -93,7 +93,6 @@ proof fn enclosed_is_possible(row: Row, said: [Phrase], from: Int) {
       terms_are_possible(top, said, from)
       terms_are_possible(bottom, said, plain_over(said, from) + 1)
       prove hears_base(row[0].base, said, from, start_of(left, said))
-      prove hears_term(row[0], said, from, start_of(left, said))
     }
   } else {
     terms_are_possible(row, said, from)
@@ -146,7 +145,6 @@ proof fn formula_is_possible(formula: Formula, said: [Phrase], from: Int) {
 
   enclosed_is_possible(formula.first, said, from)
   if grammar.after_enclosed(formula.first, said[from..]) is some(rest) {
-    prove not grammar.could_join_group(rest)
     comparisons_are_possible(formula.rest, said, start_of(rest, said))
   }
 }
@@ -160,7 +158,6 @@ proof fn sentences_are_possible(outline: Outline, done: Int, said: [Phrase], fro
   if done == outline.parts.size {
     formula_is_possible(outline.formula, said, from + 1)
   } else if grammar.after_enclosed(outline.parts[done], said[from + 1..]) is some(rest) {
-    prove not grammar.could_join_group(rest)
     enclosed_is_possible(outline.parts[done], said, from + 1)
     sentences_are_possible(outline, done + 1, said, start_of(rest, said))
   }

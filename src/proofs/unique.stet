@@ -160,7 +160,6 @@ proof fn enclosed_agrees(mine: Row, other: Row, said: [Phrase], from: Int, to: I
       enclosed_is_possible(mine, said, from)
       plain_terms(mine, said, from, start_of(left, said))
       plain_terms(other, said, from, to)
-      plain_rows_agree(mine, other, said, from, to)
     } else if lone_base(mine) is some(:fraction(top, bottom)) and needs_no_grouping(top, bottom) {
       plain_fraction_is_alone(top, bottom, said, from, left)
     } else {
