@@ -8,6 +8,11 @@
   changes that. No listener has been asked.
 - **Is a needless typed bracket part of the formula?** Here it is, and it is spoken, because a
   worksheet may ask a child to remove the brackets from `a + (b + c)`.
+- **Can `a div b/c`, `x^1/2` or `e^2x` mean two things?** Here each has the one meaning that the rules
+  below give it, since worksheets are full of `3/4 div 1/2`, `x^2/4` and `x^2y`. A calculator would
+  read the first differently, and a teacher may mean a longer exponent in the others.
+- **Which other names should be refused?** Only those listed below are. Any other, such as `lim`,
+  `mod` or `delta`, is spelled out as a product of letters.
 
 ## Rules that must always hold
 
@@ -26,7 +31,8 @@
 - A slash takes as its numerator all the factors that stand side by side before it, and stops at any
   operator. So `2x/3` is `(2x)/3`, and `-a/b` and `c*a/b` have the numerator `a`.
 - `div` covers one factor or fraction, and goes from left to right with `*`. So `3/4 div 1/2` divides
-  by a half, and `a div b * c` divides only by b. A factor beside the divisor is refused, by `read` too.
+  by a half. A factor beside the divisor is refused, even in `a div 2x/3`, and `read` refuses
+  "a divided by b c".
 - An exponent without brackets is one factor, perhaps with a sign. So `x^2y` is x squared, times y.
 - A sign after another operator or a slash needs brackets, as in `2*(-3)`.
 - A root's index is one number or letter.

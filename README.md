@@ -65,18 +65,36 @@ hint: `1/2x`, `a div bc`, `6 div 2(1 + 2)`, `a/b/c`, `2^3^4`, `2 1/2`, `x2`, `a+
 
 ## What is proved, and what is not
 
-A script is first made as a list of phrases, such as "square root of", and then written as text.
-These are proved of the phrases, for every typed formula, both forms and any depth:
+These are proved for every formula that `speak` accepts, both forms and any `--depth`:
 
-- The reader hears exactly the original formula tree.
+- The finished text reads back to exactly the formula's tree. The reader never finds it too deep,
+  never objects to its parts, and never takes its words for other phrases. The program still reads
+  each script back before printing it, and that check is proved to pass.
+- A listener who ends groups as described above can hear the script's grouping in only one way, and
+  it is the right one. That holds even if they would take any "over" to divide any terms before it
+  by any terms after it, as in "a plus b over c".
 - The short form leaves out only closing words. It leaves one out exactly when the words said next
   could neither join its group nor be taken as that closing word.
-- A named part is used only after the sentence that explains it has ended.
+- A named part is used once, and only after the sentence that explains it has ended.
+- No sentence has more than `--depth` groups open at once. A part is named only where saying it in
+  place would open one too many. That does not always give the fewest parts.
+- No factor stands beside a divisor, as in "a divided by b c", and no number follows a factor with
+  no operator between them.
 
-The proofs cover calls that return, and do not rule out a crash. The finished *text* is proved to read
-back too. It is also checked on every call, and that check is proved to pass.
+The proofs stop in these places:
 
-These are only tested: that the notation is parsed as described above, the English wording, that a
-plain "a over b" is said only where it has one meaning, that no sentence goes deeper than `--depth`,
-and what `read` prints and refuses.
-The scripts have not been tried with real listeners.
+- They begin at the tree that the parser made, and end at the text that is handed over for printing.
+- They cover calls that return. They do not rule out running out of stack or memory, or a crash in
+  splitting a line into tokens or words, or in working out the column of a mistake.
+- Their listener hears every word correctly. They say nothing of words that sound alike, or of
+  whether the English is well chosen. The scripts have not been tried with real listeners.
+
+These are only tested:
+
+- That a line gets the tree that the teacher meant. 8,000 drawn formulas are typed with teachers'
+  shortcuts, such as `2x/3` and `x^-1`, and have to parse back.
+- That a line with two meanings is refused. Every way to join up to five letters with `+`, `-`, `*`,
+  `div`, `/`, `^` or nothing is worked out under four habits of reading, and has to be refused exactly
+  when they disagree. The names are tried with every mix of capitals. The other refusals have examples.
+- The English wording, the options, what the command prints, and what `read` prints and refuses.
+- That the deepest formula fits on the stack, and that a damaged line causes no crash.
