@@ -84,8 +84,8 @@ These are proved for every formula that `speak` accepts, both forms and any `--d
 The proofs stop in these places:
 
 - They begin at the tree that the parser made, and end at the text that is handed over for printing.
-- They cover calls that return. They do not rule out running out of stack or memory, or a crash in
-  splitting a line into tokens or words, or in working out the column of a mistake.
+- They cover calls that return, and do not rule out every crash. Running out of stack is one, and so
+  is a slip in working out the column of a mistake.
 - Their listener hears every word correctly. They say nothing of words that sound alike, or of
   whether the English is well chosen. The scripts have not been tried with real listeners.
 
