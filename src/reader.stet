@@ -125,6 +125,20 @@ fn Listener.enclosed(edit self, room: Size) -> Row {
     }
   }
 
+  // The two rows of a plain "a over b" are read at the fraction's own level, which has more room.
+  prove every expected: Row {
+    if formula.lone_base(expected) is some(:fraction(above, below))
+        and row_nests_within(expected, room) {
+      row_nests_within(above, room) and row_nests_within(below, room)
+    }
+  } by {
+    if formula.lone_base(expected) is some(:fraction(above, below))
+        and row_nests_within(expected, room) {
+      formula.row_needs_no_more_room(above, room)
+      formula.row_needs_no_more_room(below, room)
+    }
+  }
+
   top = @row(room)
   unclear = @confusion(:unclear_over)
   if not @eat(:over) { return top }
