@@ -17,6 +17,13 @@ test "a worksheet is spoken, without its comments and blank lines" with scenario
   })
 }
 
+test "a worksheet whose lines end in a bare CR keeps its formulas apart" with scenarios {
+  with_tool(() => {
+    expect run_command("speak --form short", input: each("", "# Sheet 1\r") + "x + 1\ry + 2\r")
+      == CommandResult { stdout: "x plus 1\ny plus 2\n" }
+  })
+}
+
 test "--form prints just the scripts" with scenarios {
   with_tool(() => {
     expect run_command("speak --form short sheet")
