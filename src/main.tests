@@ -1,4 +1,5 @@
 // These tests run the real main on a simulated machine.
+import unicode
 import server/scenarios { CommandResult, run_command, start_command, write_file }
 import ./samples
 
@@ -21,6 +22,51 @@ test "a worksheet whose lines end in a bare CR keeps its formulas apart" with sc
   with_tool(() => {
     expect run_command("speak --form short", input: each("", "# Sheet 1\r") + "x + 1\ry + 2\r")
       == CommandResult { stdout: "x plus 1\ny plus 2\n" }
+  })
+}
+
+// Every character that Unicode counts as white space, all of which lie below U+10000.
+const white_space: List<Char> = List
+  .filled_by(0x10000, code => u32(code))
+  .filter_map(code => Char.of(code))
+  .filter(c => c.is_space())
+
+// Whether the character moves along a line. Any other white space moves down the page.
+fn is_gap(space: Char) -> Bool { space == '\t' or unicode.category(space) is :space_separator }
+
+test "white space is either a gap in a formula, or the end of its line" with scenarios {
+  with_tool(() => {
+    for space in white_space {
+      spoken = run_command("speak --form short", input: "a{space}-b")
+      stdout: Text = if is_gap(space) { "a minus b\n" } else { "a\nminus b\n" }
+      expect (space, spoken) == (space, CommandResult { stdout })
+    }
+  })
+}
+
+// Both commands meet an answer, a mistake, a comment, a blank line and bytes that are not text.
+const sheet_lines: List<List<u8>> = [
+  copy "x".bytes,
+  copy "π − 1".bytes,
+  copy "y plus 2".bytes,
+  copy "# Sheet 1".bytes,
+  copy " ".bytes,
+  [0xc2],
+]
+
+test "a sheet has the same answers however its lines end" (picks: [(u8, u8); 8]) with scenarios {
+  endings = white_space.filter(space => not is_gap(space)).map(space => "{space}") + ["\r\n"]
+  var plain = List<u8>(), mixed = List<u8>()
+  for (line_pick, ending_pick) in picks {
+    line = sheet_lines[Int(line_pick) % sheet_lines.size]
+    plain.append(concat([line, "\n"]))
+    mixed.append(concat([line, endings[Int(ending_pick) % endings.size]]))
+  }
+
+  with_tool(() => {
+    for command in ["speak", "read"] {
+      expect run_command(command, input: mixed) == run_command(command, input: plain)
+    }
   })
 }
 
