@@ -24,6 +24,8 @@
 
 ## Other rules that a user would notice
 
+- A line ends at LF, CR LF, CR, a vertical tab, a form feed, U+0085, U+2028 or U+2029, and each of
+  those counts toward the line numbers in messages. All other white space is a gap in a formula.
 - A formula is spoken as it stands on the page. Nothing is simplified or reordered, `ab` is "a b",
   `a*b` is "a times b", and a number keeps the digits that were typed.
 - Brackets around a whole numerator, denominator or exponent are only for typing, and are not spoken.

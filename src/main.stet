@@ -2,6 +2,7 @@
 import cli
 import io
 import system
+import ./lines
 import ./mistake { Mistake }
 import ./notation
 import ./outline { Depth }
@@ -60,8 +61,9 @@ fn try_line(bytes: [u8], answer: fn(Str) fails Mistake) -> Text? {
 fn answer_each_line(file: cli.File?, answer: fn(Str) fails Mistake) -> u8 {
   var line_number = 0, exit_code: u8 = 0
   io.reader_or_stdin(file?.path()).each_line(bytes => {
-    line_number += 1
-    if try_line(bytes, answer) is some(problem) {
+    for line in lines.split(bytes) {
+      line_number += 1
+      problem = try_line(line, answer) else continue
       exit_code =
         io.report(exit_mistake, "aloud: line {line_number}, {system.unquoted_line(problem)}")
     }
