@@ -87,6 +87,10 @@ test "a factor beside a divisor is refused" {
   expect refusal(line) == (offset, "a div bc can mean two things: type a div (bc) or (a div b)c")
 }
 
+test "LaTeX's cube root is not taken for a square root" {
+  expect refusal("sqrt[3]\{8}") == (7, "sqrt[n]x can mean two things: type root(n, x) or sqrt(n)x")
+}
+
 // Returns every way to join the first `count` letters.
 fn lines_of(count: Int) -> List<List<Text>> {
   if count == 1 { return [["a"]] }
