@@ -91,6 +91,27 @@ test "LaTeX's cube root is not taken for a square root" {
   expect refusal("sqrt[3]\{8}") == (7, "sqrt[n]x can mean two things: type root(n, x) or sqrt(n)x")
 }
 
+// In LaTeX, square brackets after sqrt hold the index, and the next factor is under the root.
+test "a root is refused exactly when LaTeX would take its inside for an index" {
+  function = each("sqrt", "sqrt ", "cbrt")
+  bracket = each(Bracket.all)
+  inside = each("3", "n", "n + 1")
+  factors: List<Text> = ["x", " pi", "(x)", "[x]", "\{x + 1}", "sqrt(x)", "frac(1, 2)"]
+  others: List<Text> = ["", " + x", "*x", "^2 x", " div x"]
+  for (before, after) in [("", ""), ("2", " = y"), ("1 + (", ")/2"), ("2^", ""), ("y/(", ")")] {
+    for next in factors + others {
+      if before == "2^" and next.starts_with("^") { continue }  // This would be a^b^c.
+      line = "{before}{function}{bracket.opening}{inside}{bracket.closing}{next}{after}"
+      parsed: Formula? = parse(line) catch _ { none }
+      if function.trim() == "sqrt" and bracket is :square and factors.has(next) {
+        expect (line, parsed) == (line, none)
+      } else {
+        expect (line, parsed) == (line, parse("{before}{function}({inside}){next}{after}"))
+      }
+    }
+  }
+}
+
 // Returns every way to join the first `count` letters.
 fn lines_of(count: Int) -> List<List<Text>> {
   if count == 1 { return [["a"]] }
