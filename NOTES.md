@@ -37,7 +37,8 @@
   "a divided by b c".
 - An exponent without brackets is one factor, perhaps with a sign. So `x^2y` is x squared, times y.
 - A sign after another operator or a slash needs brackets, as in `2*(-3)`.
-- A root's index is one number or letter.
+- A root's index is one number or letter. A factor straight after `sqrt[…]` is refused, since in LaTeX
+  square brackets there hold an index.
 - Letters that spell a word of the notation are that word, so p times i is typed `p i`. With a capital
   among them, as in `Sqrt` or `PI`, they are refused. The names sin, cos, tan, cot, sec, csc, log, ln,
   exp and abs are refused with or without capitals, and not spelled out as products.

@@ -50,7 +50,8 @@ for a wrong option or a file that cannot be read.
 | `( )`, `[ ]`, `{ }` | brackets |
 
 You can also type − ± × ÷ ≠ ≤ ≥ π θ α β γ. What people read in different ways is refused, with a
-hint: `1/2x`, `a div bc`, `6 div 2(1 + 2)`, `a/b/c`, `2^3^4`, `2 1/2`, `x2`, `a+-b` and `Sqrt(x)`.
+hint: `1/2x`, `a div bc`, `6 div 2(1 + 2)`, `a/b/c`, `2^3^4`, `2 1/2`, `x2`, `a+-b`, `Sqrt(x)` and
+`sqrt[3]{x}`.
 
 ## What to tell a listener
 

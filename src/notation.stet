@@ -164,6 +164,12 @@ fn Parser.base(edit self) -> Base {
       bracket = @opening()
       base = @arguments(function)
       @closing(bracket)
+
+      // In LaTeX, sqrt[3]{x} is a cube root.
+      if function is :sqrt and bracket is :square and @is_at_factor() {
+        fail @mistake("sqrt[n]x can mean two things: type root(n, x) or sqrt(n)x")
+      }
+
       base
     }
     :open(_) => {

@@ -62,8 +62,8 @@ fn Teacher.row(edit self, row: [Term]) -> Text {
   for at, term in row {
     if term.operator is not none { text.add(@spaced(@operator(term.operator))) }
 
-    is_alone = (at == 0 or term.operator is not none)
-      and (row.get(at + 1) is not some(next) or next.operator is not none)
+    is_followed = row.get(at + 1) is some(next) and next.operator is none
+    is_alone = (at == 0 or term.operator is not none) and not is_followed
     if term.base is :fraction(top, bottom) and term.exponent is none and is_alone and @is_brief() {
       text.add(@numerator(top, term.operator == :divided_by))
       text.add(@spaced("/"))
@@ -78,7 +78,7 @@ fn Teacher.row(edit self, row: [Term]) -> Text {
       @shortcuts.push(:factor_after_exponent)
     }
 
-    factor = @factor(term)
+    factor = @factor(term, is_followed)
     if text.ends_with("p") and factor.starts_with("i") { text.add(" ") }
     text.add(factor)
   }
@@ -107,21 +107,26 @@ fn Teacher.denominator(edit self, bottom: [Term]) -> Text {
   @factor(bottom[0])
 }
 
-fn Teacher.factor(edit self, term: Term) -> Text {
-  base = @base(term.base)
+// `is_followed` says whether another factor comes straight after this one.
+fn Teacher.factor(edit self, term: Term, is_followed: Bool = false) -> Text {
+  base = @base(term.base, is_followed and term.exponent is none)
   exponent = term.exponent else return base
   may_be_bare = exponent is [Term { exponent: none, .. }] and not is_bare_bracket(exponent)
   if not may_be_bare or not @is_brief() { return "{base}^{@bracketed(@row(exponent))}" }
   if exponent[0].operator is not none { @shortcuts.push(:signed_exponent) }
-  "{base}^{@operator(exponent[0].operator)}{@base(exponent[0].base)}"
+  "{base}^{@operator(exponent[0].operator)}{@base(exponent[0].base, is_followed)}"
 }
 
-fn Teacher.base(edit self, base: Base) -> Text {
+fn Teacher.base(edit self, base: Base, is_followed: Bool) -> Text {
   match base {
     :symbol(symbol) => @symbol(symbol)
     :bracket(inside) => @bracketed(@row(inside))
     :fraction(top, bottom) => "frac" + @bracketed("{@row(top)},{@row(bottom)}")
-    :root(:number("2"), inside) if @is_brief() => "sqrt" + @bracketed(@row(inside))
+    :root(:number("2"), inside) if @is_brief() => {
+      typed = @bracketed(@row(inside))
+      would_be_index = is_followed and typed.starts_with("[")
+      if would_be_index { "sqrt({typed[1..typed.size - 1]})" } else { "sqrt{typed}" }
+    }
     :root(:number("3"), inside) if @is_brief() => "cbrt" + @bracketed(@row(inside))
     :root(index, inside) => "root" + @bracketed("{@symbol(index)}, {@row(inside)}")
   }
