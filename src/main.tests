@@ -118,6 +118,16 @@ test "nothing is spoken for a line that can mean two things" with scenarios {
   })
 }
 
+test "a word or a Greek letter that the notation lacks is not spelled out" with scenarios {
+  with_tool(() => {
+    expect run_command("speak", input: "x = 2 or x = 3\nv = f lambda") == CommandResult {
+      exit_code: 1,
+      stderr: "aloud: line 1, column 7: or is not part of the notation: for a product, space its letters\n"
+        + "aloud: line 2, column 7: lambda is not part of the notation: for a product, space its letters\n",
+    }
+  })
+}
+
 test "read shows what a script means, and refuses one with two meanings" with scenarios {
   with_tool(() => {
     expect run_command("read", input: "a plus b over c\nfraction a plus b over c\n")
