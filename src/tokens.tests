@@ -54,3 +54,38 @@ test "spaced capitals are letters" {
   expect kinds("P I") == [:symbol(:letter('P')), :symbol(:letter('I')), :end]
   expect kinds("L N") == [:symbol(:letter('L')), :symbol(:letter('N')), :end]
 }
+
+// Whether the letters of the name become a product when they stand between the two other texts.
+fn is_spelled_out(before: Str, name: Str, after: Str) -> Bool {
+  found = kinds("{before}{name}{after}") catch _ { return false }
+  found == kinds("{before} {spaced(name)} {after}")
+}
+
+fn spaced(name: Str) -> Text { name.char_list().map(letter => "{letter}").join(" ") }
+
+const greek_alphabet = "alpha beta gamma delta epsilon zeta eta theta iota kappa lambda mu nu xi "
+  + "omicron pi rho sigma tau upsilon phi chi psi omega"
+
+const worksheet_words =
+  "or and of mod lim max min gcd hcf lcm det sum inf infinity " + "cosec sinh arctan antilog"
+
+// xi is the exception, since it is an ordinary product in the vector xi + yj.
+test "no name that a worksheet uses is spelled out, whatever stands beside it" {
+  (before, after) = each(("", ""), ("2", "x"), ("a", "(b)"), ("x = 2 ", " x = 3"))
+  for name in "{greek_alphabet} {worksheet_words}".words() {
+    for typed in capitalizations(name) {
+      expect (typed, is_spelled_out(before, typed, after)) == (typed, name == "xi")
+    }
+  }
+}
+
+test "the letters of any name are a product once they are spaced" {
+  for name in "{greek_alphabet} {worksheet_words}".words() {
+    expect kinds(spaced(name)).count(kind => kind is :symbol(:letter(_))) == name.size
+  }
+}
+
+test "the products in well-known formulas are not taken for names" {
+  product = each("abc", "xyz", "mgh", "lbh", "PRT", "nRT", "mx", "ut", "at", "nd", "ar", "yi", "uv")
+  expect is_spelled_out("2", product, "")
+}
