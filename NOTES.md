@@ -11,8 +11,10 @@
 - **Can `a div b/c`, `x^1/2` or `e^2x` mean two things?** Here each has the one meaning that the rules
   below give it, since worksheets are full of `3/4 div 1/2`, `x^2/4` and `x^2y`. A calculator would
   read the first differently, and a teacher may mean a longer exponent in the others.
-- **Which other names should be refused?** Only those listed below are. Any other, such as `lim`,
-  `mod` or `delta`, is spelled out as a product of letters.
+- **Which other names should be refused?** Only those listed below are. Any other word is spelled out
+  as a product, so a heading such as `Simplify` needs its `#`. A limit on the letters in a row would
+  catch more words, but would refuse `abcde` too. The list already costs a space in real products and
+  in the names of lines, such as `mv - m u` and `O R`.
 
 ## Rules that must always hold
 
@@ -40,8 +42,10 @@
 - A root's index is one number or letter. A factor straight after `sqrt[…]` is refused, since in LaTeX
   square brackets there hold an index.
 - Letters that spell a word of the notation are that word, so p times i is typed `p i`. With a capital
-  among them, as in `Sqrt` or `PI`, they are refused. The names sin, cos, tan, cot, sec, csc, log, ln,
-  exp and abs are refused with or without capitals, and not spelled out as products.
+  among them, as in `Sqrt` or `PI`, they are refused.
+- These names are refused, with or without capitals and even among other letters: sin, cos, tan, cot,
+  sec, csc, log, ln, exp, abs, mod, lim, max, min, gcd, hcf, lcm, det, sum, inf, or, and, of, and the
+  Greek letters that the notation lacks. The exception is `xi`, which is x times i, as in `xi + yj`.
 - "fraction" is left unsaid only for one symbol, perhaps squared or cubed, over one symbol, where
   that is a whole side, bracket or named part.
 - A closing word is always kept before "over", since "over" could begin a fraction in its group.

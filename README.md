@@ -51,7 +51,7 @@ for a wrong option or a file that cannot be read.
 
 You can also type − ± × ÷ ≠ ≤ ≥ π θ α β γ. What people read in different ways is refused, with a
 hint: `1/2x`, `a div bc`, `6 div 2(1 + 2)`, `a/b/c`, `2^3^4`, `2 1/2`, `x2`, `a+-b`, `Sqrt(x)` and
-`sqrt[3]{x}`.
+`sqrt[3]{x}`. So are common names that the notation lacks, such as `sin`, `lambda` and `or`.
 
 ## What to tell a listener
 

@@ -31,9 +31,14 @@ const spellings: List<(Text, Kind)> = all_spellings().sorted_by(((text, _)) => -
 const known_words: List<Text> =
   spellings.map(((text, _)) => text).filter(text => text[0].is_letter())
 
-// These are refused, since sin x would otherwise be spoken as the product "s i n x".
+// These are refused, since sin x would otherwise be spoken as the product "s i n x". The Greek xi
+// is not among them, since it is an ordinary product in the vector xi + yj.
 const unknown_words: List<Text> = [
   "sin", "cos", "tan", "cot", "sec", "csc", "log", "ln", "exp", "abs",
+  "mod", "lim", "max", "min", "gcd", "hcf", "lcm", "det", "sum", "inf",
+  "or", "and", "of",
+  "delta", "epsilon", "zeta", "eta", "iota", "kappa", "lambda", "mu", "nu",
+  "omicron", "rho", "sigma", "tau", "upsilon", "phi", "chi", "psi", "omega",
 ]
 
 const number_characters = ascii_set("0123456789.")
@@ -94,7 +99,10 @@ fn next_kind(edit input: scan.Scanner) -> Kind {
   for word in unknown_words {
     if input.rest.bytes.starts_with_no_case_ascii(word) {
       typed = input.rest.first_bytes(word.size)
-      fail Mistake { offset, message: "{typed} is not part of the notation" }
+      fail Mistake {
+        offset,
+        message: "{typed} is not part of the notation: for a product, space its letters",
+      }
     }
   }
 

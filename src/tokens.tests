@@ -19,7 +19,11 @@ test "a number keeps all of its digits" {
 test "what is not in the notation is refused where it stands" {
   expect split("x + 1.2.3") fails Mistake { offset: 4, message: "1.2.3 is not a number" }
   expect split("2.") fails Mistake { offset: 0, message: "2. is not a number" }
-  expect split("2sin x") fails Mistake { offset: 1, message: "sin is not part of the notation" }
+  expect split("2sin x") fails Mistake {
+    offset: 1,
+    message: "sin is not part of the notation: for a product, space its letters",
+  }
+
   expect split("5%") fails Mistake { offset: 1, message: "\"%\" is not part of the notation" }
 }
 
@@ -45,7 +49,7 @@ test "a function that the notation lacks is refused, with or without capitals" {
   for typed in capitalizations(word) {
     expect split("2x{typed}(x)") fails Mistake {
       offset: 2,
-      message: "{typed} is not part of the notation",
+      message: "{typed} is not part of the notation: for a product, space its letters",
     }
   }
 }
