@@ -33,6 +33,36 @@ test "every symbol, operator, relation and root has its words" {
   expect full("root(n, x)") == "root with index n of x close root"
 }
 
+test "each Greek letter is said by its own name" {
+  expect full(each("α β γ θ π", "alpha beta gamma theta pi")) == "alpha beta gamma theta pi"
+}
+
+// The claims allow a full stop after any word, but a listener takes one to end every open group.
+test "a full stop ends each sentence of a script with parts, and stands nowhere else" {
+  var with_parts = 0
+  for seed in 0..1000 {
+    for form in Form.all {
+      words = to_script(samples.formula_from(seed), form, 1 + seed % 4)
+        .words()
+        .list()
+        .map(word => "{word}")
+      has_parts = words[0] == "Part"
+      with_parts += Int(has_parts)
+      for at, word in words {
+        ends_sentence = if words.get(at + 1) is some(next) {
+          next is "Part" | "The"
+        } else {
+          has_parts
+        }
+
+        expect word.ends_with(".") == ends_sentence
+      }
+    }
+  }
+
+  expect with_parts > 200
+}
+
 fn refusal(script: Str) -> (Int, Text) {
   _ = from_script(script) catch mistake { return (mistake.offset, mistake.message) }
   panic("{script} was accepted")
