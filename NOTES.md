@@ -5,12 +5,32 @@
 - **Which form names deep parts?** The spec's sentence can mean the short form alone, or both.
   Here both do, so that the short form is always the full one with some closing words left out.
 - **How deep is "very deep"?** Here it is more than three groups inside one another, and `--depth`
-  changes that. No listener has been asked.
+  changes that. No listener has been asked. The innermost pieces get the names, so
+  `2(1 + sqrt(a^4/b^4 + c^4/d^5))` has four parts, where naming the root's inside would need one.
+- **Must every needless "fraction" go?** The spec adds grouping words only where they are needed.
+  Here `1/sqrt(2)` and `(a + b)^2/2` begin with "fraction" in both forms, though each has one meaning
+  without it. Leaving it out would save a word, but a child would have more cases to learn.
 - **Is a needless typed bracket part of the formula?** Here it is, and it is spoken, because a
   worksheet may ask a child to remove the brackets from `a + (b + c)`.
 - **Can `a div b/c`, `x^1/2` or `e^2x` mean two things?** Here each has the one meaning that the rules
   below give it, since worksheets are full of `3/4 div 1/2`, `x^2/4` and `x^2y`. A calculator would
-  read the first differently, and a teacher may mean a longer exponent in the others.
+  read the first differently, and a teacher may mean a longer exponent in the others: `8^2/3` is
+  spoken "8 squared over 3", and `2^2x` "2 squared x". Refusing them would cost brackets in all three
+  of the common forms.
+- **Should `5!=120` or `2.5e-3` be refused?** The notation has no factorials and no `e` for powers of
+  ten, so these are spoken "5 is not equal to 120" and "2.5 e minus 3". Asking for a space would
+  catch them, but would refuse `x!=0` and `2e-3` where they mean what they say.
+- **How should a mixed number be typed and said?** `2 1/2` is refused, and the hint's `2 + 1/2` needs
+  brackets after a minus. `2 frac(1, 2)` looks right on the page, but "2 fraction 1 over 2" does not
+  tell a child whether to add or multiply. The script could say "2 and".
+- **Can a line hold a label, or two formulas?** Here it is always one formula. So `(a) x + 2` is a
+  product, and two columns with a tab between them run together. Refusing a tab between factors would
+  catch most columns, but a label looks just like a bracket.
+- **Should `read` heed a full stop inside a sentence?** Here it does not, so that no meaning rests on
+  a pause: "square root of x. plus 1" is `sqrt(x + 1)`. A child would end the root at the stop, so
+  `read` could refuse it. `speak` never writes one.
+- **Does "x square root of y" sound like x² times a root?** It may where x² is said "x square", and
+  so may "x cube root of y". "x the square root of y" would keep them apart.
 - **Which other names should be refused?** Only those listed below are. Any other word is spelled out
   as a product, so a heading such as `Simplify` needs its `#`. A limit on the letters in a row would
   catch more words, but would refuse `abcde` too. The list already costs a space in real products and
@@ -31,6 +51,7 @@
 - A formula is spoken as it stands on the page. Nothing is simplified or reordered, `ab` is "a b",
   `a*b` is "a times b", and a number keeps the digits that were typed.
 - Brackets around a whole numerator, denominator or exponent are only for typing, and are not spoken.
+  In `frac`, its own brackets are those, so `frac((a + b), c)` does speak the inner pair.
 - All three shapes of bracket are spoken as "bracket", and each has to be closed by its own shape.
 - A slash takes as its numerator all the factors that stand side by side before it, and stops at any
   operator. So `2x/3` is `(2x)/3`, and `-a/b` and `c*a/b` have the numerator `a`.
@@ -52,5 +73,5 @@
 - "squared", "cubed" and a plain "a over b" open no group, and do not count toward `--depth`.
 - A named part is the whole inside of a group. It is used once, so a piece that occurs twice gets two
   names, and each formula's parts are numbered from 1. `read` refuses any other use of a part.
-- `read` expects the words and capitals that `speak` writes, and ignores full stops.
+- `read` expects the words and capitals that `speak` writes, and ignores a full stop that ends a word.
 - A formula with more than 1,000 groups inside one another is refused, to keep within the stack.

@@ -49,9 +49,16 @@ for a wrong option or a file that cannot be read.
 | `sqrt(x)`, `cbrt(x)`, `root(4, x)` | roots |
 | `( )`, `[ ]`, `{ }` | brackets |
 
-You can also type − ± × ÷ ≠ ≤ ≥ π θ α β γ. What people read in different ways is refused, with a
+You can also type − ± × ÷ ≠ ≤ ≥ π θ α β γ. These can be read in different ways, and are refused with a
 hint: `1/2x`, `a div bc`, `6 div 2(1 + 2)`, `a/b/c`, `2^3^4`, `2 1/2`, `x2`, `a+-b`, `Sqrt(x)` and
 `sqrt[3]{x}`. So are common names that the notation lacks, such as `sin`, `lambda` and `or`.
+
+A few slips cannot be told from a formula, so look over each script before you record it:
+
+- An exponent without brackets is one factor. So `2^2x` is 2² times x, and `8^2/3` is 8² over 3.
+- A fraction after `div` is the divisor. So `12 div 6/2` is 4.
+- `!=` always means "is not equal to", even in `5!=120`.
+- Any other word, or a label such as `(a)`, is taken for a product.
 
 ## What to tell a listener
 
@@ -89,13 +96,19 @@ The proofs stop in these places:
   is a slip in working out the column of a mistake.
 - Their listener hears every word correctly. They say nothing of words that sound alike, or of
   whether the English is well chosen. The scripts have not been tried with real listeners.
+- They do not say that every grouping word is needed. Some are not, such as the "fraction" that begins
+  `1/sqrt(2)`.
 
 These are only tested:
 
 - That a line gets the tree that the teacher meant. 8,000 drawn formulas are typed with teachers'
   shortcuts, such as `2x/3` and `x^-1`, and have to parse back.
+- That the lines of a worksheet are kept apart, whichever line ends it has.
 - That a line with two meanings is refused. Every way to join up to five letters with `+`, `-`, `*`,
   `div`, `/`, `^` or nothing is worked out under four habits of reading, and has to be refused exactly
-  when they disagree. The names are tried with every mix of capitals. The other refusals have examples.
+  when they disagree. All four habits agree on `a div b/c` and `x^1/2`, though people may not. The
+  names are tried with every mix of capitals, and roots with every shape of bracket. The other refusals
+  have examples.
+- That a full stop stands only at the end of a sentence. The proofs' listener goes by words alone.
 - The English wording, the options, what the command prints, and what `read` prints and refuses.
 - That the deepest formula fits on the stack, and that a damaged line causes no crash.
