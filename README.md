@@ -49,9 +49,11 @@ for a wrong option or a file that cannot be read.
 | `sqrt(x)`, `cbrt(x)`, `root(4, x)` | roots |
 | `( )`, `[ ]`, `{ }` | brackets |
 
-You can also type − ± × ÷ ≠ ≤ ≥ π θ α β γ. These can be read in different ways, and are refused with a
-hint: `1/2x`, `a div bc`, `6 div 2(1 + 2)`, `a/b/c`, `2^3^4`, `2 1/2`, `x2`, `a+-b`, `Sqrt(x)` and
-`sqrt[3]{x}`. So are common names that the notation lacks, such as `sin`, `lambda` and `or`.
+You can also type − ± × ÷ ≠ ≤ ≥ π θ α β γ.
+
+Lines such as these can be read in different ways, and are refused with a hint: `1/2x`, `a div bc`,
+`6 div 2(1 + 2)`, `a/b/c`, `2^3^4`, `2 1/2`, `x2`, `a+-b`, `Sqrt(x)` and `sqrt[3]{x}`. So are common
+names that the notation lacks, such as `sin`, `lambda` and `or`.
 
 A few slips cannot be told from a formula, so look over each script before you record it:
 
