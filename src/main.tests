@@ -118,6 +118,44 @@ test "nothing is spoken for a line that can mean two things" with scenarios {
   })
 }
 
+test "an exponent that may have been meant to run on is refused" with scenarios {
+  beside = "a^mn can mean two things: type a^(mn) or a^m n\n"
+  over = "a^m/n can mean two things: type a^(m/n) or a^m / n\n"
+  sheet = "(a^m)^n = a^mn\na^m/n\nx^1/2\nx^-2/3\n8^2/3\n2^2x\nx^n(x + 1)\nx + 1\n"
+  with_tool(() => {
+    expect run_command("speak --form short", input: sheet) == CommandResult {
+      exit_code: 1,
+      stdout: "x plus 1\n",
+      stderr: "aloud: line 1, column 14: {beside}"
+        + "aloud: line 2, column 4: {over}"
+        + "aloud: line 3, column 4: {over}"
+        + "aloud: line 4, column 5: {over}"
+        + "aloud: line 5, column 4: {over}"
+        + "aloud: line 6, column 4: {beside}"
+        + "aloud: line 7, column 4: {beside}",
+    }
+  })
+}
+
+test "the common forms keep their short exponent, and so does one before a space" with scenarios {
+  (line, script) = each(
+    ("x^2y", "x squared y"),
+    ("x^2/4", "x squared over 4"),
+    ("(x + 1)^2/4", "fraction open bracket x plus 1 close bracket squared over 4"),
+    ("a^mb^n", "a to the power m close power b to the power n"),
+    ("2^5/2^3", "fraction 2 to the power 5 close power over 2 cubed"),
+    ("x^-1y^-1", "x to the power minus 1 close power y to the power minus 1"),
+    ("a^m n", "a to the power m close power n"),
+    ("8^2 / 3", "8 squared over 3"),
+    ("8^(2/3)", "8 to the power fraction 2 over 3"),
+    ("2^(2)x", "2 squared x"),
+    ("a^2n", "a squared n"),
+  )
+  with_tool(() => {
+    expect run_command("speak --form short", input: line) == CommandResult { stdout: "{script}\n" }
+  })
+}
+
 test "a word or a Greek letter that the notation lacks is not spelled out" with scenarios {
   with_tool(() => {
     expect run_command("speak", input: "x = 2 or x = 3\nv = f lambda") == CommandResult {
