@@ -87,6 +87,56 @@ test "a factor beside a divisor is refused" {
   expect refusal(line) == (offset, "a div bc can mean two things: type a div (bc) or (a div b)c")
 }
 
+// Returns the formula, or else where the line is refused for having two meanings.
+fn meaning(line: Str) -> (Formula?, Int?) {
+  parsed = parse(line) catch mistake {
+    expect (line, mistake.message.contains("can mean two things")) == (line, true)
+    return (none, mistake.offset)
+  }
+
+  (parsed, none)
+}
+
+// Places where a product can stand, as the text before it and the text after it.
+const places: List<(Text, Text)> = [
+  ("", ""),
+  ("1 - y*", " = z"),
+  ("sqrt(", ")"),
+  ("y^(", ")"),
+  ("frac(y, ", ")"),
+]
+
+test "an exponent is refused exactly when it may have been meant to take in what follows" {
+  numbers: List<Text> = ["1", "2", "10", "1.5"]
+  letters: List<Text> = ["n", "X", "pi", "θ"]
+  groups: List<Text> = ["(2)", "[n]", "sqrt(n)"]
+  factors: List<Text> = ["y", "π", "(y + 1)", "\{y^2}", "sqrt(y)", "frac(1, y)", "y z^2"]
+  slashes: List<Text> = ["/3", "/ y", "/(y^2)", "/sqrt(y)"]
+  powers: List<Text> = ["y^2", "y ^n", "(y + 1)^-1", "sqrt(y)^(n)", "/2^3", "/ y^n", "/(y)^2"]
+  others: List<Text> = ["", "+y", "+/-y", "*y", "div y"]
+
+  base = each("8", "1.5", "x", "pi", "(8)", "sqrt(8)")
+  sign = each("", " ", "-", "+", "± ")
+  (before, after) = each(places)
+  for exponent in numbers + letters + groups {
+    is_common =
+      sign.is_blank() and numbers.has(exponent) and exponent != "1" and not base[0].is_digit()
+    power = "{before}{base}^{sign}{exponent}"
+    inside = if sign.is_blank() and exponent is "(2)" | "[n]" { exponent[1..2] } else { exponent }
+    for next in factors + slashes + powers + others {
+      short = parse("{before}{base}^({sign}{inside}){next}{after}")
+      expect meaning("{power} {next}{after}") == (short, none)
+
+      line = "{power}{next}{after}"
+      if (factors.has(next) or slashes.has(next)) and not groups.has(exponent) and not is_common {
+        expect (line, meaning(line)) == (line, (none, power.size))
+      } else {
+        expect (line, meaning(line)) == (line, (short, none))
+      }
+    }
+  }
+}
+
 test "LaTeX's cube root is not taken for a square root" {
   expect refusal("sqrt[3]\{8}") == (7, "sqrt[n]x can mean two things: type root(n, x) or sqrt(n)x")
 }
