@@ -12,11 +12,8 @@
   without it. Leaving it out would save a word, but a child would have more cases to learn.
 - **Is a needless typed bracket part of the formula?** Here it is, and it is spoken, because a
   worksheet may ask a child to remove the brackets from `a + (b + c)`.
-- **Can `a div b/c`, `x^1/2` or `e^2x` mean two things?** Here each has the one meaning that the rules
-  below give it, since worksheets are full of `3/4 div 1/2`, `x^2/4` and `x^2y`. A calculator would
-  read the first differently, and a teacher may mean a longer exponent in the others: `8^2/3` is
-  spoken "8 squared over 3", and `2^2x` "2 squared x". Refusing them would cost brackets in all three
-  of the common forms.
+- **Can `a div b/c` mean two things?** Here it has the one meaning that the rules below give it, since
+  worksheets are full of `3/4 div 1/2`. A calculator would read it differently.
 - **Should `5!=120` or `2.5e-3` be refused?** The notation has no factorials and no `e` for powers of
   ten, so these are spoken "5 is not equal to 120" and "2.5 e minus 3". Asking for a space would
   catch them, but would refuse `x!=0` and `2e-3` where they mean what they say.
@@ -58,7 +55,10 @@
 - `div` covers one factor or fraction, and goes from left to right with `*`. So `3/4 div 1/2` divides
   by a half. A factor beside the divisor is refused, even in `a div 2x/3`, and `read` refuses
   "a divided by b c".
-- An exponent without brackets is one factor, perhaps with a sign. So `x^2y` is x squared, times y.
+- An exponent without brackets is one factor, perhaps with a sign. In README.md's rule for refusing
+  one, a Greek letter is a letter, the number 1 is just `1` and not `1.0`, and only a space straight
+  after the exponent counts. So `e^pix` and `8^2/ 3` are refused, and so is `2^5/(2^3)`, whose bracket
+  has no exponent of its own.
 - A sign after another operator or a slash needs brackets, as in `2*(-3)`.
 - A root's index is one number or letter. A factor straight after `sqrt[…]` is refused, since in LaTeX
   square brackets there hold an index.

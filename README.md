@@ -55,9 +55,17 @@ Lines such as these can be read in different ways, and are refused with a hint: 
 `6 div 2(1 + 2)`, `a/b/c`, `2^3^4`, `2 1/2`, `x2`, `a+-b`, `Sqrt(x)` and `sqrt[3]{x}`. So are common
 names that the notation lacks, such as `sin`, `lambda` and `or`.
 
+An exponent typed without brackets as one number or letter, signed or not, is refused if a slash or a
+factor follows it with no space between, as in `a^mn`, `2^2x`, `8^2/3` and `x^1/2`. Type `a^(mn)` and
+`8^(2/3)` for the longer exponent, or `a^m n` and `8^2 / 3` for the short one. You need no space:
+
+- where that factor, or the one after the slash, has its own exponent, as in `a^mb^n` and `2^5/2^3`
+- where the exponent is an unsigned number other than 1, and its base is not a number, as in `x^2y`,
+  `x^2/4` and `(x + 1)^2/4`
+
 A few slips cannot be told from a formula, so look over each script before you record it:
 
-- An exponent without brackets is one factor. So `2^2x` is 2² times x, and `8^2/3` is 8² over 3.
+- `a^2n`, `x^3/2` and `a^m+n` take the short exponent: a² times n, x³ over 2, and aᵐ plus n.
 - A fraction after `div` is the divisor. So `12 div 6/2` is 4.
 - `!=` always means "is not equal to", even in `5!=120`.
 - Any other word, or a label such as `(a)`, is taken for a product.
@@ -108,9 +116,10 @@ These are only tested:
 - That the lines of a worksheet are kept apart, whichever line ends it has.
 - That a line with two meanings is refused. Every way to join up to five letters with `+`, `-`, `*`,
   `div`, `/`, `^` or nothing is worked out under four habits of reading, and has to be refused exactly
-  when they disagree. All four habits agree on `a div b/c` and `x^1/2`, though people may not. The
-  names are tried with every mix of capitals, and roots with every shape of bracket. The other refusals
-  have examples.
+  when they disagree. Those lines are spaced, and all four habits agree on `a div b/c`, though people
+  may not. Each kind of exponent is tried with each thing that can follow it, with and without a
+  space. The names are tried with every mix of capitals, and roots with every shape of bracket. The
+  other refusals have examples.
 - That a full stop stands only at the end of a sentence. The proofs' listener goes by words alone.
 - The English wording, the options, what the command prints, and what `read` prints and refuses.
 - That the deepest formula fits on the stack, and that a damaged line causes no crash.

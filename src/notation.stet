@@ -100,21 +100,53 @@ fn Parser.product(edit self, operator: Operator?) -> List<Term> {
       fail @mistake("a div bc can mean two things: type a div (bc) or (a div b)c")
     }
 
-    terms.push(@factor())
+    terms.push(@factor_after(terms[terms.size - 1]))
   }
 
-  if @eat(:slash) {
-    terms = row_of(:fraction(without_bracket(terms), @denominator()))
+  if @peek() is :slash {
+    bottom = @denominator(terms[terms.size - 1])
+    terms = row_of(:fraction(without_bracket(terms), bottom))
   }
 
   terms[0].operator = operator
   terms
 }
 
-fn Parser.denominator(edit self) -> Row {
+// Reads the factor that stands beside `previous`, or a slash and the factor after it. If that has
+// an exponent too, as in a^mb^n and 2^5/2^3, it was not meant as part of the one before.
+fn Parser.factor_after(edit self, previous: Term) -> Term {
+  offset = @tokens[@at].offset
+  may_run_on = @exponent_may_run_on(previous)
+  is_denominator = @eat(:slash)
+  factor = @factor()
+  if may_run_on and factor.exponent is none {
+    message = if is_denominator {
+      "a^m/n can mean two things: type a^(m/n) or a^m / n"
+    } else {
+      "a^mn can mean two things: type a^(mn) or a^m n"
+    }
+
+    fail Mistake { offset, message }
+  }
+
+  factor
+}
+
+// Whether the factor that was just read has an exponent that may have been meant to take in the
+// next token. Worksheets are full of x^2y and x^2/4, where it is not.
+fn Parser.exponent_may_run_on(self, factor: Term) -> Bool {
+  exponent = factor.exponent else return false
+  is_bare = @tokens.get(@at - 1)?.kind is some(:symbol(_))
+  is_common = lone_base(exponent) is some(:symbol(:number(numeral)))
+    and numeral != "1"
+    and factor.base is not :symbol(:number(_))
+  is_bare and not is_common and not @tokens[@at].follows_gap
+}
+
+fn Parser.denominator(edit self, previous: Term) -> Row {
   claim if succeeds { formula.row_names_only(result, 0) }
 
-  bottom = @factor()
+  bottom = @factor_after(previous)
   if @peek() is :slash {
     fail @mistake("a/b/c can mean two things: type (a/b)/c or a/(b/c)")
   }

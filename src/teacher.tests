@@ -66,16 +66,15 @@ fn Teacher.row(edit self, row: [Term]) -> Text {
     is_alone = (at == 0 or term.operator is not none) and not is_followed
     if term.base is :fraction(top, bottom) and term.exponent is none and is_alone and @is_brief() {
       text.add(@numerator(top, term.operator == :divided_by))
-      text.add(@spaced("/"))
-      text.add(@denominator(bottom))
+      (below, is_power) = @denominator(bottom)
+      if needs_space(text, top[top.size - 1]) and not is_power { text.add(" ") }
+      text.add(@spaced("/") + below)
       continue
     }
 
-    if at > 0
-        and term.operator is none
-        and row[at - 1].exponent is not none
-        and not ")]}".has(text[text.size - 1]) {
+    if at > 0 and term.operator is none and ends_in_bare_exponent(text, row[at - 1]) {
       @shortcuts.push(:factor_after_exponent)
+      if needs_space(text, row[at - 1]) and term.exponent is none { text.add(" ") }
     }
 
     factor = @factor(term, is_followed)
@@ -84,6 +83,18 @@ fn Teacher.row(edit self, row: [Term]) -> Text {
   }
 
   text
+}
+
+fn ends_in_bare_exponent(text: Str, last: Term) -> Bool {
+  last.exponent is not none and not ")]}".has(text[text.size - 1])
+}
+
+// Whether the text needs a space before a slash or a factor, unless a power comes next.
+fn needs_space(text: Str, last: Term) -> Bool {
+  if not ends_in_bare_exponent(text, last) { return false }
+  some([Term { operator: none, base: :symbol(:number(numeral)), .. }]) =
+    last.exponent else return true
+  numeral == "1" or last.base is :symbol(:number(_))
 }
 
 // A bare bracket would be taken as only for typing, so it needs a second one around it.
@@ -100,11 +111,13 @@ fn Teacher.numerator(edit self, top: [Term], is_divisor: Bool) -> Text {
   @row(top)
 }
 
-fn Teacher.denominator(edit self, bottom: [Term]) -> Text {
+// Returns the text, and whether it is a power with no brackets around it.
+fn Teacher.denominator(edit self, bottom: [Term]) -> (Text, Bool) {
   may_be_bare = bottom is [Term { operator: none, .. }] and not is_bare_bracket(bottom)
-  if not may_be_bare or not @is_brief() { return @bracketed(@row(bottom)) }
-  if bottom[0].exponent is not none { @shortcuts.push(:over_power) }
-  @factor(bottom[0])
+  if not may_be_bare or not @is_brief() { return (@bracketed(@row(bottom)), false) }
+  is_power = bottom[0].exponent is not none
+  if is_power { @shortcuts.push(:over_power) }
+  (@factor(bottom[0]), is_power)
 }
 
 // `is_followed` says whether another factor comes straight after this one.

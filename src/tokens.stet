@@ -23,7 +23,7 @@ pub type Kind =
   | comma
   | end
 
-pub data Token { kind: Kind, offset: Size } where kind is not :symbol(:part(_))
+pub data Token { kind: Kind, offset: Size, follows_gap: Bool } where kind is not :symbol(:part(_))
 
 // Longer spellings come first, so that <= is not taken for <.
 const spellings: List<(Text, Kind)> = all_spellings().sorted_by(((text, _)) => -text.size)
@@ -118,10 +118,10 @@ pub fn split(line: Str) -> List<Token> {
 
   var input = scan.new(line), tokens = List<Token>()
   loop {
-    _ = input.eat_chars_while(character => character.is_space())
+    gap = input.eat_chars_while(character => character.is_space())
     offset = input.offset()
     kind = next_kind(edit input)
-    tokens.push(Token { kind, offset })
+    tokens.push(Token { kind, offset, follows_gap: not gap.is_empty() })
     if kind is :end { return tokens }
   }
 }

@@ -19,7 +19,7 @@ test "a fraction is announced wherever its ends could be misheard" {
   expect full("1/x^2") == "fraction 1 over x squared close fraction"
   expect full("2x/3") == "fraction 2 x over 3 close fraction"
   expect full("-1/2") == "minus fraction 1 over 2 close fraction"
-  expect full("x^n/2") == "fraction x to the power n close power over 2 close fraction"
+  expect full("x^n / 2") == "fraction x to the power n close power over 2 close fraction"
   expect full("sqrt(a/b)") == "square root of fraction a over b close fraction close root"
   expect full("x^(1/2)") == "x to the power fraction 1 over 2 close fraction close power"
 }
