@@ -177,6 +177,43 @@ test "read shows what a script means, and refuses one with two meanings" with sc
   })
 }
 
+test "a square or cube root beside a factor is said with its the" with scenarios {
+  (line, full, short) = each(
+    ("x sqrt(y)", "x the square root of y close root", "x the square root of y"),
+    (
+      "(a + b)cbrt(2) + 1",
+      "open bracket a plus b close bracket the cube root of 2 close root plus 1",
+      "open bracket a plus b close bracket the cube root of 2 close root plus 1",
+    ),
+    (
+      "2*sqrt(3) = sqrt(2)sqrt(6)",
+      "2 times square root of 3 close root equals square root of 2 close root the square root of 6 close root",
+      "2 times square root of 3 equals square root of 2 close root the square root of 6",
+    ),
+    (
+      "x root(4, y) + x root(3, y)",
+      "x root with index 4 of y close root plus x the cube root of y close root",
+      "x root with index 4 of y close root plus x the cube root of y",
+    ),
+  )
+  with_tool(() => {
+    expect run_command("speak", input: line)
+      == CommandResult { stdout: "{line}\n  full:  {full}\n  short: {short}\n" }
+  })
+}
+
+test "read refuses a root that sounds like a power" with scenarios {
+  scripts = "x the square root of y\nx square root of y\nx cube root of y\nsquare root of y\n"
+  with_tool(() => {
+    expect run_command("read", input: scripts) == CommandResult {
+      exit_code: 1,
+      stdout: "x sqrt(y)\nsqrt(y)\n",
+      stderr: "aloud: line 2, column 3: this \"square\" can be heard as a power: say \"the square root of\"\n"
+        + "aloud: line 3, column 3: this \"cube\" can be heard as a power: say \"the cube root of\"\n",
+    }
+  })
+}
+
 test "input that cannot be read is reported" with scenarios {
   with_tool(() => {
     expect run_command("speak missing")
