@@ -42,10 +42,7 @@ test "a full stop ends each sentence of a script with parts, and stands nowhere 
   var with_parts = 0
   for seed in 0..1000 {
     for form in Form.all {
-      words = to_script(samples.formula_from(seed), form, 1 + seed % 4)
-        .words()
-        .list()
-        .map(word => "{word}")
+      words = words_of(to_script(samples.formula_from(seed), form, 1 + seed % 4))
       has_parts = words[0] == "Part"
       with_parts += Int(has_parts)
       for at, word in words {
@@ -76,6 +73,55 @@ test "every script reads back to its formula" {
       expect from_script(to_script(formula, form, depth)) == formula
     }
   }
+}
+
+// For each square or cube root in the order that they are said, whether it stands beside a factor.
+fn roots_in(row: [Term]) -> List<Bool> {
+  var roots = List<Bool>()
+  for at, term in row {
+    if term.base is :root(:number("2" | "3"), _) { roots.push(at > 0 and term.operator is none) }
+    match term.base {
+      :symbol(_) => {}
+      :bracket(inside) | :root(_, inside) => roots.append(roots_in(inside))
+      :fraction(top, bottom) => roots.append(roots_in(top) + roots_in(bottom))
+    }
+
+    if term.exponent is some(exponent) { roots.append(roots_in(exponent)) }
+  }
+
+  roots
+}
+
+fn sentence_rows(named: Outline) -> List<Row> {
+  named.parts + [named.formula.first] + named.formula.rest.map(comparison => comparison.side)
+}
+
+fn words_of(script: Str) -> List<Text> { script.words().map(word => "{word}") }
+
+// A child who says x² as "x square" would take "square" or "cube" for a power of the factor before.
+test "a root has its the exactly when it stands beside a factor, and read insists on it" {
+  var beside_factors = 0
+  for seed in 0..500 {
+    (formula, depth) = (samples.formula_from(seed), 1 + seed % 4)
+    roots = sentence_rows(outline.name_deep_parts(formula, depth)).flat_map(row => roots_in(row))
+    for form in Form.all {
+      words = words_of(to_script(formula, form, depth))
+      var with_the = List<Bool>()
+      for at, word in words {
+        if word is not "square" | "cube" { continue }
+        with_the.push(at > 0 and words[at - 1] == "the")
+        if with_the.last() == true {
+          beside_factors += 1
+          start = words[..at - 1].join(" ")
+          expect refusal("{start} {words[at..].join(" ")}").0 == start.size + 1
+        }
+      }
+
+      expect (seed, with_the) == (seed, roots)
+    }
+  }
+
+  expect beside_factors > 100
 }
 
 test "the reader refuses an over that has two meanings" {
@@ -220,8 +266,7 @@ test "no part could be said in place of its name without going too deep" {
   for seed in 0..1000 {
     depth = 1 + seed % 4
     named = outline.name_deep_parts(samples.formula_from(seed), depth)
-    rows =
-      named.parts + [named.formula.first] + named.formula.rest.map(comparison => comparison.side)
+    rows = sentence_rows(named)
     for number in 1..=named.parts.size {
       parts_tried += 1
       sentences = rows.map(row => Formula { first: put_back(row, named.parts, number) })
