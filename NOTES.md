@@ -26,8 +26,6 @@
 - **Should `read` heed a full stop inside a sentence?** Here it does not, so that no meaning rests on
   a pause: "square root of x. plus 1" is `sqrt(x + 1)`. A child would end the root at the stop, so
   `read` could refuse it. `speak` never writes one.
-- **Does "x square root of y" sound like x² times a root?** It may where x² is said "x square", and
-  so may "x cube root of y". "x the square root of y" would keep them apart.
 - **Which other names should be refused?** Only those listed below are. Any other word is spelled out
   as a product, so a heading such as `Simplify` needs its `#`. A limit on the letters in a row would
   catch more words, but would refuse `abcde` too. The list already costs a space in real products and
@@ -73,5 +71,8 @@
 - "squared", "cubed" and a plain "a over b" open no group, and do not count toward `--depth`.
 - A named part is the whole inside of a group. It is used once, so a piece that occurs twice gets two
   names, and each formula's parts are numbered from 1. `read` refuses any other use of a part.
+- `read` refuses "square root of" or "cube root of" straight after a factor without its "the". It
+  takes a needless "the" before either, and takes "x root with index 2 of y", which sounds like no
+  power.
 - `read` expects the words and capitals that `speak` writes, and ignores a full stop that ends a word.
 - A formula with more than 1,000 groups inside one another is refused, to keep within the stack.

@@ -76,6 +76,8 @@ A few slips cannot be told from a formula, so look over each script before you r
   only b.
 - "divided by" covers just the next number, letter or group, with its power. So "a divided by b times
   c" divides only by b, and "a divided by b c" is never said.
+- A square or cube root beside a factor is "the square root of" or "the cube root of". So `x sqrt(y)`
+  is "x the square root of y", which cannot be taken for "x square" and a root.
 - "fraction", "root", "to the power" and "open bracket" each begin a group. It runs until its
   closing word, such as "close root".
 - If that is left out, the group runs until a relation such as "equals", the end of its sentence, or
@@ -120,6 +122,7 @@ These are only tested:
   may not. Each kind of exponent is tried with each thing that can follow it, with and without a
   space. The names are tried with every mix of capitals, and roots with every shape of bracket. The
   other refusals have examples.
+- That a root has its "the" exactly where it stands beside a factor.
 - That a full stop stands only at the end of a sentence. The proofs' listener goes by words alone.
 - The English wording, the options, what the command prints, and what `read` prints and refuses.
 - That the deepest formula fits on the stack, and that a damaged line causes no crash.

@@ -124,6 +124,14 @@ test "a root has its the exactly when it stands beside a factor, and read insist
   expect beside_factors > 100
 }
 
+test "read takes a the before any square or cube root, and nowhere else" {
+  expect from_script("the square root of x to the power the cube root of y")
+    == notation.parse("sqrt(x^cbrt(y))")
+  expect from_script("x root with index 2 of y") == notation.parse("x sqrt(y)")
+  expect refusal(each("x the y", "x the root with index 4 of y", "x the the square root of y"))
+    == (2, "\"the\" is not a phrase of a script")
+}
+
 test "the reader refuses an over that has two meanings" {
   expect refusal("a plus b over c") == (9, "this \"over\" can be heard in two ways")
   script = each(

@@ -9,18 +9,29 @@ import ./phrases { Group, Phrase }
 
 // Full stops only help the person who reads a script aloud. Its meaning never depends on a pause.
 pub fn write(phrases: [Phrase]) -> Text {
-  claim words_in(result) == all_words(phrases)
+  claim words_in(result) == words_from(phrases, 0)
 
   var script = ""
   for at, phrase in phrases {
     invariant if at == 0 { script.size == 0 } else { ends_in_word(script) }
+    invariant words_in(script) + words_from(phrases, at) == words_from(phrases, 0)
 
     if at > 0 and phrase is :part_means(_) | :formula_reads { add_stop(edit script) }
+    if needs_the(phrases.get(at - 1), phrase) { add_words(edit script, ["the"]) }
     add_words(edit script, words_for(phrase))
   }
 
   if phrases.has(:formula_reads) { add_stop(edit script) }
   script
+}
+
+// Children say x² as "x square", so "x square root of y" could also be x² times a root.
+fn needs_the(previous: Phrase?, phrase: Phrase) -> Bool {
+  ends_factor(previous) and phrase is :open_root(:number("2" | "3"))
+}
+
+fn ends_factor(phrase: Phrase?) -> Bool {
+  phrase is some(:symbol(_) | :squared | :cubed | :close(_))
 }
 
 fn add_stop(edit script: Text) {
@@ -130,22 +141,24 @@ pub fn split(script: Str) -> Transcript {
       if spells(script, expected) {
         transcript.phrases.size <= expected.size
           and transcript.phrases == expected[..transcript.phrases.size]
-          and input.rest == all_words(expected[transcript.phrases.size..])
+          and input.rest == words_from(expected, transcript.phrases.size)
       }
     }
+
+    transcript.offsets.push(input.next_start())
+    input.skip_the(transcript.phrases.last())
 
     spec done = transcript.phrases.size
     prove every expected: List<Phrase> {
       if spells(script, expected) {
         done < expected.size
           and is_next(expected[done], input.rest)
-          and input.rest[phrase_words(expected[done]).size..] == all_words(expected[done + 1..])
+          and input.rest[phrase_words(expected[done]).size..] == words_from(expected, done + 1)
       }
     } by {
-      if done < expected.size { first_phrase_is_next(expected[done..]) }
+      if done < expected.size { phrase_is_next(expected, done) }
     }
 
-    transcript.offsets.push(input.next_start())
     transcript.phrases.push(input.phrase())
   }
 
@@ -199,6 +212,25 @@ fn fixed_wording_of(words: [Str]) -> read Wording? {
   }
 
   fixed_wordings.first_where(wording => begins_with(words, wording.words))
+}
+
+// A square or cube root may have a "the" anywhere, and must have one after a factor.
+fn Cursor.skip_the(edit self, previous: Phrase?) {
+  claim every said: List<Phrase>, at: Size {
+    if at < said.size and previous == said.get(at - 1) and old @rest == words_from(said, at) {
+      succeeds and @rest == phrase_words(said[at]) + words_from(said, at + 1)
+    }
+  }
+
+  if @rest is ["the", "square" | "cube", "root", "of", ..] {
+    @rest = @rest[1..]
+  } else if @rest is ["square" | "cube", "root", "of", ..] and ends_factor(previous) {
+    word = @rest[0]
+    fail Mistake {
+      offset: @next_start(),
+      message: "this \"{word}\" can be heard as a power: say \"the {word} root of\"",
+    }
+  }
 }
 
 fn Cursor.phrase(edit self) -> Phrase {
@@ -271,8 +303,13 @@ spec fn without_stop(word: [u8]) -> [u8] {
   if word.size > 0 and word[word.size - 1] == '.' { word[..word.size - 1] } else { word }
 }
 
-pub spec fn all_words(phrases: [Phrase]) -> [[u8]] {
-  phrases.flat_map(phrase => phrase_words(phrase))
+// The words that are said from the phrase at `at` to the end of the script.
+pub spec fn words_from(phrases: [Phrase], at: Int) -> [[u8]] {
+  decreases phrases.size - at
+
+  if not (0 <= at < phrases.size) { return [] }
+  words = phrase_words(phrases[at]) + words_from(phrases, at + 1)
+  if needs_the(phrases.get(at - 1), phrases[at]) { ["the".bytes] + words } else { words }
 }
 
 spec fn phrase_words(phrase: Phrase) -> [[u8]] { words_for(phrase) }
@@ -287,7 +324,7 @@ spec fn ends_in_word(text: [u8]) -> Bool {
 
 // Whether the script is these phrases' words, with any spacing and full stops.
 pub spec fn spells(script: [u8], phrases: [Phrase]) -> Bool {
-  words_in(script) == all_words(phrases) and every phrase in phrases { has_words(phrase) }
+  words_in(script) == words_from(phrases, 0) and every phrase in phrases { has_words(phrase) }
 }
 
 // A root's index is never named.

@@ -27,12 +27,9 @@ proof fn no_phrase_begins_with_or(phrase: Phrase) {
   }
 }
 
-proof fn first_phrase_is_next(phrases: [Phrase]) {
-  require phrases.size > 0
-  claim is_next(phrases[0], all_words(phrases))
-  claim all_words(phrases) == phrase_words(phrases[0]) + all_words(phrases[1..])
+proof fn phrase_is_next(phrases: [Phrase], at: Int) {
+  require 0 <= at < phrases.size
+  claim is_next(phrases[at], phrase_words(phrases[at]) + words_from(phrases, at + 1))
 
-  prove all_words(phrases) == phrase_words(phrases[0]) + all_words(phrases[1..])
-
-  if phrases.size > 1 { no_phrase_begins_with_or(phrases[1]) }
+  if at + 1 < phrases.size { no_phrase_begins_with_or(phrases[at + 1]) }
 }
