@@ -214,6 +214,32 @@ test "read refuses a root that sounds like a power" with scenarios {
   })
 }
 
+test "a mixed number is not spoken as a product" with scenarios {
+  hint = "2 frac(1, 2) can mean two things: type (2 + 1/2) or 2*frac(1, 2)\n"
+  sheet = "2 frac(1, 2)\nx - 3frac(1, 4)y\n2*frac(1, 2)\n2 frac(x, 3)\nx^2 frac(1, 2)\n"
+  with_tool(() => {
+    expect run_command("speak --form full", input: sheet) == CommandResult {
+      exit_code: 1,
+      stdout: "2 times fraction 1 over 2 close fraction\n"
+        + "2 fraction x over 3 close fraction\n"
+        + "x squared fraction 1 over 2 close fraction\n",
+      stderr: "aloud: line 1, column 3: {hint}aloud: line 2, column 6: {hint}",
+    }
+  })
+}
+
+test "read refuses a mixed number, even one that is made of parts" with scenarios {
+  hint = "can be heard in two ways: use the script for (2 + 1/2) or 2*frac(1, 2)\n"
+  scripts = "2 fraction 1 over 2\nPart 1 means 1. The formula reads 2 fraction part 1 over 2.\n"
+  with_tool(() => {
+    expect run_command("read", input: scripts) == CommandResult {
+      exit_code: 1,
+      stderr: "aloud: line 1, column 3: a mixed number {hint}"
+        + "aloud: line 2, column 46: part 1 makes a mixed number, which {hint}",
+    }
+  })
+}
+
 test "input that cannot be read is reported" with scenarios {
   with_tool(() => {
     expect run_command("speak missing")
