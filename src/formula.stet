@@ -71,9 +71,21 @@ fn is_numeral(text: Str) -> Bool {
 pub fn Term.can_begin_row(self) -> Bool { @operator is not some(operator) or operator.is_sign }
 
 // A number needs an operator before it, since 20 beside 3 would be heard as 23. So does whatever
-// follows a divisor, since "a divided by b c" may or may not divide by c.
+// follows a divisor, since "a divided by b c" may or may not divide by c, and so does the fraction
+// of a mixed number, since "2 fraction 1 over 2" may add or multiply.
 pub fn Term.can_follow(self, previous: Term) -> Bool {
-  @operator is not none or (@base is not :symbol(:number(_)) and previous.operator != :divided_by)
+  @operator is not none
+    or (@base is not :symbol(:number(_))
+      and previous.operator != :divided_by
+      and not (previous.is_number() and @base.is_fraction_of_numbers()))
+}
+
+pub fn Term.is_number(self) -> Bool { @base is :symbol(:number(_)) and @exponent is none }
+
+pub fn Base.is_fraction_of_numbers(self) -> Bool {
+  self is :fraction(top, bottom)
+    and lone_base(top) is some(:symbol(:number(_)))
+    and lone_base(bottom) is some(:symbol(:number(_)))
 }
 
 pub fn is_row(terms: [Term]) -> Bool {

@@ -137,6 +137,32 @@ test "an exponent is refused exactly when it may have been meant to take in what
   }
 }
 
+test "a fraction is refused exactly when it would make a mixed number" {
+  numbers: List<Text> = ["2", "10", "1.5"]
+  others: List<Text> = ["x", "pi", "(2)", "2^2", "x^2", "2x", "sqrt(2)"]
+  first = each(numbers + others + ["-2", "x*2", "x + 2"])
+  is_number = first[first.size - 1].is_digit() and not first.has('^')
+  (before, after) = each(places)
+  for top in numbers + others + ["-1", "1 + 2", "1/2"] {
+    for (bottom, next) in [
+      ("4", ""),
+      ("4", "y"),
+      ("0.5", "^2"),
+      ("4", "/3"),
+      ("y", ""),
+      ("4y", ""),
+    ] {
+      fraction = "frac({top}, {bottom}){next}{after}"
+      _ = parse("{before}{first}*{fraction}")
+
+      line = "{before}{first} {fraction}"
+      is_mixed = is_number and numbers.has(top) and not bottom.has('y')
+      offset: Int? = if is_mixed { line.size - fraction.size } else { none }
+      expect (line, meaning(line).1) == (line, offset)
+    }
+  }
+}
+
 test "LaTeX's cube root is not taken for a square root" {
   expect refusal("sqrt[3]\{8}") == (7, "sqrt[n]x can mean two things: type root(n, x) or sqrt(n)x")
 }
