@@ -17,9 +17,6 @@
 - **Should `5!=120` or `2.5e-3` be refused?** The notation has no factorials and no `e` for powers of
   ten, so these are spoken "5 is not equal to 120" and "2.5 e minus 3". Asking for a space would
   catch them, but would refuse `x!=0` and `2e-3` where they mean what they say.
-- **How should a mixed number be typed and said?** `2 1/2` is refused, and the hint's `2 + 1/2` needs
-  brackets after a minus. `2 frac(1, 2)` looks right on the page, but "2 fraction 1 over 2" does not
-  tell a child whether to add or multiply. The script could say "2 and".
 - **Can a line hold a label, or two formulas?** Here it is always one formula. So `(a) x + 2` is a
   product, and two columns with a tab between them run together. Refusing a tab between factors would
   catch most columns, but a label looks just like a bracket.
@@ -57,6 +54,9 @@
   one, a Greek letter is a letter, the number 1 is just `1` and not `1.0`, and only a space straight
   after the exponent counts. So `e^pix` and `8^2/ 3` are refused, and so is `2^5/(2^3)`, whose bracket
   has no exponent of its own.
+- A number with no exponent is refused beside a `frac` whose top and bottom are each just a number,
+  even if the `frac` has an exponent. `2 frac(x, 3)` and `2(1/2)` are products. `read` refuses the same
+  formulas, even where a named part holds the top or the bottom.
 - A sign after another operator or a slash needs brackets, as in `2*(-3)`.
 - A root's index is one number or letter. A factor straight after `sqrt[…]` is refused, since in LaTeX
   square brackets there hold an index.

@@ -52,8 +52,9 @@ for a wrong option or a file that cannot be read.
 You can also type − ± × ÷ ≠ ≤ ≥ π θ α β γ.
 
 Lines such as these can be read in different ways, and are refused with a hint: `1/2x`, `a div bc`,
-`6 div 2(1 + 2)`, `a/b/c`, `2^3^4`, `2 1/2`, `x2`, `a+-b`, `Sqrt(x)` and `sqrt[3]{x}`. So are common
-names that the notation lacks, such as `sin`, `lambda` and `or`.
+`6 div 2(1 + 2)`, `a/b/c`, `2^3^4`, `2 1/2`, `2 frac(1, 2)`, `x2`, `a+-b`, `Sqrt(x)` and `sqrt[3]{x}`.
+So are common names that the notation lacks, such as `sin`, `lambda` and `or`. Type a mixed number as
+`(2 + 1/2)`.
 
 An exponent typed without brackets as one number or letter, signed or not, is refused if a slash or a
 factor follows it with no space between, as in `a^mn`, `2^2x`, `8^2/3` and `x^1/2`. Type `a^(mn)` and
@@ -99,7 +100,8 @@ These are proved for every formula that `speak` accepts, both forms and any `--d
 - No sentence has more than `--depth` groups open at once. A part is named only where saying it in
   place would open one too many. That does not always give the fewest parts.
 - No factor stands beside a divisor, as in "a divided by b c", and no number follows a factor with
-  no operator between them.
+  no operator between them. Nor does a fraction of two numbers follow a number that has no exponent,
+  as in the mixed number "2 fraction 1 over 2".
 
 The proofs stop in these places:
 

@@ -77,7 +77,11 @@ pub fn Term.can_follow(self, previous: Term) -> Bool {
   @operator is not none
     or (@base is not :symbol(:number(_))
       and previous.operator != :divided_by
-      and not (previous.is_number() and @base.is_fraction_of_numbers()))
+      and not is_mixed_number(previous, self))
+}
+
+pub fn is_mixed_number(whole: Term, next: Term) -> Bool {
+  whole.is_number() and next.operator is none and next.base.is_fraction_of_numbers()
 }
 
 pub fn Term.is_number(self) -> Bool { @base is :symbol(:number(_)) and @exponent is none }

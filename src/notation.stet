@@ -2,7 +2,9 @@
 // as 1/2x, and says what to type instead.
 must only panic explicitly
 
-import ./formula { Base, Comparison, Formula, Operator, Row, Term, lone_base, max_nesting, row_of }
+import ./formula {
+  Base, Comparison, Formula, Operator, Row, Term, is_mixed_number, lone_base, max_nesting, row_of,
+}
 import ./mistake { Mistake }
 import ./tokens { Bracket, Function, Kind, Token }
 
@@ -100,7 +102,17 @@ fn Parser.product(edit self, operator: Operator?) -> List<Term> {
       fail @mistake("a div bc can mean two things: type a div (bc) or (a div b)c")
     }
 
-    terms.push(@factor_after(terms[terms.size - 1]))
+    offset = @tokens[@at].offset
+    previous = terms[terms.size - 1]
+    factor = @factor_after(previous)
+    if is_mixed_number(previous, factor) {
+      fail Mistake {
+        offset,
+        message: "2 frac(1, 2) can mean two things: type (2 + 1/2) or 2*frac(1, 2)",
+      }
+    }
+
+    terms.push(factor)
   }
 
   if @peek() is :slash {
@@ -115,6 +127,14 @@ fn Parser.product(edit self, operator: Operator?) -> List<Term> {
 // Reads the factor that stands beside `previous`, or a slash and the factor after it. If that has
 // an exponent too, as in a^mb^n and 2^5/2^3, it was not meant as part of the one before.
 fn Parser.factor_after(edit self, previous: Term) -> Term {
+  claim if succeeds {
+    formula.term_names_only(result, 0) and result.operator is none
+  }
+
+  claim if succeeds and result.base is :symbol(:number(_)) {
+    (old self).peek() is :symbol(:number(_)) | :slash
+  }
+
   offset = @tokens[@at].offset
   may_run_on = @exponent_may_run_on(previous)
   is_denominator = @eat(:slash)

@@ -140,7 +140,7 @@ test "an exponent is refused exactly when it may have been meant to take in what
 test "a fraction is refused exactly when it would make a mixed number" {
   numbers: List<Text> = ["2", "10", "1.5"]
   others: List<Text> = ["x", "pi", "(2)", "2^2", "x^2", "2x", "sqrt(2)"]
-  first = each(numbers + others + ["-2", "x*2", "x + 2"])
+  first = each(numbers + others + ["x - 2", "x*2", "x + 2"])
   is_number = first[first.size - 1].is_digit() and not first.has('^')
   (before, after) = each(places)
   for top in numbers + others + ["-1", "1 + 2", "1/2"] {

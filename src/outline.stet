@@ -16,6 +16,7 @@ pub table Misuse | message: Str {
   unexplained    | "is used before it is explained"
   not_alone      | "has to be all that is inside its group"
   not_used_once  | "has to be used once"
+  mixed_number   | "makes a mixed number, which can be heard in two ways: use the script for (2 + 1/2) or 2*frac(1, 2)"
 }
 
 pub data MisusedPart { number: Int, misuse: Misuse }
@@ -118,7 +119,7 @@ fn Namer.row(edit self, row: Row, room: Int) -> Row {
 }
 
 fn Namer.term(edit self, term: Term, room: Int) -> Term {
-  claim has_same_place(result, term)
+  claim has_same_place(result, term) and gains_no_number(result, term)
   claim extends(@parts, old @parts)
   claim if room > 0 { groups.term_fits(result, room) }
   claim if opens_group(term) { not groups.term_fits(result, 0) }
@@ -158,6 +159,7 @@ fn Namer.term(edit self, term: Term, room: Int) -> Term {
 fn Namer.inside(edit self, row: Row, room: Int, is_bracket: Bool = false) -> Row {
   claim extends(@parts, old @parts)
   claim if power_word(row) is none { power_word(result) is none }
+  claim if lone_base(result) is some(:symbol(:number(_))) { result == row }
   claim groups.row_fits(result, room) or (is_bracket and is_plain_fraction(result))
   claim if not row.any(opens_group) { result == row and @parts == old @parts }
   claim if row_names_only(row, 0) and are_in_order(old @parts) { are_in_order(@parts) }
@@ -232,13 +234,30 @@ fn fill_row(row: Row, explained: [Row], room: Size) -> Row {
     }
 
     invariant terms.size == at and every i in 0..at { has_same_place(terms[i], row[i]) }
+    invariant every i in 1..at { not formula.is_mixed_number(terms[i - 1], terms[i]) }
 
-    terms.push(fill_term(term, explained, room))
+    filled = fill_term(term, explained, room)
+    if terms.last() is some(previous) and formula.is_mixed_number(previous, filled) {
+      fail MisusedPart { number: first_part(term.base), misuse: :mixed_number }
+    }
+
+    terms.push(filled)
   }
 
   // So the Row's own test cannot stop the program here.
   prove formula.is_row(terms)
   terms
+}
+
+// A row holds no mixed number until its parts are put back, so such a fraction has a named side.
+fn first_part(fraction: Base) -> Int {
+  :fraction(top, bottom) = fraction else panic("a mixed number ends in a fraction")
+  part_named(top) else part_named(bottom) else panic("a part made the mixed number")
+}
+
+fn part_named(row: [Term]) -> Int? {
+  some(:symbol(:part(number))) = lone_base(row) else return none
+  number
 }
 
 fn fill_term(term: Term, explained: [Row], room: Size) -> Term {
@@ -270,7 +289,7 @@ fn fill_inside(row: Row, explained: [Row], room: Size) -> Row {
   }
 
   left = room_inside(room)
-  some(:symbol(:part(number))) = lone_base(row) else return fill_row(row, explained, left)
+  number = part_named(row) else return fill_row(row, explained, left)
   if not (1 <= number <= explained.size) { fail MisusedPart { number, misuse: :unexplained } }
   fill_row(explained[number - 1], explained[..number - 1], left)
 }
@@ -410,6 +429,12 @@ spec fn inside_outlined_as(original: Row, named: Row, parts: [Row]) -> Bool {
 spec fn has_same_place(one: Term, other: Term) -> Bool {
   one.operator == other.operator
     and (one.base is :symbol(:number(_))) == (other.base is :symbol(:number(_)))
+}
+
+// Whether `named` can be half of a mixed number only if `original` can.
+spec fn gains_no_number(named: Term, original: Term) -> Bool {
+  (if named.is_number() { original.is_number() })
+    and if named.base.is_fraction_of_numbers() { original.base.is_fraction_of_numbers() }
 }
 
 // A piece keeps its meaning as more parts are named, so the Namer claims it for every longer list.

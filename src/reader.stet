@@ -17,6 +17,7 @@ pub table Problem | message: Str {
   no_sentence     | "expected the next part, or \"The formula reads\""
   unclear_over    | "this \"over\" can be heard in two ways"
   unclear_divisor | "\"divided by\" may or may not cover this"
+  mixed_number    | "a mixed number can be heard in two ways: use the script for (2 + 1/2) or 2*frac(1, 2)"
   unexpected      | "these words do not fit here"
 }
 
@@ -181,7 +182,8 @@ fn Listener.row(edit self, room: Size) -> Row {
 fn misfit(earlier: [Term], term: Term) -> Problem? {
   previous = earlier.last() else return if term.can_begin_row() { none } else { :misplaced_term }
   if term.can_follow(previous) { return none }
-  if previous.operator == :divided_by { :unclear_divisor } else { :misplaced_term }
+  if previous.operator == :divided_by { return :unclear_divisor }
+  if formula.is_mixed_number(previous, term) { :mixed_number } else { :misplaced_term }
 }
 
 fn Listener.term(edit self, room: Size) -> Term {
