@@ -25,6 +25,16 @@ test "a worksheet whose lines end in a bare CR keeps its formulas apart" with sc
   })
 }
 
+test "two columns are not run together" with scenarios {
+  with_tool(() => {
+    expect run_command("speak --form short", input: "\tx + 1\t\nx + 1\ty + 2\n") == CommandResult {
+      exit_code: 1,
+      stdout: "x plus 1\n",
+      stderr: "aloud: line 2, column 6: a tab can mean two formulas: put each on its own line, or type a space\n",
+    }
+  })
+}
+
 // Every character that Unicode counts as white space, all of which lie below U+10000.
 const white_space: List<Char> = List
   .filled_by(0x10000, code => u32(code))
