@@ -44,10 +44,16 @@ const white_space: List<Char> = List
 // Whether the character moves along a line. Any other white space moves down the page.
 fn is_gap(space: Char) -> Bool { space == '\t' or unicode.category(space) is :space_separator }
 
-test "white space is either a gap in a formula, or the end of its line" with scenarios {
+test "white space is a gap in a formula, the end of its line, or a tab that is refused"
+    with scenarios {
   with_tool(() => {
     for space in white_space {
       spoken = run_command("speak --form short", input: "a{space}-b")
+      if space == '\t' {
+        expect (spoken.exit_code, spoken.stdout) == (1, "")
+        continue
+      }
+
       stdout: Text = if is_gap(space) { "a minus b\n" } else { "a\nminus b\n" }
       expect (space, spoken) == (space, CommandResult { stdout })
     }

@@ -60,6 +60,21 @@ test "a formula is the same however a teacher types it" {
   for shortcut in teacher.Shortcut.all { expect taken.count(other => other == shortcut) > 100 }
 }
 
+test "a tab is refused between any two tokens, and is fine before and after them all" {
+  gap = each("\t", " \t ", "\t\t", "\u{a0}\t")
+  for seed in 0..100 {
+    drawn = samples.formula_from(seed)
+    (line, _) = teacher.type_out(drawn, seed)
+    expect parse("{gap}{line}{gap}") == drawn
+
+    starts = tokens.split(line).map(token => token.offset)
+    for start in starts[1..starts.size - 1] {
+      columns = "{line[..start]}{gap}{line[start..]}"
+      expect (columns, refusal(columns).0) == (columns, columns.find('\t') else panic("no tab"))
+    }
+  }
+}
+
 test "these pairs look different on the page" {
   (one, other) = each(("ab", "a*b"), ("a + (b)", "a + b"), ("(-a)/b", "-a/b"), ("1.5", "1.50"))
   expect parse(one) != parse(other)
