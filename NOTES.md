@@ -17,9 +17,8 @@
 - **Should `5!=120` or `2.5e-3` be refused?** The notation has no factorials and no `e` for powers of
   ten, so these are spoken "5 is not equal to 120" and "2.5 e minus 3". Asking for a space would
   catch them, but would refuse `x!=0` and `2e-3` where they mean what they say.
-- **Can a line hold a label, or two formulas?** Here it is always one formula. So `(a) x + 2` is a
-  product, and two columns with a tab between them run together. Refusing a tab between factors would
-  catch most columns, but a label looks just like a bracket.
+- **Can a line hold a label?** Here it is always one formula, so `(a) x + 2` is a product. A label
+  looks just like a bracket.
 - **Should `read` heed a full stop inside a sentence?** Here it does not, so that no meaning rests on
   a pause: "square root of x. plus 1" is `sqrt(x + 1)`. A child would end the root at the stop, so
   `read` could refuse it. `speak` never writes one.
@@ -39,7 +38,8 @@
 ## Other rules that a user would notice
 
 - A line ends at LF, CR LF, CR, a vertical tab, a form feed, U+0085, U+2028 or U+2029, and each of
-  those counts toward the line numbers in messages. All other white space is a gap in a formula.
+  those counts toward the line numbers in messages. All other white space is a gap, but `speak`
+  refuses a tab inside a formula.
 - A formula is spoken as it stands on the page. Nothing is simplified or reordered, `ab` is "a b",
   `a*b` is "a times b", and a number keeps the digits that were typed.
 - Brackets around a whole numerator, denominator or exponent are only for typing, and are not spoken.

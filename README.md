@@ -8,7 +8,8 @@ leave out. Each script is read back and compared with its formula before it is p
 ## Running it
 
 Build it with `stet build -o tmp/aloud`. Then give it a file, or standard input, with one formula on
-each line. Blank lines and lines that begin with `#` are skipped.
+each line. Blank lines and lines that begin with `#` are skipped. A tab inside a formula is refused,
+since it may stand between two columns.
 
     $ printf '%s\n' 'a + b/c' '(a + b)/c' 'x^2/4 = sqrt(y) + 1' | tmp/aloud speak
     a + b/c
@@ -117,7 +118,8 @@ These are only tested:
 
 - That a line gets the tree that the teacher meant. 8,000 drawn formulas are typed with teachers'
   shortcuts, such as `2x/3` and `x^-1`, and have to parse back.
-- That the lines of a worksheet are kept apart, whichever line ends it has.
+- That the lines of a worksheet are kept apart, whichever line ends it has, and that a tab between
+  columns is refused.
 - That a line with two meanings is refused. Every way to join up to five letters with `+`, `-`, `*`,
   `div`, `/`, `^` or nothing is worked out under four habits of reading, and has to be refused exactly
   when they disagree. Those lines are spaced, and all four habits agree on `a div b/c`, though people

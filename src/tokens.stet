@@ -121,6 +121,13 @@ pub fn split(line: Str) -> List<Token> {
     gap = input.eat_chars_while(character => character.is_space())
     offset = input.offset()
     kind = next_kind(edit input)
+    if gap.find('\t') is some(tab) and not tokens.is_empty() and kind is not :end {
+      fail Mistake {
+        offset: offset - gap.size + tab,
+        message: "a tab can mean two formulas: put each on its own line, or type a space",
+      }
+    }
+
     tokens.push(Token { kind, offset, follows_gap: not gap.is_empty() })
     if kind is :end { return tokens }
   }
