@@ -179,6 +179,29 @@ test "read ignores spacing and full stops" {
   expect from_script(" a\tplus.  or minus 1.5. ") == notation.parse("a +/- 1.5")
 }
 
+test "read takes a full stop after a word exactly when a sentence ends there" {
+  var inner_stops = 0
+  for seed in 0..100 {
+    formula = samples.formula_from(seed)
+    written = words_of(to_script(formula, Form.all[seed % 2], 1 + seed % 3))
+    words = written.map(word => "{word.trim_suffix(".")}")
+    expect from_script(words.join(" ")) == formula
+
+    for at in 1..=words.size {
+      start = words[..at].join(" ")
+      script = "{start}. {words[at..].join(" ")}"
+      if at == words.size or written[at - 1].ends_with(".") {
+        inner_stops += Int(at < words.size)
+        expect from_script(script) == formula
+      } else {
+        expect (script, refusal(script).0) == (script, start.size)
+      }
+    }
+  }
+
+  expect inner_stops > 50
+}
+
 test "a closing word is left out where its side or another kind of group ends" {
   expect short("a + b/c") == "a plus fraction b over c"
   expect short("(a + b)/c") == "fraction a plus b over c"

@@ -132,6 +132,8 @@ pub fn split(script: Str) -> Transcript {
     if spells(script, expected) { succeeds and result.phrases == expected }
   }
 
+  claim if succeeds { stops_end_sentences(script) }
+
   words = script.words().list().map(word => word.trim_suffix("."))
   spans = word_spans(script)
   var input = Cursor { script, spans, rest: words }
@@ -299,9 +301,21 @@ fn Cursor.symbol(edit self) -> Symbol {
 
 pub spec fn words_in(script: [u8]) -> [[u8]] { script.word_list().map(word => without_stop(word)) }
 
+spec fn has_stop(word: [u8]) -> Bool { word.size > 0 and word[word.size - 1] == '.' }
+
 spec fn without_stop(word: [u8]) -> [u8] {
-  if word.size > 0 and word[word.size - 1] == '.' { word[..word.size - 1] } else { word }
+  if has_stop(word) { word[..word.size - 1] } else { word }
 }
+
+// Whether each full stop is followed by the first word of a sentence, or by nothing.
+pub spec fn stops_end_sentences(script: [u8]) -> Bool {
+  written = script.word_list()
+  every at in 1..written.size {
+    if has_stop(written[at - 1]) { begins_sentence(without_stop(written[at])) }
+  }
+}
+
+spec fn begins_sentence(word: [u8]) -> Bool { word == "Part" or word == "The" }
 
 // The words that are said from the phrase at `at` to the end of the script.
 pub spec fn words_from(phrases: [Phrase], at: Int) -> [[u8]] {
