@@ -19,9 +19,6 @@
   catch them, but would refuse `x!=0` and `2e-3` where they mean what they say.
 - **Can a line hold a label?** Here it is always one formula, so `(a) x + 2` is a product. A label
   looks just like a bracket.
-- **Should `read` heed a full stop inside a sentence?** Here it does not, so that no meaning rests on
-  a pause: "square root of x. plus 1" is `sqrt(x + 1)`. A child would end the root at the stop, so
-  `read` could refuse it. `speak` never writes one.
 - **Which other names should be refused?** Only those listed below are. Any other word is spelled out
   as a product, so a heading such as `Simplify` needs its `#`. A limit on the letters in a row would
   catch more words, but would refuse `abcde` too. The list already costs a space in real products and
@@ -74,5 +71,6 @@
 - `read` refuses "square root of" or "cube root of" straight after a factor without its "the". It
   takes a needless "the" before either, and takes "x root with index 2 of y", which sounds like no
   power.
-- `read` expects the words and capitals that `speak` writes, and ignores a full stop that ends a word.
+- `read` expects the words and capitals that `speak` writes. A full stop at the end of a part's
+  explanation or of the script may be left out, and one that ends any other word is refused.
 - A formula with more than 1,000 groups inside one another is refused, to keep within the stack.

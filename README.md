@@ -100,6 +100,8 @@ These are proved for every formula that `speak` accepts, both forms and any `--d
 - A named part is used once, and only after the sentence that explains it has ended.
 - No sentence has more than `--depth` groups open at once. A part is named only where saying it in
   place would open one too many. That does not always give the fewest parts.
+- A full stop stands only at the end of the script, or before the "Part" or "The" that begins a
+  sentence. That is also proved of every script that `read` accepts.
 - No factor stands beside a divisor, as in "a divided by b c", and no number follows a factor with
   no operator between them. Nor does a fraction of two numbers follow a number that has no exponent,
   as in the mixed number "2 fraction 1 over 2".
@@ -127,6 +129,6 @@ These are only tested:
   space. The names are tried with every mix of capitals, and roots with every shape of bracket. The
   other refusals have examples.
 - That a root has its "the" exactly where it stands beside a factor.
-- That a full stop stands only at the end of a sentence. The proofs' listener goes by words alone.
+- That each sentence of a script with parts ends in a full stop.
 - The English wording, the options, what the command prints, and what `read` prints and refuses.
 - That the deepest formula fits on the stack, and that a damaged line causes no crash.

@@ -122,6 +122,8 @@ fn check_meaning(heard: Formula?, typed: Formula) {
 }
 
 pub fn from_script(script: Str) -> Formula fails Mistake {
+  claim if succeeds { wording.stops_end_sentences(script) }
+
   transcript = wording.split(script)
   check_parts_used_once(transcript)
   from_phrases(transcript.phrases) catch failure {

@@ -37,7 +37,7 @@ test "each Greek letter is said by its own name" {
   expect full(each("α β γ θ π", "alpha beta gamma theta pi")) == "alpha beta gamma theta pi"
 }
 
-// The claims allow a full stop after any word, but a listener takes one to end every open group.
+// The claims let a sentence go without its full stop.
 test "a full stop ends each sentence of a script with parts, and stands nowhere else" {
   var with_parts = 0
   for seed in 0..1000 {
@@ -175,8 +175,9 @@ test "a script that breaks off is reported at its end" {
   expect refusal("Part 1") == (6, "expected \"means\"")
 }
 
-test "read ignores spacing and full stops" {
-  expect from_script(" a\tplus.  or minus 1.5. ") == notation.parse("a +/- 1.5")
+test "read ignores spacing and a last full stop, but not one inside a phrase" {
+  expect from_script(" a\tplus  or minus 1.5. ") == notation.parse("a +/- 1.5")
+  expect refusal(" a\tplus.  or minus 1.5. ").0 == 7
 }
 
 test "read takes a full stop after a word exactly when a sentence ends there" {

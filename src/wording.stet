@@ -7,14 +7,16 @@ import ./formula { Greek, Letter, Numeral, Operator, Relation, Symbol }
 import ./mistake { Mistake }
 import ./phrases { Group, Phrase }
 
-// Full stops only help the person who reads a script aloud. Its meaning never depends on a pause.
+// Full stops only help the person who reads a script aloud. They stand where the words end every
+// group anyway, so its meaning never depends on a pause.
 pub fn write(phrases: [Phrase]) -> Text {
-  claim words_in(result) == words_from(phrases, 0)
+  claim words_in(result) == words_from(phrases, 0) and stops_end_sentences(result)
 
   var script = ""
   for at, phrase in phrases {
     invariant if at == 0 { script.size == 0 } else { ends_in_word(script) }
     invariant words_in(script) + words_from(phrases, at) == words_from(phrases, 0)
+    invariant stops_end_sentences(script) and not ends_in_stop(script)
 
     if at > 0 and phrase is :part_means(_) | :formula_reads { add_stop(edit script) }
     if needs_the(phrases.get(at - 1), phrase) { add_words(edit script, ["the"]) }
@@ -37,6 +39,7 @@ fn ends_factor(phrase: Phrase?) -> Bool {
 fn add_stop(edit script: Text) {
   proved require ends_in_word(script)
   claim words_in(script) == words_in(old script)
+  claim if stops_end_sentences(old script) { stops_end_sentences(script) }
 
   proof stop_is_ignored(script)
   script.add(".")
@@ -45,8 +48,14 @@ fn add_stop(edit script: Text) {
 fn add_words(edit script: Text, words: [Text]) {
   proved require words.size > 0, every word in words { is_word(word) }
   claim words_in(script) == words_in(old script) + words and ends_in_word(script)
+  claim not ends_in_stop(script)
+  claim if stops_end_sentences(old script)
+      and (begins_sentence(words[0]) or not ends_in_stop(old script)) {
+    stops_end_sentences(script)
+  }
 
   for at, word in words {
+    invariant script.bytes.word_list() == (old script).bytes.word_list() + words[..at]
     invariant words_in(script) == words_in(old script) + words[..at]
 
     if not script.is_empty() { script.add(" ") }
@@ -134,7 +143,8 @@ pub fn split(script: Str) -> Transcript {
 
   claim if succeeds { stops_end_sentences(script) }
 
-  words = script.words().list().map(word => word.trim_suffix("."))
+  written = script.words().list()
+  words = written.map(word => word.trim_suffix("."))
   spans = word_spans(script)
   var input = Cursor { script, spans, rest: words }
   var transcript = Transcript { phrases: [], offsets: [] }
@@ -162,6 +172,16 @@ pub fn split(script: Str) -> Transcript {
     }
 
     transcript.phrases.push(input.phrase())
+  }
+
+  // A child ends every open group at a full stop, so one may stand only where a sentence ends.
+  for at in 1..words.size {
+    if written[at - 1].ends_with(".") and words[at] is not "Part" | "The" {
+      fail Mistake {
+        offset: spans[at - 1].end - 1,
+        message: "a full stop here sounds like the end: take it out, and use a closing word to end a group",
+      }
+    }
   }
 
   transcript
@@ -301,6 +321,10 @@ fn Cursor.symbol(edit self) -> Symbol {
 
 pub spec fn words_in(script: [u8]) -> [[u8]] { script.word_list().map(word => without_stop(word)) }
 
+spec fn ends_in_stop(script: [u8]) -> Bool {
+  script.word_list().last() is some(word) and has_stop(word)
+}
+
 spec fn has_stop(word: [u8]) -> Bool { word.size > 0 and word[word.size - 1] == '.' }
 
 spec fn without_stop(word: [u8]) -> [u8] {
@@ -336,9 +360,11 @@ spec fn ends_in_word(text: [u8]) -> Bool {
   text.last() is some(last) and last != '.' and not last.is_space()
 }
 
-// Whether the script is these phrases' words, with any spacing and full stops.
+// Whether the script is these phrases' words, with any spacing, and any of its sentences' stops.
 pub spec fn spells(script: [u8], phrases: [Phrase]) -> Bool {
-  words_in(script) == words_from(phrases, 0) and every phrase in phrases { has_words(phrase) }
+  words_in(script) == words_from(phrases, 0)
+    and stops_end_sentences(script)
+    and every phrase in phrases { has_words(phrase) }
 }
 
 // A root's index is never named.

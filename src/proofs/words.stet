@@ -5,6 +5,9 @@ proof fn stop_is_ignored(script: [u8]) {
   require ends_in_word(script)
   decreases script.size
   claim words_in(script + ".") == words_in(script)
+  claim every at in 1..script.word_list().size {
+    (script + ".").word_list()[at - 1] == script.word_list()[at - 1]
+  }
 
   spec whole = script + "."
   spec start = script.word_start(0)
