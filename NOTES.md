@@ -2,27 +2,8 @@
 
 ## Open questions about the spec
 
-- **Which form names deep parts?** The spec's sentence can mean the short form alone, or both.
-  Here both do, so that the short form is always the full one with some closing words left out.
-- **How deep is "very deep"?** Here it is more than three groups inside one another, and `--depth`
-  changes that. No listener has been asked. The innermost pieces get the names, so
-  `2(1 + sqrt(a^4/b^4 + c^4/d^5))` has four parts, where naming the root's inside would need one.
-- **Must every needless "fraction" go?** The spec adds grouping words only where they are needed.
-  Here `1/sqrt(2)` and `(a + b)^2/2` begin with "fraction" in both forms, though each has one meaning
-  without it. Leaving it out would save a word, but a child would have more cases to learn.
-- **Is a needless typed bracket part of the formula?** Here it is, and it is spoken, because a
-  worksheet may ask a child to remove the brackets from `a + (b + c)`.
-- **Can `a div b/c` mean two things?** Here it has the one meaning that the rules below give it, since
-  worksheets are full of `3/4 div 1/2`. A calculator would read it differently.
-- **Should `5!=120` or `2.5e-3` be refused?** The notation has no factorials and no `e` for powers of
-  ten, so these are spoken "5 is not equal to 120" and "2.5 e minus 3". Asking for a space would
-  catch them, but would refuse `x!=0` and `2e-3` where they mean what they say.
-- **Can a line hold a label?** Here it is always one formula, so `(a) x + 2` is a product. A label
-  looks just like a bracket.
-- **Which other names should be refused?** Only those listed below are. Any other word is spelled out
-  as a product, so a heading such as `Simplify` needs its `#`. A limit on the letters in a row would
-  catch more words, but would refuse `abcde` too. The list already costs a space in real products and
-  in the names of lines, such as `mv - m u` and `O R`.
+- **Should `read` refuse a tab too?** Only `speak` does. So two scripts in two columns are read as one,
+  as a child would hear them if they were recorded without a break.
 
 ## Rules that must always hold
 
@@ -41,6 +22,8 @@
   `a*b` is "a times b", and a number keeps the digits that were typed.
 - Brackets around a whole numerator, denominator or exponent are only for typing, and are not spoken.
   In `frac`, its own brackets are those, so `frac((a + b), c)` does speak the inner pair.
+- Any other typed bracket is spoken, even a needless one, because a worksheet may ask a child to
+  remove the brackets from `a + (b + c)`.
 - All three shapes of bracket are spoken as "bracket", and each has to be closed by its own shape.
 - A slash takes as its numerator all the factors that stand side by side before it, and stops at any
   operator. So `2x/3` is `(2x)/3`, and `-a/b` and `c*a/b` have the numerator `a`.
@@ -62,9 +45,15 @@
 - These names are refused, with or without capitals and even among other letters: sin, cos, tan, cot,
   sec, csc, log, ln, exp, abs, mod, lim, max, min, gcd, hcf, lcm, det, sum, inf, or, and, of, and the
   Greek letters that the notation lacks. The exception is `xi`, which is x times i, as in `xi + yj`.
+  Any other word is spelled out as a product, and a label such as `(a)` is a bracket.
+- There are no factorials or powers of ten: `!=` is always "is not equal to", even in `5!=120`, and
+  `e` is always a letter, even in `2.5e-3`.
 - "fraction" is left unsaid only for one symbol, perhaps squared or cubed, over one symbol, where
-  that is a whole side, bracket or named part.
+  that is a whole side, bracket or named part. So `1/sqrt(2)` keeps its "fraction", though it would
+  have one meaning without it.
 - A closing word is always kept before "over", since "over" could begin a fraction in its group.
+- Both forms name the same parts, wherever more than three groups, or `--depth`, would be open. The
+  innermost pieces get the names, even where naming an outer one would need fewer.
 - "squared", "cubed" and a plain "a over b" open no group, and do not count toward `--depth`.
 - A named part is the whole inside of a group. It is used once, so a piece that occurs twice gets two
   names, and each formula's parts are numbered from 1. `read` refuses any other use of a part.

@@ -69,7 +69,7 @@ A few slips cannot be told from a formula, so look over each script before you r
 
 - `a^2n`, `x^3/2` and `a^m+n` take the short exponent: a² times n, x³ over 2, and aᵐ plus n.
 - A fraction after `div` is the divisor. So `12 div 6/2` is 4.
-- `!=` always means "is not equal to", even in `5!=120`.
+- `!=` always means "is not equal to", even in `5!=120`, and `e` is always a letter, even in `2.5e-3`.
 - Any other word, or a label such as `(a)`, is taken for a product.
 
 ## What to tell a listener
