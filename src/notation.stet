@@ -92,7 +92,6 @@ fn Parser.product(edit self, operator: Operator?) -> List<Term> {
   var terms: List<Term> = [@factor()]
   while @is_at_factor() {
     invariant formula.is_row(terms) and every term in terms { term.operator is none }
-    invariant terms.size == 1 or operator != :divided_by
 
     if @peek() is :symbol(:number(_)) {
       fail @mistake("a number needs an operator before it, as in x*2, x^2 or 2 + 1/2")

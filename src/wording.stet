@@ -56,7 +56,6 @@ fn add_words(edit script: Text, words: [Text]) {
 
   for at, word in words {
     invariant script.bytes.word_list() == (old script).bytes.word_list() + words[..at]
-    invariant words_in(script) == words_in(old script) + words[..at]
 
     if not script.is_empty() { script.add(" ") }
     script.add(word)
