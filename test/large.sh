@@ -8,6 +8,8 @@ BEGIN {
   for (n = 1; n <= 5000; n++) print "x = (-b +/- sqrt(b^2 - " n " a c))/(2 a)"
   printf "x"; repeat(" + 1/(1 + sqrt(2^(n/(y + sqrt(z)))))", 10000); print ""
   repeat("sqrt(", 1000); printf "x"; repeat(")", 1000); print ""
+  repeat("a^m sqrt(2) frac(1, 2) ", 10000); print "x"
+  repeat("2 cbrt(", 1000); printf "x"; repeat(")", 1000); print ""
   repeat("(", 1000); printf "x"; repeat(")", 1000); print ""
   repeat("1/(1 + ", 1000); printf "x"; repeat(")", 1000); print ""
 }' > sheet
