@@ -100,7 +100,7 @@ These are proved for every formula that `speak` accepts, both forms and any `--d
 - A named part is used once, and only after the sentence that explains it has ended.
 - No sentence has more than `--depth` groups open at once. A part is named only where saying it in
   place would open one too many. That does not always give the fewest parts.
-- A full stop stands only at the end of the script, or before the "Part" or "The" that begins a
+- A full stop ends a word only at the end of the script, or before the "Part" or "The" that begins a
   sentence. That is also proved of every script that `read` accepts.
 - No factor stands beside a divisor, as in "a divided by b c", and no number follows a factor with
   no operator between them. Nor does a fraction of two numbers follow a number that has no exponent,
@@ -126,9 +126,10 @@ These are only tested:
   `div`, `/`, `^` or nothing is worked out under four habits of reading, and has to be refused exactly
   when they disagree. Those lines are spaced, and all four habits agree on `a div b/c`, though people
   may not. Each kind of exponent is tried with each thing that can follow it, with and without a
-  space. The names are tried with every mix of capitals, and roots with every shape of bracket. The
-  other refusals have examples.
+  space, and each kind of factor before a `frac`. The names are tried with every mix of capitals, and
+  roots with every shape of bracket. The other refusals have examples.
 - That a root has its "the" exactly where it stands beside a factor.
 - That each sentence of a script with parts ends in a full stop.
-- The English wording, the options, what the command prints, and what `read` prints and refuses.
+- That `speak` accepts whatever `read` prints, as the same formula.
+- The English wording, the options, what the command prints, and what else `read` refuses.
 - That the deepest formula fits on the stack, and that a damaged line causes no crash.
