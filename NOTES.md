@@ -2,22 +2,30 @@
 
 ## Open questions about the spec
 
-- **Should `read` refuse a tab too?** Only `speak` does. So two scripts in two columns are read as one,
-  as a child would hear them if they were recorded without a break.
+- **Is a full stop enough to end a part in a worksheet?** Without "The formula reads", only the pause
+  stands between the last part and the teacher's words, as in "Part 1 means 1 plus square root of y.
+  x is less than …". The ticket's cases rely on that pause, so a sentence's end counts as ending every
+  group, whatever words come next.
+- **Should "part two" be refused like "part 2"?** They sound the same, but only digits count as a
+  number, since the teacher's words may be in any language.
 
 ## Rules that must always hold
 
 1. Every script reads back to exactly the formula that the teacher typed.
 2. A closing word is left out only when the words after it cannot be taken as part of its group.
-3. A named part is always explained before it is used.
-4. A child never hears a phrase such as "a plus b over c", which can mean two things.
+3. A named part is always explained before it is used. This and rule 2 hold across a whole line of a
+   worksheet.
+4. No formula is said with a phrase such as "a plus b over c", which can mean two things.
 5. A typed formula that can mean two things is refused, and never guessed at.
+6. A listener can always tell where each marked formula of a worksheet begins and ends, and it reads
+   back to exactly what was typed, whatever words are around it.
+7. A worksheet is printed whole and in order, or not at all.
 
 ## Other rules that a user would notice
 
 - A line ends at LF, CR LF, CR, a vertical tab, a form feed, U+0085, U+2028 or U+2029, and each of
-  those counts toward the line numbers in messages. All other white space is a gap, but `speak`
-  refuses a tab inside a formula.
+  those counts toward the line numbers in messages. All other white space is a gap, but a tab is
+  refused inside a formula, inside its script, and among a line's named parts.
 - A formula is spoken as it stands on the page. Nothing is simplified or reordered, `ab` is "a b",
   `a*b` is "a times b", and a number keeps the digits that were typed.
 - Brackets around a whole numerator, denominator or exponent are only for typing, and are not spoken.
@@ -56,10 +64,25 @@
   innermost pieces get the names, even where naming an outer one would need fewer.
 - "squared", "cubed" and a plain "a over b" open no group, and do not count toward `--depth`.
 - A named part is the whole inside of a group. It is used once, so a piece that occurs twice gets two
-  names, and each formula's parts are numbered from 1. `read` refuses any other use of a part.
+  names, and each line's parts are numbered from 1. `read` refuses any other use of a part.
 - `read` refuses "square root of" or "cube root of" straight after a factor without its "the". It
   takes a needless "the" before either, and takes "x root with index 2 of y", which sounds like no
   power.
 - `read` expects the words and capitals that `speak` writes. A full stop at the end of a part's
   explanation or of the script may be left out, and one that ends any other word is refused.
 - A formula with more than 1,000 groups inside one another is refused, to keep within the stack.
+- A label's number is in the digits 0 to 9, which are kept as typed, and an item's letter is from a to
+  z. What is not quite a label, such as `3.(a)` or `(A)`, stays as words.
+- A gap that the teacher typed beside a formula is kept, so `$x + 1$ .` keeps its space and its "end
+  maths". The space that sets a formula off counts as white space after a `.`, `?` or `!` before it.
+- A `-` begins a word after a gap or an opening bracket, even with a quotation mark between. So `(-x)`
+  is refused outside the dollar signs. The letter after a `-` may be in any alphabet.
+- "begin maths", "end maths" and "part" are looked for as whole words, so "weekend maths" is fine.
+  Hyphens, brackets and quotation marks are not heard, so `end-maths`, `part (2)` and `part $2$` are
+  refused, but "the end. Maths" is not. The number after "part" may be in any script's digits.
+- `sheet` reports the first mistake of each line. An empty formula is reported at its first `$`.
+- `read --sheet` refuses any words that `sheet` would refuse as ours, unless they are a mark in its
+  place, with the capitals that `sheet` writes. A formula needs its "end maths" or the `.`, `?` or `!`
+  that stands for it, even at the end of the line, and the last part needs its full stop.
+- `read --sheet` makes each gap one space, and leaves other words alone, even a `+` or a `$`. Words
+  such as "Question 3." at the start of a line come back as a label, however they were typed.
