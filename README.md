@@ -8,8 +8,8 @@ leave out. Each script is read back and compared with its formula before it is p
 ## Running it
 
 Build it with `stet build -o tmp/aloud`. Then give it a file, or standard input, with one formula on
-each line. Blank lines and lines that begin with `#` are skipped. A tab inside a formula is refused,
-since it may stand between two columns.
+each line. Blank lines and lines that begin with `#` are skipped. A tab inside a formula or a script is
+refused, since it may stand between two columns.
 
     $ printf '%s\n' 'a + b/c' '(a + b)/c' 'x^2/4 = sqrt(y) + 1' | tmp/aloud speak
     a + b/c

@@ -35,6 +35,16 @@ test "two columns are not run together" with scenarios {
   })
 }
 
+test "two columns of scripts are not run together" with scenarios {
+  with_tool(() => {
+    expect run_command("read", input: "\tx plus 1\t\nx plus 1\ty plus 2\n") == CommandResult {
+      exit_code: 1,
+      stdout: "x + 1\n",
+      stderr: "aloud: line 2, column 9: a tab can mean two scripts: put each on its own line, or type a space\n",
+    }
+  })
+}
+
 // Every character that Unicode counts as white space, all of which lie below U+10000.
 const white_space: List<Char> = List
   .filled_by(0x10000, code => u32(code))

@@ -122,7 +122,9 @@ fn check_meaning(heard: Formula?, typed: Formula) {
 }
 
 pub fn from_script(script: Str) -> Formula fails Mistake {
-  claim if succeeds { wording.stops_end_sentences(script) }
+  claim if succeeds {
+    wording.stops_end_sentences(script) and not wording.has_inner_tab(script)
+  }
 
   transcript = wording.split(script)
   check_parts_used_once(transcript)

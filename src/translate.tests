@@ -176,8 +176,19 @@ test "a script that breaks off is reported at its end" {
 }
 
 test "read ignores spacing and a last full stop, but not one inside a phrase" {
-  expect from_script(" a\tplus  or minus 1.5. ") == notation.parse("a +/- 1.5")
-  expect refusal(" a\tplus.  or minus 1.5. ").0 == 7
+  expect from_script("\ta plus  or minus 1.5.\t") == notation.parse("a +/- 1.5")
+  expect refusal(" a plus.  or minus 1.5. ").0 == 7
+}
+
+test "read refuses a tab between any two words" {
+  gap = each("\t", " \t ")
+  for seed in 0..50 {
+    words = words_of(to_script(samples.formula_from(seed), Form.all[seed % 2], 1 + seed % 3))
+    for at in 1..words.size {
+      columns = " {words[..at].join(" ")}{gap}{words[at..].join(" ")}"
+      expect (columns, refusal(columns).0) == (columns, columns.find('\t') else panic("no tab"))
+    }
+  }
 }
 
 test "read takes a full stop after a word exactly when a sentence ends there" {

@@ -11,6 +11,7 @@ import ./phrases { Group, Phrase }
 // group anyway, so its meaning never depends on a pause.
 pub fn write(phrases: [Phrase]) -> Text {
   claim words_in(result) == words_from(phrases, 0) and stops_end_sentences(result)
+  claim not result.has('\t')
 
   var script = ""
   for at, phrase in phrases {
@@ -140,7 +141,14 @@ pub fn split(script: Str) -> Transcript {
     if spells(script, expected) { succeeds and result.phrases == expected }
   }
 
-  claim if succeeds { stops_end_sentences(script) }
+  claim if succeeds { stops_end_sentences(script) and not has_inner_tab(script) }
+
+  if script.trim().find('\t') is some(tab) {
+    fail Mistake {
+      offset: script.size - script.trim_start().size + tab,
+      message: "a tab can mean two scripts: put each on its own line, or type a space",
+    }
+  }
 
   written = script.words().list()
   words = written.map(word => word.trim_suffix("."))
@@ -359,10 +367,14 @@ spec fn ends_in_word(text: [u8]) -> Bool {
   text.last() is some(last) and last != '.' and not last.is_space()
 }
 
-// Whether the script is these phrases' words, with any spacing, and any of its sentences' stops.
+pub spec fn has_inner_tab(script: [u8]) -> Bool { script.trim().has('\t') }
+
+// Whether the script is these phrases' words, with any of its sentences' stops, and any spacing but
+// a tab between words.
 pub spec fn spells(script: [u8], phrases: [Phrase]) -> Bool {
   words_in(script) == words_from(phrases, 0)
     and stops_end_sentences(script)
+    and not has_inner_tab(script)
     and every phrase in phrases { has_words(phrase) }
 }
 
