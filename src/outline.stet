@@ -9,6 +9,9 @@ import ./phrases { is_plain_fraction, power_word }
 // Part 1 is `parts[0]`. A name stands for the whole inside of a group, so it needs no brackets.
 pub data Outline { parts: List<Row>, formula: Formula }
 
+// The formulas on one line of a worksheet, which share one list of parts.
+pub data SharedOutline { parts: List<Row>, formulas: List<Formula> }
+
 // How many groups a listener is asked to keep open at once.
 pub type Depth = Int where it >= 1
 
@@ -33,12 +36,45 @@ pub fn name_deep_parts(formula: Formula, depth: Depth) -> Outline {
   }
 
   var namer = Namer { depth }
-  first = namer.row(formula.first, depth)
+  named = namer.formula(formula)
+  Outline { parts: take namer.parts, formula: named }
+}
+
+pub fn name_shared_parts(formulas: [Formula], depth: Depth) -> SharedOutline {
+  var namer = Namer { depth }, named = List<Formula>()
+  for formula in formulas { named.push(namer.formula(formula)) }
+  SharedOutline { parts: take namer.parts, formulas: named }
+}
+
+fn Namer.formula(edit self, formula: Formula) -> Formula {
+  claim extends(@parts, old @parts)
+  claim groups.formula_fits(result, @depth)
+  claim if formula.names_only(0) and are_in_order(old @parts) { are_in_order(@parts) }
+  claim if formula.nests_within(max_nesting) and are_shallow(old @parts) {
+    result.nests_within(max_nesting) and are_shallow(@parts)
+  }
+
+  claim every number: Int {
+    if formula.names_only(0) {
+      formula_uses(result, number) == uses_owed(@parts, number) - uses_owed(old @parts, number)
+    }
+  }
+
+  claim every later: List<Row> {
+    if formula.names_only(0) and extends(later, @parts) {
+      formula_outlined_as(formula, result, later)
+        and result.names_only(later.size)
+        and groups.formula_needs_its_names(result, @depth, later)
+        and parts_need_names(later, old @parts.size, @parts.size, @depth)
+    }
+  }
+
+  first = @row(formula.first, @depth)
   var rest = List<Comparison>()
   for at, comparison in formula.rest {
-    invariant rest.size == at
+    invariant rest.size == at and extends(@parts, old @parts)
     invariant every later: List<Row> {
-      if formula.names_only(0) and extends(later, namer.parts) {
+      if formula.names_only(0) and extends(later, @parts) {
         row_outlined_as(formula.first, first, later)
           and row_names_only(first, later.size)
           and (every done in rest { row_names_only(done.side, later.size) })
@@ -47,23 +83,24 @@ pub fn name_deep_parts(formula: Formula, depth: Depth) -> Outline {
     }
 
     invariant every later: List<Row> {
-      if formula.names_only(0) and extends(later, namer.parts) {
-        groups.row_needs_its_names(first, depth, later)
-          and (every done in rest { groups.row_needs_its_names(done.side, depth, later) })
-          and parts_need_names(later, 0, namer.parts.size, depth)
+      if formula.names_only(0) and extends(later, @parts) {
+        groups.row_needs_its_names(first, @depth, later)
+          and (every done in rest { groups.row_needs_its_names(done.side, @depth, later) })
+          and parts_need_names(later, old @parts.size, @parts.size, @depth)
       }
     }
 
     invariant every number: Int {
       if formula.names_only(0) {
-        row_uses(first, number) + comparisons_uses(rest, number) == uses_owed(namer.parts, number)
+        row_uses(first, number) + comparisons_uses(rest, number)
+          == uses_owed(@parts, number) - uses_owed(old @parts, number)
       }
     }
 
-    rest.push(Comparison { relation: comparison.relation, side: namer.row(comparison.side, depth) })
+    rest.push(Comparison { relation: comparison.relation, side: @row(comparison.side, @depth) })
   }
 
-  Outline { parts: take namer.parts, formula: Formula { first, rest } }
+  Formula { first, rest }
 }
 
 fn opens_group(term: Term) -> Bool {
@@ -334,10 +371,7 @@ spec fn are_in_order(parts: [Row]) -> Bool {
 
 pub spec fn Outline.uses_each_part_once(self) -> Bool {
   every number in 1..=@parts.size {
-    parts_uses(@parts, number)
-        + row_uses(@formula.first, number)
-        + comparisons_uses(@formula.rest, number)
-      == 1
+    parts_uses(@parts, number) + formula_uses(@formula, number) == 1
   }
 }
 
@@ -348,6 +382,10 @@ spec fn uses_owed(parts: [Row], number: Int) -> Int {
 
 pub spec fn parts_uses(parts: [Row], number: Int) -> Int {
   parts.sum(part => row_uses(part, number))
+}
+
+pub spec fn formula_uses(formula: Formula, number: Int) -> Int {
+  row_uses(formula.first, number) + comparisons_uses(formula.rest, number)
 }
 
 pub spec fn comparisons_uses(comparisons: [Comparison], number: Int) -> Int {
@@ -370,11 +408,14 @@ pub spec fn base_uses(base: Base, number: Int) -> Int {
 }
 
 pub spec fn stands_for(outline: Outline, original: Formula) -> Bool {
-  named = outline.formula
-  row_outlined_as(original.first, named.first, outline.parts)
+  formula_outlined_as(original, outline.formula, outline.parts)
+}
+
+pub spec fn formula_outlined_as(original: Formula, named: Formula, parts: [Row]) -> Bool {
+  row_outlined_as(original.first, named.first, parts)
     and named.rest.size == original.rest.size
     and every i in 0..original.rest.size {
-      comparison_outlined_as(original.rest[i], named.rest[i], outline.parts)
+      comparison_outlined_as(original.rest[i], named.rest[i], parts)
     }
 }
 

@@ -6,14 +6,22 @@ import ./phrases { Phrase, needs_no_grouping, power_word }
 pub fn speak(outline: Outline) -> List<Phrase> {
   claim result == full_form(outline)
 
+  var out = explain(outline.parts)
+  say_formula(edit out, outline.formula)
+  out
+}
+
+// If there are any parts, this ends in `:formula_reads`.
+pub fn explain(parts: List<Row>) -> List<Phrase> {
+  claim result == parts_phrases(parts, 0)
+
   var out = List<Phrase>()
-  for index, part in outline.parts {
+  for index, part in parts {
     out.push(:part_means(index + 1))
     say_enclosed(edit out, part)
   }
 
-  if not outline.parts.is_empty() { out.push(:formula_reads) }
-  say_formula(edit out, outline.formula)
+  if not parts.is_empty() { out.push(:formula_reads) }
   out
 }
 

@@ -1,5 +1,5 @@
 // Joins the steps that lead from a formula to the text of its script, and back.
-part proofs/hearing, proofs/open_groups, proofs/order, proofs/uses
+part passage, proofs/hearing, proofs/open_groups, proofs/order, proofs/uses
 
 import ./formula { Base, Comparison, Formula, Row, Term, lone_base, max_nesting }
 import ./grammar
@@ -95,6 +95,10 @@ fn to_phrases(formula: Formula, form: Form, depth: Depth) -> List<Phrase> {
     part_is_used_once(form, named, number)
   }
 
+  put_in_form(form, full)
+}
+
+fn put_in_form(form: Form, take full: List<Phrase>) -> List<Phrase> {
   if form is :short { shortening.shorten(full) } else { full }
 }
 

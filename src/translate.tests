@@ -386,3 +386,31 @@ test "a plain over has one symbol on each side, and nothing around it that could
 fn is_boundary(phrase: Phrase?, bracket: Phrase) -> Bool {
   phrase == bracket or phrase is none | some(:relation(_) | :part_means(_) | :formula_reads)
 }
+
+fn passage_of(typed: [Str], form: Form, depth: Depth) -> Passage {
+  to_passage(typed.map(line => notation.parse(line)), form, depth)
+}
+
+test "parts are numbered on through the formulas of a passage" {
+  expect passage_of(["sqrt(1 + 2^n)", "x", "1/(1 + sqrt(y))"], :short, 1) == Passage {
+    explanation: "Part 1 means 1 plus 2 to the power n. Part 2 means 1 plus square root of y.",
+    formulas: ["square root of part 1", "x", "1 over part 2"],
+  }
+
+  expect passage_of(["sqrt(x)"], :full, 1)
+    == Passage { explanation: "", formulas: ["square root of x close root"] }
+}
+
+test "a formula alone in a passage has the words that speak gives it" {
+  for seed in 0..500 {
+    (formula, form, depth) = (samples.formula_from(seed), Form.all[seed % 2], 1 + seed % 3)
+    passage = to_passage([formula], form, depth)
+    script: Text = if passage.explanation.is_empty() {
+      passage.formulas[0]
+    } else {
+      "{passage.explanation} The formula reads {passage.formulas[0]}."
+    }
+
+    expect script == to_script(formula, form, depth)
+  }
+}
