@@ -61,7 +61,7 @@ pub data Comparison { relation: Relation, side: Row }
 // An expression, or a chain of them such as 0 < x <= 1.
 pub data Formula { first: Row, rest: List<Comparison> = [] }
 
-fn is_digits(text: Str) -> Bool { not text.is_empty() and text.bytes.all(b => b.is_digit()) }
+pub fn is_digits(text: Str) -> Bool { not text.is_empty() and text.bytes.all(b => b.is_digit()) }
 
 fn is_numeral(text: Str) -> Bool {
   (whole, decimals) = text.cut('.')

@@ -1,24 +1,34 @@
-// The command line. It answers each line as it arrives, and carries on after a line with a mistake.
+// The command line. It answers each line as it arrives, and carries on after a line with a mistake,
+// except that a worksheet is held back until all of it is known to be good.
 import cli
 import io
 import system
 import ./lines
 import ./mistake { Mistake }
+import ./narration
 import ./notation
 import ./outline { Depth }
 import ./translate { Form }
 import ./typing
+import ./worksheet
 
 // Turns typed formulas into scripts for reading aloud.
 data Options { command: Command }
 
 type Command =
   | speak(Speak)  // write the script for each typed formula
+  | sheet(Sheet)  // write the script for a worksheet, whose formulas are between dollar signs
   | read(Read)    // write the formula that each script means
 
 data Speak {
   file: cli.File?,                         // one formula on each line; standard input if left out
   form: Form?,                             // print just this form, with one script on each line
+  depth: Depth = translate.default_depth,  // name a part when more than N groups would be open
+}
+
+data Sheet {
+  file: cli.File?,                         // the worksheet; standard input if left out
+  form: Form = :full,                      // print this form of the script
   depth: Depth = translate.default_depth,  // name a part when more than N groups would be open
 }
 
@@ -28,6 +38,7 @@ data Read {
 
 Options is cli.Cli { command as "COMMAND" }
 Speak is cli.Cli { file as "FILE", form as "--form" }
+Sheet is cli.Cli { file as "FILE", form as "--form" }
 Read is cli.Cli { file as "FILE" }
 
 const exit_mistake: u8 = 1
@@ -74,10 +85,24 @@ fn answer_each_line(file: cli.File?, answer: fn(Str) fails Mistake) -> u8 {
   exit_code
 }
 
+// A recording must not miss a question, so nothing is printed unless every line is good.
+fn speak_sheet(options: Sheet) -> u8 {
+  var scripts = List<Text>()
+  exit_code = answer_each_line(options.file, line => {
+    scripts.push(narration.write(worksheet.parse(line), options.form, options.depth))
+  })
+
+  if exit_code != 0 { return exit_code }
+
+  for script in scripts { Console.print(script) }
+  0
+}
+
 fn main() -> u8 {
   options = cli.read<Options>("aloud") catch e { return cli.report(e) }
   match options.command {
     :speak(speak) => answer_each_line(speak.file, line => speak_line(line, speak))
+    :sheet(sheet) => speak_sheet(sheet)
     :read(Read { file }) => answer_each_line(file, read_line)
   }
 }

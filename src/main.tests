@@ -311,3 +311,123 @@ test "a damaged line is answered or refused, and never panics" (seed: u16, at: u
   _ = try_line(damaged(typing.write(formula), at, junk), line => speak_line(line, options))
   _ = try_line(damaged(translate.to_script(formula, :short, 2), at, junk), read_line)
 }
+
+test "a worksheet is spoken with its labels and its words" with scenarios {
+  sheet = """
+    # for Monday
+    Class 9:  algebra
+
+    1. Simplify:
+    (i)\t$x/2 + x/3$
+    (ii) $(a + b)/c$
+    2) (a) Multiply $x + 1$ by $y$.
+    3.
+
+    """
+  stdout = """
+    Class 9: algebra
+    Question 1. Simplify:
+    Item i. begin maths fraction x over 2 close fraction plus fraction x over 3 close fraction end maths.
+    Item ii. begin maths fraction a plus b over c close fraction end maths.
+    Question 2. Item a. Multiply begin maths x plus 1 end maths by y.
+    Question 3.
+
+    """
+  with_tool(() => {
+    write_file("monday.txt", sheet)
+    expect run_command("sheet monday.txt") == CommandResult { stdout }
+  })
+}
+
+test "the short form leaves out end maths only where a sentence ends" with scenarios {
+  sheet = """
+    4. If $x = sqrt(2)$, find $1/(x + 1)$
+    5. Is $x - 1$ a factor of $x^n - 1$? Say why.
+    6. Add $sqrt(x)$ to $2^n$. Then halve it!
+    7. Go on: $1$, $2^n$...
+
+    """
+  stdout = """
+    Question 4. If begin maths x equals square root of 2 end maths, find begin maths fraction 1 over x plus 1.
+    Question 5. Is begin maths x minus 1 end maths a factor of begin maths x to the power n close power minus 1? Say why.
+    Question 6. Add begin maths square root of x end maths to begin maths 2 to the power n. Then halve it!
+    Question 7. Go on: 1, begin maths 2 to the power n end maths...
+
+    """
+  with_tool(() => {
+    expect run_command("sheet --form short", input: sheet) == CommandResult { stdout }
+  })
+}
+
+test "a lone number or letter is said bare, and a formula is set off by spaces" with scenarios {
+  sheet = """
+    (b) Find the $n$th term ($n > 1$) and $A$.
+    Where does $y = 2x$ meet the $x$-axis?
+    A 2-digit number is $pi$ or $2.50$
+    3.5 is not a label, nor is (a).
+    9. हल कीजिए: $2x = 6$
+
+    """
+  stdout = """
+    Item b. Find the n th term (begin maths n is greater than 1 end maths) and capital A.
+    Where does begin maths y equals 2 x end maths meet the x-axis?
+    A 2-digit number is pi or 2.50.
+    3.5 is not a label, nor is (a).
+    Question 9. हल कीजिए: begin maths 2 x equals 6.
+
+    """
+  with_tool(() => {
+    expect run_command("sheet --form short", input: sheet) == CommandResult { stdout }
+  })
+}
+
+test "a line's parts are explained after its labels, and numbered on through its formulas"
+    with scenarios {
+  sheet = """
+    8. (a) Add $sqrt(1 + 2^n)$ to $1/(1 + sqrt(y))$.
+    (b) Find $(1 + sqrt(z))^2$
+
+    """
+  stdout = """
+    Question 8. Item a. Part 1 means 1 plus 2 to the power n. Part 2 means 1 plus square root of y. Add begin maths square root of part 1 end maths to begin maths 1 over part 2.
+    Item b. Part 1 means 1 plus square root of z. Find begin maths open bracket part 1 close bracket squared.
+
+    """
+  with_tool(() => {
+    expect run_command("sheet --form short --depth 1", input: sheet) == CommandResult { stdout }
+  })
+}
+
+// Whether a line of a worksheet is good, skipped, wrong or not text, and its script if it has one.
+const worksheet_lines: List<(List<u8>, Text?)> = [
+  (copy "1. Find $x$".bytes, "Question 1. Find x.\n"),
+  (copy "Say why.".bytes, "Say why.\n"),
+  (copy "# $".bytes, ""),
+  (copy " ".bytes, ""),
+  (copy "$1/2x$".bytes, none),
+  ([0xc2], none),
+]
+
+test "a worksheet is printed whole and in order, or every mistake is reported" (picks: [u8; 4])
+    with scenarios {
+  var sheet = List<u8>(), whole = "", wrong_lines = List<Text>()
+  for at, pick in picks {
+    (line, script) = worksheet_lines[Int(pick) % worksheet_lines.size]
+    sheet.append(concat([line, "\n"]))
+    if script is some(text) { whole.add(text) } else { wrong_lines.push("aloud: line {at + 1}") }
+  }
+
+  with_tool(() => {
+    spoken = run_command("sheet", input: sheet)
+    expect spoken.stderr.lines().map(line => "{line.cut(',').0}") == wrong_lines
+    expect spoken.exit_code == if wrong_lines.is_empty() { 0 } else { 1 }
+    expect spoken.stdout == if wrong_lines.is_empty() { whole } else { "" }
+  })
+}
+
+test "sheet refuses a wrong option or a missing file" with scenarios {
+  with_tool(() => {
+    spoken = run_command(each("sheet --form long", "sheet --depth 0", "sheet missing"), input: "x")
+    expect (spoken.exit_code, spoken.stdout) == (2, "")
+  })
+}

@@ -1,0 +1,72 @@
+// A line of a worksheet as a teacher types it: labels, and then words with formulas between dollar
+// signs.
+import scan
+import unicode
+import ./formula { Formula }
+import ./mistake { Mistake }
+import ./notation
+
+pub data Labels { question: Str?, item: Str? }
+
+// `words[i]` stands before `formulas[i]`, and the last of them ends the line. They keep their gaps,
+// and any of them may be empty.
+pub data Line { labels: Labels, words: List<Str>, formulas: List<Formula> }
+  where words.size == formulas.size + 1
+
+pub fn parse(text: Str) -> Line fails Mistake {
+  var input = scan.new(text)
+  labels = eat_labels(edit input)
+  var words = List<Str>(), formulas = List<Formula>()
+  loop {
+    words.push(input.eat_until('$'))
+    if input.is_at_end() { break }
+    formulas.push(eat_formula(edit input))
+  }
+
+  Line { labels, words, formulas }
+}
+
+fn eat_labels(edit input: scan.Scanner) -> Labels {
+  question =
+    eat_label(edit input, "", is_question, ".") else eat_label(edit input, "", is_question, ")")
+  Labels { question, item: eat_label(edit input, "(", is_item, ")") }
+}
+
+pub fn is_question(name: Str) -> Bool { formula.is_digits(name) }
+
+pub fn is_item(name: Str) -> Bool {
+  if name.size == 1 { return name[0] is 'a'..='z' }
+  name.size > 1 and name.bytes.all(letter => letter is 'i' | 'v' | 'x')
+}
+
+// Returns the name between `opening` and `closing`, if they come next and a gap or the line's end
+// follows them.
+pub fn eat_label(
+  edit input: scan.Scanner,
+  opening: Str,
+  is_name: fn(Str) -> Bool,
+  closing: Str,
+) -> Str? {
+  var ahead = input
+  _ = ahead.eat_chars_while(character => character.is_space())
+  if not ahead.eat(opening) { return none }
+  name = try ahead.eat_chars_while(character => not character.is_space()).strip_suffix(closing)
+  if not is_name(name) { return none }
+  input = ahead
+  name
+}
+
+fn eat_formula(edit input: scan.Scanner) -> Formula fails Mistake {
+  offset = input.offset()
+  _ = input.eat("$")
+  typed = input.eat_until('$')
+  if not input.eat("$") {
+    fail Mistake { offset, message: "this $ has no $ to end its formula" }
+  }
+
+  if typed.is_blank() { fail Mistake { offset, message: "this formula is empty" } }
+  notation.parse(typed) catch mistake { fail mistake.moved_by(offset + 1) }
+}
+
+// Makes each gap one space, with none at either end.
+pub fn tidy(text: Str) -> Text { unicode.words(text).join(" ") }
