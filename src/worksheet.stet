@@ -13,12 +13,17 @@ pub data Labels { question: Str?, item: Str? }
 pub data Line { labels: Labels, words: List<Str>, formulas: List<Formula> }
   where words.size == formulas.size + 1
 
+const maths_signs: List<Char> = "+*/^=<>−±×÷≠≤≥√²³".char_list()
+
 pub fn parse(text: Str) -> Line fails Mistake {
   var input = scan.new(text)
   labels = eat_labels(edit input)
   var words = List<Str>(), formulas = List<Formula>()
   loop {
-    words.push(input.eat_until('$'))
+    start = input.offset()
+    plain = input.eat_until('$')
+    if stray_maths(plain, not formulas.is_empty()) is some(mistake) { fail mistake.moved_by(start) }
+    words.push(plain)
     if input.is_at_end() { break }
     formulas.push(eat_formula(edit input))
   }
@@ -66,6 +71,30 @@ fn eat_formula(edit input: scan.Scanner) -> Formula fails Mistake {
 
   if typed.is_blank() { fail Mistake { offset, message: "this formula is empty" } }
   notation.parse(typed) catch mistake { fail mistake.moved_by(offset + 1) }
+}
+
+// Finds the first sign of mathematics among words. A "-" is a hyphen only if it joins a letter on
+// to a word or a formula.
+fn stray_maths(words: Str, follows_formula: Bool) -> Mistake? {
+  var input = scan.new(words), is_in_word = follows_formula
+  loop {
+    offset = input.offset()
+    character = try input.next()
+    is_hyphen =
+      character == '-' and is_in_word and input.peek() is some(next) and unicode.is_letter(next)
+    if maths_signs.has(character) or (character == '-' and not is_hyphen) {
+      return Mistake {
+        offset,
+        message: "\"{character}\" is mathematics: put its formula between dollar signs",
+      }
+    }
+
+    if character.is_space() or character is '(' | '[' | '{' {
+      is_in_word = false
+    } else if character is not '"' | '\'' | '‘' | '“' {
+      is_in_word = true
+    }
+  }
 }
 
 // Makes each gap one space, with none at either end.

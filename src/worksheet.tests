@@ -24,3 +24,39 @@ test "a mistake in a formula is placed in the whole line" {
   expect refusal(each("Add $$.", "Add $ $", "Add $$x$$")) == (4, "this formula is empty")
   expect refusal(each("$x$ $", "$x$ $y + 1")) == (4, "this $ has no $ to end its formula")
 }
+
+test "a sign of mathematics is refused outside the dollar signs" {
+  for sign in "+ * / ^ = < > − ± × ÷ ≠ ≤ ≥ √ ² ³".words() {
+    message = "\"{sign}\" is mathematics: put its formula between dollar signs"
+    expect refusal("1. a{sign}b $x$") == (4, message)
+    expect refusal("$x$ {sign} $y$") == (4, message)
+  }
+}
+
+test "a hyphen has to join a letter on to a word or a formula" {
+  good = each("2-digit", "$x$-axis", "($x$)-axis", "\"x\"-axis", "one-to-one", "दो-दो")
+  expect parse(good).labels == Labels { question: none, item: none }
+
+  bad = each(
+    "-x",
+    "1. -x",
+    "a -b",
+    "a\u{a0}-b",
+    "$a$ -b",
+    "f(-x)",
+    "\"-x\"",
+    "a - b",
+    "a- b",
+    "x-1",
+    "x-",
+    "a--b",
+    "$x$-$y$",
+    "x-$y$",
+    "$x$-1",
+  )
+  expect refusal(bad)
+    == (
+      bad.find('-') else panic("no hyphen"),
+      "\"-\" is mathematics: put its formula between dollar signs",
+    )
+}
