@@ -63,7 +63,7 @@ pub data Formula { first: Row, rest: List<Comparison> = [] }
 
 pub fn is_digits(text: Str) -> Bool { not text.is_empty() and text.bytes.all(b => b.is_digit()) }
 
-fn is_numeral(text: Str) -> Bool {
+pub fn is_numeral(text: Str) -> Bool {
   (whole, decimals) = text.cut('.')
   is_digits(whole) and (decimals is not some(digits) or is_digits(digits))
 }

@@ -431,3 +431,32 @@ test "sheet refuses a wrong option or a missing file" with scenarios {
     expect (spoken.exit_code, spoken.stdout) == (2, "")
   })
 }
+
+test "every line of a worksheet that has a mistake is reported" with scenarios {
+  sheet = """
+    1. Solve $x + 1 = 3$.
+    2. Solve x + 1 = 3.
+    3. Find $x + 1
+    4. Find $$.
+    5. Do Part 2 first.
+    6. Find a - b.
+    7. Begin maths now.
+    8. Simplify $1/2x$.
+    9. हल कीजिए: $π ?$
+
+    """
+  stderr = """
+    aloud: line 2, column 12: "+" is mathematics: put its formula between dollar signs
+    aloud: line 3, column 9: this $ has no $ to end its formula
+    aloud: line 4, column 9: this formula is empty
+    aloud: line 5, column 7: "part" before a number would be heard as the script's own words: say it another way
+    aloud: line 6, column 11: "-" is mathematics: put its formula between dollar signs
+    aloud: line 7, column 4: "begin maths" would be heard as the script's own words: say it another way
+    aloud: line 8, column 17: a/bc can mean two things: type a/(bc) or frac(a, b)c
+    aloud: line 9, column 17: "?" is not part of the notation
+
+    """
+  with_tool(() => {
+    expect run_command("sheet", input: sheet) == CommandResult { exit_code: 1, stderr }
+  })
+}

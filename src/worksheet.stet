@@ -3,6 +3,7 @@
 import scan
 import unicode
 import ./formula { Formula }
+import ./marks
 import ./mistake { Mistake }
 import ./notation
 
@@ -22,7 +23,10 @@ pub fn parse(text: Str) -> Line fails Mistake {
   loop {
     start = input.offset()
     plain = input.eat_until('$')
-    if stray_maths(plain, not formulas.is_empty()) is some(mistake) { fail mistake.moved_by(start) }
+    check_words(plain, not formulas.is_empty(), input.rest) catch mistake {
+      fail mistake.moved_by(start)
+    }
+
     words.push(plain)
     if input.is_at_end() { break }
     formulas.push(eat_formula(edit input))
@@ -71,6 +75,23 @@ fn eat_formula(edit input: scan.Scanner) -> Formula fails Mistake {
 
   if typed.is_blank() { fail Mistake { offset, message: "this formula is empty" } }
   notation.parse(typed) catch mistake { fail mistake.moved_by(offset + 1) }
+}
+
+// Fails with the first mistake in the words. `rest` is the line from the next dollar sign on.
+fn check_words(words: Str, follows_formula: Bool, rest: Str) fails Mistake {
+  found = [stray_maths(words, follows_formula), stray_mark(words, rest)].filter_map(each => each)
+  if found.min_by(mistake => mistake.offset) is some(first) { fail first }
+}
+
+// A number alone between dollar signs is said bare, so it is heard straight after the words.
+fn stray_mark(words: Str, rest: Str) -> Mistake? {
+  next = unicode.trim(rest.trim_prefix("$").cut('$').0)
+  heard: Text = if formula.is_numeral(next) { "{words} {next}" } else { words }
+  mark = try marks.find_all(heard).first()
+  Mistake {
+    offset: mark.start,
+    message: "{mark.kind.name} would be heard as the script's own words: say it another way",
+  }
 }
 
 // Finds the first sign of mathematics among words. A "-" is a hyphen only if it joins a letter on

@@ -60,3 +60,39 @@ test "a hyphen has to join a letter on to a word or a formula" {
       "\"-\" is mathematics: put its formula between dollar signs",
     )
 }
+
+test "words that would be heard as the script's own are refused" {
+  (words, name) = each(
+    ("begin maths", "\"begin maths\""),
+    ("BEGIN \t Maths,", "\"begin maths\""),
+    ("End\u{a0}maths", "\"end maths\""),
+    ("end-maths", "\"end maths\""),
+    ("end \u{200b}“maths”", "\"end maths\""),
+    ("Part 2", "\"part\" before a number"),
+    ("part2", "\"part\" before a number"),
+    ("PART (12)", "\"part\" before a number"),
+    ("part २", "\"part\" before a number"),
+    ("part $2$", "\"part\" before a number"),
+    ("part($ 2.5 $)", "\"part\" before a number"),
+  )
+  before = each("", "1. Do ", "(", "$x$", "$x$-", "2")
+  expect refusal("{before}{words}{each("", ".", " $y$")}")
+    == (before.size, "{name} would be heard as the script's own words: say it another way")
+}
+
+test "words that only look like the script's own are fine" {
+  text = each(
+    "weekend maths",
+    "begin mathsheets",
+    "The end. Maths is over",
+    "end $x$ maths",
+    "3 apart 2 parts 1",
+    "Shade one part. 2 are left",
+    "part (a), part $x$ and part $2x$",
+  )
+  expect parse(text).words.size == text.count("$") / 2 + 1
+}
+
+test "the first mistake of a line is the one that is reported" {
+  expect refusal(each("a part 2 + $1/2x$ $", "a + part 2 $1/2x$ $", "a $$ + part 2 $")).0 == 2
+}
