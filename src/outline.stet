@@ -238,17 +238,17 @@ fn Namer.inside(edit self, row: Row, room: Int, is_bracket: Bool = false) -> Row
   row_of(:symbol(:part(@parts.size)))
 }
 
-pub fn assemble(outline: Outline) -> Formula {
+pub fn assemble(named: Formula, parts: [Row]) -> Formula {
   claim every original: Formula {
-    if stands_for(outline, original) and original.nests_within(max_nesting) {
+    if formula_outlined_as(original, named, parts) and original.nests_within(max_nesting) {
       succeeds and result == original
     }
   }
 
-  first = fill_row(outline.formula.first, outline.parts, max_nesting)
+  first = fill_row(named.first, parts, max_nesting)
   var rest = List<Comparison>()
-  for comparison in outline.formula.rest {
-    side = fill_row(comparison.side, outline.parts, max_nesting)
+  for comparison in named.rest {
+    side = fill_row(comparison.side, parts, max_nesting)
     rest.push(Comparison { relation: comparison.relation, side })
   }
 

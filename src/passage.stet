@@ -21,3 +21,63 @@ fn write_explanation(said: [Phrase]) -> Text {
   script.add(".")
   script
 }
+
+// A piece of a line's script, and the offset in the line at which it begins.
+pub data Excerpt { start: Size, text: Str }
+
+fn Excerpt.end(self) -> Size { @start + @text.size }
+
+pub fn from_passage(explanation: Excerpt, formulas: [Excerpt]) -> List<Formula> fails Mistake {
+  var whole = transcribe(explanation)
+  if not whole.phrases.is_empty() {
+    whole.phrases.push(:formula_reads)
+    whole.offsets.push(explanation.end())
+  }
+
+  parts = hear(explanation, whole, heard => reader.read_parts(heard))
+  var named = List<Formula>()
+  for excerpt in formulas {
+    transcript = transcribe(excerpt)
+    named.push(hear(excerpt, transcript, heard => reader.read_formula(heard)))
+    whole.phrases.append(transcript.phrases)
+    whole.offsets.append(transcript.offsets)
+  }
+
+  check_parts_used_once(whole)
+  var assembled = List<Formula>()
+  for at, formula in named {
+    filled = outline.assemble(formula, parts) catch failure {
+      fail match failure {
+        outline.MisusedPart(part) => misuse_mistake(whole, part)
+        TooDeep(_) => depth_mistake(formulas[at].start)
+      }
+    }
+
+    assembled.push(filled)
+  }
+
+  assembled
+}
+
+// The offsets are counted in the whole line.
+fn transcribe(excerpt: Excerpt) -> wording.Transcript fails Mistake {
+  var transcript = wording.split(excerpt.text) catch mistake {
+    fail mistake.moved_by(excerpt.start)
+  }
+
+  for edit offset in transcript.offsets { offset += excerpt.start }
+  transcript
+}
+
+fn hear<T>(
+  excerpt: Excerpt,
+  transcript: wording.Transcript,
+  read_phrases: fn([Phrase]) -> T fails reader.Confusion | TooDeep,
+) -> T fails Mistake {
+  read_phrases(transcript.phrases) catch failure {
+    fail match failure {
+      reader.Confusion(confusion) => confusion_mistake(transcript, excerpt.end(), confusion)
+      TooDeep(_) => depth_mistake(excerpt.start)
+    }
+  }
+}

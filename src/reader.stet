@@ -40,6 +40,25 @@ pub fn read(heard: [Phrase]) -> Outline {
   Outline { parts, formula }
 }
 
+// Reads just the parts of a script, up to and including its "The formula reads".
+pub fn read_parts(heard: [Phrase]) -> List<Row> {
+  var listener = Listener { rest: heard }
+  parts = listener.parts() catch Confusion { problem: :no_sentence, .. } {
+    fail listener.surprise()
+  }
+
+  if not listener.rest.is_empty() { fail listener.surprise() }
+  parts
+}
+
+// Reads a formula whose parts are explained elsewhere.
+pub fn read_formula(heard: [Phrase]) -> Formula {
+  var listener = Listener { rest: heard }
+  formula = listener.formula()
+  if not listener.rest.is_empty() { fail listener.surprise() }
+  formula
+}
+
 fn Listener.skip(edit self) {
   require not @rest.is_empty()
 

@@ -102,7 +102,10 @@ fn put_in_form(form: Form, take full: List<Phrase>) -> List<Phrase> {
   if form is :short { shortening.shorten(full) } else { full }
 }
 
-fn from_phrases(heard: [Phrase]) -> Formula { outline.assemble(reader.read(heard)) }
+fn from_phrases(heard: [Phrase]) -> Formula {
+  named = reader.read(heard)
+  outline.assemble(named.formula, named.parts)
+}
 
 pub fn to_script(formula: Formula, form: Form, depth: Depth = default_depth) -> Text {
   proved require formula.is_typable()
@@ -134,20 +137,32 @@ pub fn from_script(script: Str) -> Formula fails Mistake {
   check_parts_used_once(transcript)
   from_phrases(transcript.phrases) catch failure {
     fail match failure {
-      reader.Confusion(confusion) => Mistake {
-        offset: transcript.offsets.get(transcript.offsets.size - confusion.unheard)
-          else script.size,
-        message: confusion.problem.message,
-      }
-      outline.MisusedPart(part) => {
-        at = transcript.phrases.find(:symbol(:part(part.number))) else panic("the part was heard")
-        part_mistake(transcript.offsets[at], part.number, part.misuse)
-      }
-      TooDeep(_) => {
-        Mistake { offset: 0, message: "more than {max_nesting} groups are inside one another" }
-      }
+      reader.Confusion(confusion) => confusion_mistake(transcript, script.size, confusion)
+      outline.MisusedPart(part) => misuse_mistake(transcript, part)
+      TooDeep(_) => depth_mistake(0)
     }
   }
+}
+
+// `end` is the offset at which the transcript's text ends.
+fn confusion_mistake(
+  transcript: wording.Transcript,
+  end: Size,
+  confusion: reader.Confusion,
+) -> Mistake {
+  Mistake {
+    offset: transcript.offsets.get(transcript.offsets.size - confusion.unheard) else end,
+    message: confusion.problem.message,
+  }
+}
+
+fn misuse_mistake(transcript: wording.Transcript, part: outline.MisusedPart) -> Mistake {
+  at = transcript.phrases.find(:symbol(:part(part.number))) else panic("the part was heard")
+  part_mistake(transcript.offsets[at], part.number, part.misuse)
+}
+
+fn depth_mistake(offset: Size) -> Mistake {
+  Mistake { offset, message: "more than {max_nesting} groups are inside one another" }
 }
 
 // An unused part would be lost without a word, and parts that each used the last one twice could

@@ -414,3 +414,57 @@ test "a formula alone in a passage has the words that speak gives it" {
     expect script == to_script(formula, form, depth)
   }
 }
+
+// Formula 1 is taken to begin at offset 100, formula 2 at 200, and so on.
+fn read_passage(passage: Passage) -> List<Formula> {
+  var excerpts = List<Excerpt>()
+  for at, text in passage.formulas { excerpts.push(Excerpt { start: 100 * (at + 1), text }) }
+  from_passage(Excerpt { start: 10, text: passage.explanation }, excerpts)
+}
+
+test "every passage reads back to its formulas" {
+  for seed in 0..500 {
+    formulas = List.filled_by(seed % 5, at => samples.formula_from(5 * seed + at))
+    for form in Form.all {
+      expect read_passage(to_passage(formulas, form, 1 + seed % 3)) == formulas
+    }
+  }
+}
+
+fn passage_refusal(explanation: Str, formulas: List<Text>) -> (Int, Text) {
+  _ = read_passage(Passage { explanation, formulas }) catch mistake {
+    return (mistake.offset, mistake.message)
+  }
+
+  panic("{explanation} {formulas} was accepted")
+}
+
+test "a passage is refused for what a script would be, with the place in its line" {
+  one = "Part 1 means 1."
+  expect passage_refusal("", ["x", "a plus b over c"]) == (209, reader.Problem.unclear_over.message)
+  expect passage_refusal("", ["x", "x and y"]) == (202, "\"and\" is not a phrase of a script")
+  expect passage_refusal("", ["x plus"]) == (106, reader.Problem.no_term.message)
+  expect passage_refusal("Part 1 means x plus.", []) == (30, reader.Problem.no_term.message)
+  expect passage_refusal("", ["x", "cube root of part 1"])
+    == (213, "part 1 is used before it is explained")
+  expect passage_refusal(one, ["x"]) == (10, "part 1 has to be used once")
+  expect passage_refusal(one, ["cube root of part 1", "cube root of part 1"])
+    == (10, "part 1 has to be used once")
+  expect passage_refusal(one, ["x", "x part 1"])
+    == (202, "part 1 has to be all that is inside its group")
+  expect passage_refusal(one, ["2 fraction part 1 over 2"])
+    == (111, "part 1 {outline.Misuse.mixed_number.message}")
+
+  deep = "open bracket ".repeat(1000)
+  too_deep = (200, "more than 1000 groups are inside one another")
+  expect passage_refusal("", ["x", "{deep}open bracket x"]) == too_deep
+  expect passage_refusal("Part 1 means x squared.", ["x", "{deep}part 1"]) == too_deep
+}
+
+test "a passage has its parts only in its explanation, and nothing else there" {
+  expect passage_refusal("", ["Part 1 means x. The formula reads cube root of part 1"]).0 == 100
+  expect passage_refusal("Part 1 means x {each("equals y", "Part 3 means y")}.", [])
+    == (25, reader.Problem.unexpected.message)
+  expect passage_refusal("Part 1 means x The formula reads y.", ["cube root of part 1"])
+    == (43, reader.Problem.unexpected.message)
+}
