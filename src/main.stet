@@ -34,6 +34,7 @@ data Sheet {
 
 data Read {
   file: cli.File?,  // one script on each line; standard input if left out
+  sheet: Bool,      // take the script of a worksheet, and write the worksheet
 }
 
 Options is cli.Cli { command as "COMMAND" }
@@ -56,6 +57,8 @@ fn speak_line(line: Str, options: Speak) {
 }
 
 fn read_line(line: Str) { Console.print(typing.write(translate.from_script(line))) }
+
+fn read_sheet_line(line: Str) { Console.print(worksheet.write(narration.read(line))) }
 
 // Returns what to tell the user if the line has a mistake.
 fn try_line(bytes: [u8], answer: fn(Str) fails Mistake) -> Text? {
@@ -103,6 +106,7 @@ fn main() -> u8 {
   match options.command {
     :speak(speak) => answer_each_line(speak.file, line => speak_line(line, speak))
     :sheet(sheet) => speak_sheet(sheet)
-    :read(Read { file }) => answer_each_line(file, read_line)
+    :read(Read { file, sheet: false }) => answer_each_line(file, read_line)
+    :read(Read { file, sheet: true }) => answer_each_line(file, read_sheet_line)
   }
 }

@@ -460,3 +460,47 @@ test "every line of a worksheet that has a mistake is reported" with scenarios {
     expect run_command("sheet", input: sheet) == CommandResult { exit_code: 1, stderr }
   })
 }
+
+test "read --sheet turns a script back into a worksheet" with scenarios {
+  script = """
+    Question 2. Item a. Multiply begin maths x plus 1 end maths by y.
+    Question 8. Part 1 means 1 plus 2 to the power n. Part 2 means 1 plus square root of y. Add begin maths square root of part 1 end maths to begin maths 1 over part 2.
+    Item ii. Is begin maths square root of x plus 1? Say why.
+    Class 9: algebra
+
+    """
+  stdout = """
+    2. (a) Multiply $x + 1$ by y.
+    8. Add $sqrt(1 + 2^n)$ to $1/(1 + sqrt(y))$.
+    (ii) Is $sqrt(x + 1)$? Say why.
+    Class 9: algebra
+
+    """
+  with_tool(() => {
+    expect run_command("read --sheet", input: script) == CommandResult { stdout }
+  })
+}
+
+test "read --sheet refuses a line with a mistake, and answers the others" with scenarios {
+  script = """
+    Find begin maths a plus b over c end maths.
+    Add begin maths x plus 1 to y.
+    Find x plus 1 end maths.
+    Find begin maths square root of part 1.
+    Find begin maths x plus 1 end maths.
+    Part 1 means x plus 1. Find y.
+
+    """
+  stderr = """
+    aloud: line 1, column 27: this "over" can be heard in two ways
+    aloud: line 2, column 26: "to" is not a phrase of a script
+    aloud: line 3, column 15: "end maths" is out of place here
+    aloud: line 4, column 33: part 1 is used before it is explained
+    aloud: line 6, column 1: part 1 has to be used once
+
+    """
+  with_tool(() => {
+    expect run_command("read --sheet", input: script)
+      == CommandResult { exit_code: 1, stdout: "Find $x + 1$.\n", stderr }
+  })
+}

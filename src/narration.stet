@@ -1,10 +1,13 @@
 // The script for a line of a worksheet: its labels, its named parts, and then the teacher's words
 // with each formula in its place.
+import scan
 import unicode
 import ./formula { Formula, lone_base }
+import ./marks { Mark }
+import ./mistake { Mistake }
 import ./outline { Depth }
-import ./translate { Form }
-import ./worksheet { Line }
+import ./translate { Excerpt, Form }
+import ./worksheet { Labels, Line }
 
 // A formula needs no space before these.
 const clinging = ascii_set(".,;:?!)-")
@@ -50,4 +53,86 @@ fn ends_sentence(text: Str) -> Bool {
   var rest = text
   rest.next_char() is some('.' | '?' | '!')
     and (rest.next_char() is not some(next) or next.is_space())
+}
+
+// ## Reading a script back
+
+// A formula that was said bare comes back as words.
+pub fn read(script: Str) -> Line fails Mistake {
+  var input = scan.new(script)
+  question = eat_label(edit input, "Question", name => worksheet.is_question(name))
+  item = eat_label(edit input, "Item", name => worksheet.is_item(name))
+  explanation = eat_explanation(edit input)
+
+  // Marks inside the explanation or a formula are passed over, and left for its reader to judge.
+  found = marks.find_all(script)
+  var words = List<Str>(), formulas = List<Excerpt>(), done = input.offset()
+  for at, mark in found {
+    if mark.start < done { continue }
+    require_mark(script, mark, "begin maths")
+    words.push(script[done..mark.start])
+    (end, resume) =
+      formula_end(script, mark, found[at + 1..].first_where(next => next.kind is not :part))
+    formulas.push(formula_between(script, mark.end, end))
+    done = resume
+  }
+
+  words.push(script[done..])
+  Line {
+    labels: Labels { question, item },
+    words,
+    formulas: translate.from_passage(explanation, formulas),
+  }
+}
+
+fn eat_label(edit input: scan.Scanner, title: Str, is_name: fn(Str) -> Bool) -> Str? {
+  var ahead = input
+  if worksheet.eat_word(edit ahead) != title { return none }
+  name = try worksheet.eat_label(edit ahead, "", is_name, ".")
+  input = ahead
+  name
+}
+
+// Takes each sentence that begins with "Part" and a number.
+fn eat_explanation(edit input: scan.Scanner) -> Excerpt {
+  _ = input.eat_chars_while(character => character.is_space())
+  start = input.offset()
+  while begins_part(input.rest) {
+    while not input.is_at_end() and not ends_sentence(input.rest) { _ = input.next() }
+    _ = input.next()
+  }
+
+  Excerpt { start, text: input.text_since(start) }
+}
+
+fn begins_part(text: Str) -> Bool {
+  var input = scan.new(text)
+  worksheet.eat_word(edit input) == "Part" and formula.is_digits(worksheet.eat_word(edit input))
+}
+
+fn require_mark(script: Str, mark: Mark, expected: Str) fails Mistake {
+  if worksheet.tidy(script[mark.start..mark.end]) != expected {
+    fail Mistake { offset: mark.start, message: "{mark.kind.name} is out of place here" }
+  }
+}
+
+// Returns where the formula that `opening` begins ends, and where the words after it begin.
+fn formula_end(script: Str, opening: Mark, next: Mark?) -> (Size, Size) fails Mistake {
+  for at in opening.end..(next?.start else script.size) {
+    if script.is_boundary(at) and ends_sentence(script[at..]) { return (at, at) }
+  }
+
+  closing = next else fail Mistake { offset: script.size, message: "expected \"end maths\"" }
+  require_mark(script, closing, "end maths")
+  (closing.start, closing.end)
+}
+
+// Plain `read` takes a last full stop, but here it would not be the one that ends the formula.
+fn formula_between(script: Str, start: Size, end: Size) -> Excerpt fails Mistake {
+  text = script[start..end]
+  if text.trim_end().strip_suffix(".") is some(before) {
+    fail Mistake { offset: start + before.size, message: "expected \"end maths\"" }
+  }
+
+  Excerpt { start, text }
 }

@@ -39,3 +39,55 @@ test "end maths is left out only before a sign that has white space or nothing a
   next = each("5", ")", "!", "Go")
   expect short("$2x${sign}{next}") == "begin maths 2 x end maths{sign}{next}"
 }
+
+fn read_back(script: Str) -> Text { worksheet.write(read(script)) }
+
+fn refusal(script: Str) -> (Int, Text) {
+  _ = read(script) catch mistake { return (mistake.offset, mistake.message) }
+  panic("{script} was accepted")
+}
+
+test "labels are read only at the start of a line, and in their order" {
+  expect read_back(" Question  03.\tItem xiv.") == "03. (xiv)"
+  expect read_back("Item a. Question 3.") == "(a) Question 3."
+  words = each("Question 3.5", "Question 3", "Question x.", "Item ab.", "question 3.", "Do Item a.")
+  expect read_back(words) == words
+}
+
+test "whatever is not a label, a part or a marked formula stays as words" {
+  words = each("x plus 1 over 2.", "Part of it + $5", "Part A means weekend maths", "हल कीजिए:")
+  expect read_back(words) == words
+  expect read_back("Part 1 means x plus 1. {words}\t(begin maths cube root of part 1 end maths)-th")
+    == "{words} ($cbrt(x + 1)$)-th"
+}
+
+test "a formula ends at end maths, or where its sentence does" {
+  sign = each(".", "?", "!")
+  expect read_back("begin maths 2.5 x{sign} plus begin maths y{sign}")
+    == "$2.5 x${sign} plus $y${sign}"
+  expect refusal("begin maths 2 x{sign} plus 1 end maths")
+    == (24, "\"end maths\" is out of place here")
+  expect refusal("begin maths 2 x.{sign}") == (15, "expected \"end maths\"")
+  expect refusal(each("begin maths 2 x", "begin maths 2.)")) == (15, "expected \"end maths\"")
+  expect refusal("begin maths end maths.") == (12, "expected a number, a letter or a group")
+}
+
+test "a mark is refused unless it is in its place, and written as sheet writes it" {
+  expect refusal("begin maths x begin maths y.") == (14, "\"begin maths\" is out of place here")
+  expect refusal(each("Do Begin maths x.", "Do begin-maths x."))
+    == (3, "\"begin maths\" is out of place here")
+  expect refusal("begin maths x End maths.") == (14, "\"end maths\" is out of place here")
+  expect refusal(each("Do part 1.", "Do Part 1 means x. begin maths cube root of part 1."))
+    == (3, "\"part\" before a number is out of place here")
+  expect refusal("Part 1 means x begin maths cube root of part 1.")
+    == (15, "\"begin\" is not a phrase of a script")
+}
+
+test "a tab is refused inside a formula or among its parts" {
+  script = each(
+    "Do begin maths x\tplus 1.",
+    "Part 1 means\tx. begin maths cube root of part 1.",
+    "Part 1 means x.\tPart 2 means y. begin maths part 1 over part 2.",
+  )
+  expect refusal(script).0 == (script.find('\t') else panic("no tab"))
+}

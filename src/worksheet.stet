@@ -6,6 +6,7 @@ import ./formula { Formula }
 import ./marks
 import ./mistake { Mistake }
 import ./notation
+import ./typing
 
 pub data Labels { question: Str?, item: Str? }
 
@@ -57,12 +58,16 @@ pub fn eat_label(
   closing: Str,
 ) -> Str? {
   var ahead = input
-  _ = ahead.eat_chars_while(character => character.is_space())
-  if not ahead.eat(opening) { return none }
-  name = try ahead.eat_chars_while(character => not character.is_space()).strip_suffix(closing)
+  name = try eat_word(edit ahead).strip_prefix(opening)?.strip_suffix(closing)
   if not is_name(name) { return none }
   input = ahead
   name
+}
+
+// Returns what stands between the next two gaps, or "" at the end of the line.
+pub fn eat_word(edit input: scan.Scanner) -> Str {
+  _ = input.eat_chars_while(character => character.is_space())
+  input.eat_chars_while(character => not character.is_space())
 }
 
 fn eat_formula(edit input: scan.Scanner) -> Formula fails Mistake {
@@ -116,6 +121,15 @@ fn stray_maths(words: Str, follows_formula: Bool) -> Mistake? {
       is_in_word = true
     }
   }
+}
+
+pub fn write(line: Line) -> Text {
+  var text = ""
+  if line.labels.question is some(question) { text.add("{question}. ") }
+  if line.labels.item is some(item) { text.add("({item}) ") }
+  text.add(line.words[0])
+  for at, formula in line.formulas { text.add("${typing.write(formula)}${line.words[at + 1]}") }
+  tidy(text)
 }
 
 // Makes each gap one space, with none at either end.
