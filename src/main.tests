@@ -504,3 +504,16 @@ test "read --sheet refuses a line with a mistake, and answers the others" with s
       == CommandResult { exit_code: 1, stdout: "Find $x + 1$.\n", stderr }
   })
 }
+
+test "a damaged line of a worksheet or its script never panics" (seed: u16, at: u16, junk: Text) {
+  (one, other) = (samples.formula_from(seed), samples.formula_from(Int(seed) + 1))
+  typed = "1. (a) Is ${typing.write(one)}$ part of ($x$-axis) ${typing.write(other)}$? हल"
+  _ = try_line(damaged(typed, at, junk), line => {
+    _ = narration.write(worksheet.parse(line), :short, 2)
+  })
+
+  _ = try_line(
+    damaged(narration.write(worksheet.parse(typed), :short, 2), at, junk),
+    read_sheet_line,
+  )
+}

@@ -29,7 +29,18 @@ pub fn write(line: Line, form: Form, depth: Depth) -> Text {
     }
   }
 
-  worksheet.tidy(script)
+  finished = worksheet.tidy(script)
+  check_meaning(finished, line)
+  finished
+}
+
+// The spec asks for each script to be read back. Unlike `speak`'s check, this one is not proved to
+// pass.
+fn check_meaning(script: Str, line: Line) {
+  heard = read(script) catch _ { panic("the script of a worksheet cannot be read back") }
+  if heard.formulas != line.formulas.filter(formula => not is_bare(formula)) {
+    panic("the script of a worksheet does not read back as its formulas")
+  }
 }
 
 // Returns some of the line's words, with what sets them off from the formulas on each side.

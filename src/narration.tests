@@ -1,3 +1,8 @@
+import random
+import ./notation
+import ./samples
+import ./typing
+
 fn full(typed: Str) -> Text { write(worksheet.parse(typed), :full, 3) }
 fn short(typed: Str) -> Text { write(worksheet.parse(typed), :short, 3) }
 
@@ -90,4 +95,92 @@ test "a tab is refused inside a formula or among its parts" {
     "Part 1 means x.\tPart 2 means y. begin maths part 1 over part 2.",
   )
   expect refusal(script).0 == (script.find('\t') else panic("no tab"))
+}
+
+// These are run together at random, to look like marks, labels, and the words of a formula.
+const scraps: List<Text> = (
+  " | | | |\t|\u{a0}|.|. |? |!|,|(|)|-a|\"|2|हल|begin|End |maths| maths|Part |part| means |"
+    + "The formula reads |Question 1. |Item a. |plus |over|squared|close root"
+).split('|').map(scrap => "{scrap}")
+
+fn any_words(edit rng: random.Rng) -> Text {
+  var words = ""
+  for _ in 0..rng.below(4) { words.add(scraps[rng.below(scraps.size)]) }
+  words
+}
+
+// Returns a line, and those of its formulas that are more than one number or letter.
+fn line_from(seed: Int) -> (Text, List<Formula>) {
+  var rng = random.new(seed), marked = List<Formula>()
+  var typed = "{["", "7) ", "(iv) "][rng.below(3)]}{any_words(edit rng)}"
+  for _ in 0..rng.below(4) {
+    text: Text = if rng.below(4) == 0 {
+      "2"
+    } else {
+      typing.write(samples.formula_from(rng.below(100_000)))
+    }
+
+    if text is not "2" | "3" | "20" | "1.50" | "a" | "p" | "i" | "X" | "pi" {
+      marked.push(notation.parse(text))
+    }
+
+    typed.add("${text}${any_words(edit rng)}")
+  }
+
+  (typed, marked)
+}
+
+test "each marked formula reads back as it was typed, whatever words are around it" {
+  var accepted = 0
+  for seed in 0..3000 {
+    (typed, marked) = line_from(seed)
+    line = worksheet.parse(typed) catch _ { continue }
+    accepted += 1
+    for form in Form.all {
+      heard = read_back(write(line, form, 1 + seed % 3))
+      between = heard.split('$').list().chunks(2).filter_map(pair => pair.get(1))
+      expect (typed, between.map(text => notation.parse(text))) == (typed, marked)
+    }
+  }
+
+  expect accepted > 2000
+}
+
+// A pause counts as a word, and a bracket, a quotation mark or a hyphen is not heard.
+fn heard_words(script: Str) -> List<Text> {
+  var spaced = "{script}"
+  for pause in [".", ",", "?", "!"] { spaced = spaced.replace(pause, " {pause} ") }
+  for unheard in ["(", ")", "\"", "-"] { spaced = spaced.replace(unheard, " ") }
+  spaced.words().map(word => "{word}")
+}
+
+// `write` and `read` share the search for marks, so this looks at the words alone.
+test "a listener hears a mark only for a formula, and each part explained once before its one use" {
+  var later_parts = 0
+  for seed in 0..3000 {
+    (typed, marked) = line_from(seed)
+    line = worksheet.parse(typed) catch _ { continue }
+    script = write(line, :full, 1 + seed % 3)
+    heard = heard_words(script)
+    var said = "", explained = 0, used = List<Int>()
+    for at in 1..heard.size {
+      (word, next) = (heard[at - 1].lower_ascii(), heard[at])
+      if word is "begin" | "end" and next == "maths" { said.add("{word} ") }
+      number = next.to_int() else continue
+      if heard[at - 1] == "Part" {
+        explained += 1
+        expect (typed, number, said) == (typed, explained, "")
+      } else if word == "part" {
+        // Before the first formula, the latest part is still being explained.
+        expect number <= if said.is_empty() { explained - 1 } else { explained }
+        used.push(number)
+        later_parts += Int(said.count("begin") > 1)
+      }
+    }
+
+    expect (typed, said) == (typed, "begin end ".repeat(marked.size))
+    expect (typed, used.sorted()) == (typed, List.filled_by(explained, at => at + 1))
+  }
+
+  expect later_parts > 200
 }
