@@ -30,3 +30,24 @@ code=0
 "$PROGRAM" read chain 2> err || code=$?
 test "$code" = 1
 grep -q 'more than 1000 groups' err
+
+# The same formulas as a worksheet, with a line of many formulas, and a line of many words.
+awk '{ print NR ". (a) Is $" $0 "$ more than $2 x$? Say why." }
+END {
+  printf "Add"; for (n = 1; n <= 20000; n++) printf " $sqrt(1 + 2^(n + %d))$,", n; print " and stop."
+  for (n = 1; n <= 100000; n++) printf "Part of a 2-digit end. "; print "$x + 1$."
+}' sheet > worksheet
+
+for options in '--depth 5000' '--form short' '--form short --depth 1'; do
+  "$PROGRAM" sheet $options worksheet > scripts
+  "$PROGRAM" read --sheet scripts > heard
+  cmp worksheet heard
+done
+
+# A mistake on the last line holds back all the others.
+echo 'Find x + 1.' >> worksheet
+code=0
+"$PROGRAM" sheet worksheet > scripts 2> err || code=$?
+test "$code" = 1
+test ! -s scripts
+grep -q 'line 5009, column 8' err
