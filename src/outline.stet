@@ -41,8 +41,35 @@ pub fn name_deep_parts(formula: Formula, depth: Depth) -> Outline {
 }
 
 pub fn name_shared_parts(formulas: [Formula], depth: Depth) -> SharedOutline {
+  spec are_typable = every formula in formulas { formula.is_typable() }
+  claim if are_typable { result.is_outline_of(formulas) and result.fits(depth) }
+
   var namer = Namer { depth }, named = List<Formula>()
-  for formula in formulas { named.push(namer.formula(formula)) }
+  for at, formula in formulas {
+    invariant named.size == at and namer.depth == depth
+    invariant every done in named { groups.formula_fits(done, depth) }
+    invariant if are_typable { are_in_order(namer.parts) and are_shallow(namer.parts) }
+    invariant if are_typable {
+      every done in named { done.nests_within(max_nesting) }
+    }
+
+    invariant every later: List<Row> {
+      if are_typable and extends(later, namer.parts) {
+        every i in 0..at {
+          formula_outlined_as(formulas[i], named[i], later) and named[i].names_only(later.size)
+        }
+      }
+    }
+
+    invariant every number: Int {
+      if are_typable {
+        formulas_uses(named, number) == uses_owed(namer.parts, number)
+      }
+    }
+
+    named.push(namer.formula(formula))
+  }
+
   SharedOutline { parts: take namer.parts, formulas: named }
 }
 
@@ -365,7 +392,7 @@ pub spec fn are_shallow(parts: [Row]) -> Bool {
   every part in parts { row_nests_within(part, max_nesting) }
 }
 
-spec fn are_in_order(parts: [Row]) -> Bool {
+pub spec fn are_in_order(parts: [Row]) -> Bool {
   every i, part in parts { row_names_only(part, i) }
 }
 
@@ -375,6 +402,29 @@ pub spec fn Outline.uses_each_part_once(self) -> Bool {
   }
 }
 
+// Whether putting the parts back gives the originals. Each part names only the ones before it, and
+// is used once among all the formulas, and no sentence is nested more deeply than the reader
+// allows.
+pub spec fn SharedOutline.is_outline_of(self, originals: [Formula]) -> Bool {
+  @formulas.size == originals.size
+    and are_in_order(@parts)
+    and are_shallow(@parts)
+    and (every i, named in @formulas {
+      formula_outlined_as(originals[i], named, @parts)
+        and originals[i].nests_within(max_nesting)
+        and named.names_only(@parts.size)
+        and named.nests_within(max_nesting)
+    })
+    and every number in 1..=@parts.size {
+      parts_uses(@parts, number) + formulas_uses(@formulas, number) == 1
+    }
+}
+
+pub spec fn SharedOutline.fits(self, depth: Int) -> Bool {
+  (every formula in @formulas { groups.formula_fits(formula, depth) })
+    and every part in @parts { groups.enclosed_fits(part, depth) }
+}
+
 // This is 1 for a part that has been named, until another part uses it.
 spec fn uses_owed(parts: [Row], number: Int) -> Int {
   Int(1 <= number <= parts.size) - parts_uses(parts, number)
@@ -382,6 +432,10 @@ spec fn uses_owed(parts: [Row], number: Int) -> Int {
 
 pub spec fn parts_uses(parts: [Row], number: Int) -> Int {
   parts.sum(part => row_uses(part, number))
+}
+
+pub spec fn formulas_uses(formulas: [Formula], number: Int) -> Int {
+  formulas.sum(formula => formula_uses(formula, number))
 }
 
 pub spec fn formula_uses(formula: Formula, number: Int) -> Int {

@@ -18,6 +18,7 @@ pub fn write(phrases: [Phrase]) -> Text {
     invariant if at == 0 { script.size == 0 } else { ends_in_word(script) }
     invariant words_in(script) + words_from(phrases, at) == words_from(phrases, 0)
     invariant stops_end_sentences(script) and not ends_in_stop(script)
+    invariant not script.has('\t')
 
     if at > 0 and phrase is :part_means(_) | :formula_reads { add_stop(edit script) }
     if needs_the(phrases.get(at - 1), phrase) { add_words(edit script, ["the"]) }
@@ -41,6 +42,7 @@ fn add_stop(edit script: Text) {
   proved require ends_in_word(script)
   claim words_in(script) == words_in(old script)
   claim if stops_end_sentences(old script) { stops_end_sentences(script) }
+  claim script.has('\t') == (old script).has('\t')
 
   proof stop_is_ignored(script)
   script.add(".")
@@ -49,7 +51,7 @@ fn add_stop(edit script: Text) {
 fn add_words(edit script: Text, words: [Text]) {
   proved require words.size > 0, every word in words { is_word(word) }
   claim words_in(script) == words_in(old script) + words and ends_in_word(script)
-  claim not ends_in_stop(script)
+  claim not ends_in_stop(script) and script.has('\t') == (old script).has('\t')
   claim if stops_end_sentences(old script)
       and (begins_sentence(words[0]) or not ends_in_stop(old script)) {
     stops_end_sentences(script)
