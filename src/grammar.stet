@@ -113,3 +113,12 @@ pub spec fn is_heard_as(outline: Outline, heard: [Phrase]) -> Bool {
     and after_formula(outline.formula, at_formula) is some(rest)
     and rest.size == 0
 }
+
+pub spec fn are_heard_as_parts(parts: [Row], heard: [Phrase]) -> Bool {
+  if parts.size == 0 { return heard.size == 0 }
+  after_parts(parts, 0, heard) is some(rest) and rest.size == 0
+}
+
+pub spec fn is_heard_as_formula(formula: Formula, heard: [Phrase]) -> Bool {
+  after_formula(formula, heard) is some(rest) and rest.size == 0
+}

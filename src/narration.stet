@@ -13,6 +13,8 @@ import ./worksheet { Labels, Line }
 const clinging = ascii_set(".,;:?!)-")
 
 pub fn write(line: Line, form: Form, depth: Depth) -> Text {
+  proved require every formula in line.formulas { formula.is_typable() }
+
   passage = translate.to_passage(line.formulas, form, depth)
   var script = ""
   if line.labels.question is some(question) { script.add("Question {question}. ") }

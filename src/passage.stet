@@ -4,22 +4,63 @@ part of translate
 // `explanation` has a sentence for each part, and is empty if there are none.
 pub data Passage { explanation: Text, formulas: List<Text> }
 
-pub fn to_passage(formulas: [Formula], form: Form, depth: Depth) -> Passage {
-  named = outline.name_shared_parts(formulas, depth)
-  Passage {
-    explanation: write_explanation(put_in_form(form, speaker.explain(named.parts))),
-    formulas: named.formulas.map(formula => {
-      wording.write(put_in_form(form, speaker.speak(Outline { parts: [], formula })))
-    }),
+// The same, as phrases. An explanation ends in `:formula_reads`, so that together with any one of
+// the formulas it is an ordinary script.
+data Phrasing { explanation: List<Phrase>, formulas: List<List<Phrase>> }
+
+fn to_phrasing(formulas: [Formula], form: Form, depth: Depth) -> Phrasing {
+  proved require every formula in formulas { formula.is_typable() }
+  claim explains_before_use(result.whole(), 0) and uses_each_part_once(result.whole())
+  claim any named: SharedOutline {
+    named.is_outline_of(formulas)
+      and result.says(named, form)
+      and every at, formula in named.formulas {
+        script = Outline { parts: named.parts, formula }
+        result.explanation + result.formulas[at] == in_form(form, speaker.full_form(script))
+          and listener.is_only_meaning(script, result.explanation + result.formulas[at])
+          and stays_within(speaker.full_form(script), depth)
+      }
   }
+
+  named = outline.name_shared_parts(formulas, depth)
+  var said = List<List<Phrase>>()
+  for at, formula in named.formulas {
+    invariant said.size == at and every i in 0..at {
+      said[i] == in_form(form, speaker.formula_phrases(named.formulas[i]))
+    }
+
+    said.push(put_in_form(form, speaker.speak(Outline { parts: [], formula })))
+  }
+
+  phrasing = Phrasing {
+    explanation: put_in_form(form, speaker.explain(named.parts)),
+    formulas: said,
+  }
+
+  proof line_keeps_its_parts(form, phrasing, named, formulas)
+  prove every at, formula in named.formulas {
+    script = Outline { parts: named.parts, formula }
+    phrasing.explanation + phrasing.formulas[at] == in_form(form, speaker.full_form(script))
+      and listener.is_only_meaning(script, phrasing.explanation + phrasing.formulas[at])
+      and stays_within(speaker.full_form(script), depth)
+  } by {
+    formula_is_a_script(form, Outline { parts: named.parts, formula }, depth)
+  }
+
+  phrasing
 }
 
-// A full stop takes the place of the closing "The formula reads", since the teacher's words follow.
-fn write_explanation(said: [Phrase]) -> Text {
-  if said.is_empty() { return "" }
-  var script = wording.write(said[..said.size - 1])
-  script.add(".")
-  script
+pub fn to_passage(formulas: [Formula], form: Form, depth: Depth) -> Passage {
+  proved require every formula in formulas { formula.is_typable() }
+
+  said = to_phrasing(formulas, form, depth)
+
+  // A full stop takes the place of "The formula reads", since the teacher's words follow.
+  explained = said.explanation.first_items(max(said.explanation.size - 1, 0))
+  Passage {
+    explanation: wording.write_sentences(explained),
+    formulas: said.formulas.map(phrases => wording.write(phrases)),
+  }
 }
 
 // A piece of a line's script, and the offset in the line at which it begins.
@@ -80,4 +121,23 @@ fn hear<T>(
       TooDeep(_) => depth_mistake(excerpt.start)
     }
   }
+}
+
+// ## What a passage says, for proofs
+
+spec fn Phrasing.whole(self) -> [Phrase] { @explanation + joined(@formulas) }
+
+spec fn joined(formulas: [List<Phrase>]) -> [Phrase] {
+  last = formulas.last() else return []
+  joined(formulas[..formulas.size - 1]) + last
+}
+
+spec fn Phrasing.says(self, named: SharedOutline, form: Form) -> Bool {
+  @explanation == in_form(form, speaker.parts_phrases(named.parts, 0))
+    and say_formulas(@formulas, named.formulas, form)
+}
+
+spec fn say_formulas(said: [List<Phrase>], named: [Formula], form: Form) -> Bool {
+  said.size == named.size
+    and every at, formula in named { said[at] == in_form(form, speaker.formula_phrases(formula)) }
 }

@@ -42,6 +42,13 @@ pub fn read(heard: [Phrase]) -> Outline {
 
 // Reads just the parts of a script, up to and including its "The formula reads".
 pub fn read_parts(heard: [Phrase]) -> List<Row> {
+  claim every expected: List<Row> {
+    if grammar.are_heard_as_parts(expected, heard) and outline.are_shallow(expected) {
+      succeeds and result == expected
+    }
+  }
+
+  if heard.is_empty() { return [] }
   var listener = Listener { rest: heard }
   parts = listener.parts() catch Confusion { problem: :no_sentence, .. } {
     fail listener.surprise()
@@ -53,6 +60,12 @@ pub fn read_parts(heard: [Phrase]) -> List<Row> {
 
 // Reads a formula whose parts are explained elsewhere.
 pub fn read_formula(heard: [Phrase]) -> Formula {
+  claim every expected: Formula {
+    if grammar.is_heard_as_formula(expected, heard) and expected.nests_within(max_nesting) {
+      succeeds and result == expected
+    }
+  }
+
   var listener = Listener { rest: heard }
   formula = listener.formula()
   if not listener.rest.is_empty() { fail listener.surprise() }

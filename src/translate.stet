@@ -1,12 +1,12 @@
 // Joins the steps that lead from a formula to the text of its script, and back.
-part passage, proofs/hearing, proofs/open_groups, proofs/order, proofs/uses
+part passage, proofs/hearing, proofs/open_groups, proofs/order, proofs/sharing, proofs/uses
 
 import ./formula { Base, Comparison, Formula, Row, Term, lone_base, max_nesting }
 import ./grammar
 import ./groups { stays_within }
 import ./listener
 import ./mistake { Mistake }
-import ./outline { Depth, Outline }
+import ./outline { Depth, Outline, SharedOutline }
 import ./phrases { Group, Phrase, needs_no_grouping, power_word }
 import ./reader
 import ./shortening
@@ -99,6 +99,8 @@ fn to_phrases(formula: Formula, form: Form, depth: Depth) -> List<Phrase> {
 }
 
 fn put_in_form(form: Form, take full: List<Phrase>) -> List<Phrase> {
+  claim result == in_form(form, old full)
+
   if form is :short { shortening.shorten(full) } else { full }
 }
 

@@ -13,6 +13,23 @@ pub fn write(phrases: [Phrase]) -> Text {
   claim words_in(result) == words_from(phrases, 0) and stops_end_sentences(result)
   claim not result.has('\t')
 
+  if phrases.has(:formula_reads) { write_sentences(phrases) } else { write_open_ended(phrases) }
+}
+
+// Ends the last sentence with a full stop too.
+pub fn write_sentences(phrases: [Phrase]) -> Text {
+  claim words_in(result) == words_from(phrases, 0) and stops_end_sentences(result)
+  claim not result.has('\t')
+
+  var script = write_open_ended(phrases)
+  if not phrases.is_empty() { add_stop(edit script) }
+  script
+}
+
+fn write_open_ended(phrases: [Phrase]) -> Text {
+  claim words_in(result) == words_from(phrases, 0) and stops_end_sentences(result)
+  claim not result.has('\t') and (phrases.is_empty() or ends_in_word(result))
+
   var script = ""
   for at, phrase in phrases {
     invariant if at == 0 { script.size == 0 } else { ends_in_word(script) }
@@ -25,7 +42,6 @@ pub fn write(phrases: [Phrase]) -> Text {
     add_words(edit script, words_for(phrase))
   }
 
-  if phrases.has(:formula_reads) { add_stop(edit script) }
   script
 }
 

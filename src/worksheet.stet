@@ -18,6 +18,10 @@ pub data Line { labels: Labels, words: List<Str>, formulas: List<Formula> }
 const maths_signs: List<Char> = "+*/^=<>−±×÷≠≤≥√²³".char_list()
 
 pub fn parse(text: Str) -> Line fails Mistake {
+  claim if succeeds {
+    every formula in result.formulas { formula.is_typable() }
+  }
+
   var input = scan.new(text)
   labels = eat_labels(edit input)
   var words = List<Str>(), formulas = List<Formula>()
@@ -71,6 +75,8 @@ pub fn eat_word(edit input: scan.Scanner) -> Str {
 }
 
 fn eat_formula(edit input: scan.Scanner) -> Formula fails Mistake {
+  claim if succeeds { result.is_typable() }
+
   offset = input.offset()
   _ = input.eat("$")
   typed = input.eat_until('$')

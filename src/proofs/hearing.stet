@@ -123,7 +123,7 @@ proof fn comparisons_are_heard(form: Form, comparisons: [Comparison]) {
 }
 
 proof fn parts_are_heard(form: Form, parts: List<Row>, done: Int, tail: [Phrase]) {
-  require 0 <= done <= parts.size, grammar.begins_term(in_form(form, tail))
+  require 0 <= done <= parts.size, parts.size > 0 or grammar.begins_term(in_form(form, tail))
   decreases parts.size - done
 
   spec heard = in_form(form, speaker.parts_phrases(parts, done) + tail)
