@@ -90,6 +90,9 @@ fn answer_each_line(file: cli.File?, answer: fn(Str) fails Mistake) -> u8 {
 
 // A recording must not miss a question, so nothing is printed unless every line is good.
 fn speak_sheet(options: Sheet) -> u8 {
+  claim before Console.print(_) { answer_each_line returned 0 }
+  claim if result != 0 { Console.print never called }
+
   var scripts = List<Text>()
   exit_code = answer_each_line(options.file, line => {
     scripts.push(narration.write(worksheet.parse(line), options.form, options.depth))

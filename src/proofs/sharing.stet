@@ -112,3 +112,62 @@ proof fn line_keeps_its_parts(
     shortening_keeps_parts(speaker.parts_phrases(named.parts, 0), number)
   }
 }
+
+proof fn explanation_ends(form: Form, parts: List<Row>, done: Int) {
+  require 0 <= done <= parts.size, parts.size > 0
+  decreases parts.size - done
+
+  spec said = in_form(form, speaker.parts_phrases(parts, done))
+  claim said.size > parts.size - done and said.last() == :formula_reads
+
+  if done < parts.size {
+    spec inside = speaker.enclosed_phrases(parts[done])
+    spec later = speaker.parts_phrases(parts, done + 1)
+    explanation_ends(form, parts, done + 1)
+    sentences_shorten_apart(form, inside, later)
+    phrase_is_said(form, :part_means(done + 1), inside + later)
+  }
+}
+
+proof fn formula_is_heard(form: Form, formula: Formula) {
+  claim grammar.is_heard_as_formula(formula, in_form(form, speaker.formula_phrases(formula)))
+
+  comparisons_are_heard(form, formula.rest)
+  enclosed_is_heard(form, formula.first, speaker.comparisons_phrases(formula.rest))
+}
+
+proof fn line_is_heard(form: Form, said: Phrasing, named: SharedOutline) {
+  require said.says(named, form)
+  claim said.is_heard_as(named)
+
+  if named.parts.size > 0 {
+    parts_are_heard(form, named.parts, 0, [])
+    explanation_ends(form, named.parts, 0)
+  }
+
+  prove every at, formula in named.formulas {
+    grammar.is_heard_as_formula(formula, said.formulas[at])
+  } by {
+    formula_is_heard(form, formula)
+  }
+}
+
+proof fn formulas_have_words(formulas: [List<Phrase>]) {
+  require every phrase in joined(formulas) { wording.has_words(phrase) }
+  claim every said in formulas {
+    every phrase in said { wording.has_words(phrase) }
+  }
+
+  if formulas.size > 0 { formulas_have_words(formulas[..formulas.size - 1]) }
+}
+
+proof fn phrasing_has_words(said: Phrasing) {
+  require explains_before_use(said.whole(), 0)
+  claim every phrase in said.explanation { wording.has_words(phrase) }
+  claim every formula in said.formulas {
+    every phrase in formula { wording.has_words(phrase) }
+  }
+
+  phrases_have_words(said.whole(), 0)
+  formulas_have_words(said.formulas)
+}
