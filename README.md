@@ -38,6 +38,43 @@ groups would be open at once, and `--depth` changes that number.
 A line with a mistake is reported, the others are still answered, and the exit code is 1. It is 2
 for a wrong option or a file that cannot be read.
 
+## A whole worksheet
+
+`sheet` takes lines of words, with formulas between dollar signs, and prints one line of script for
+each. It skips what `speak` skips, and takes `--form` (full by default) and `--depth`.
+
+    $ cat monday.txt
+    Class 9: algebra
+    1. (a) Multiply $x + 1$ by $y$.
+    (b) Simplify $(a + b)/c$
+    $ tmp/aloud sheet monday.txt
+    Class 9: algebra
+    Question 1. Item a. Multiply begin maths x plus 1 end maths by y.
+    Item b. Simplify begin maths fraction a plus b over c close fraction end maths.
+
+- A line may begin with a number, `3.` or `3)`, then an item such as `(a)` or `(ii)`, or with either
+  one. Each needs a space or the end of the line after it.
+- One number or letter alone is said bare, and any other formula between "begin maths" and "end
+  maths". The short form leaves out "end maths" just before a `.`, `?` or `!` that ends a sentence.
+- Named parts are explained after the labels, and are numbered from 1 on each line.
+
+If any line has a mistake, every such line is reported, no script is printed, and the exit code is 1.
+These are mistakes:
+
+- a formula that `speak` refuses, an empty formula, or an unpaired `$`
+- any of `+ * / ^ = < > − ± × ÷ ≠ ≤ ≥ √ ² ³` outside the dollar signs, or a `-` there that begins a word
+  or has no letter after it. `2-digit` and `$x$-axis` are fine.
+- the words "begin maths", "end maths", or "part" before a number, with or without capitals
+
+**The teacher's words are not otherwise checked.** They may be in any language, and stay as typed but
+for their spacing. So "a plus b over c", "2x" and "part two" are all passed on as they are.
+
+`read --sheet` turns such a script back into a worksheet. A formula that was said bare stays as words.
+Like plain `read`, it reports a line with a mistake and answers the others.
+
+    $ echo 'Question 2. Is begin maths square root of x plus 1? Try y.' | tmp/aloud read --sheet
+    2. Is $sqrt(x + 1)$? Try y.
+
 ## The notation
 
 | Type | To get |
@@ -70,7 +107,7 @@ A few slips cannot be told from a formula, so look over each script before you r
 - `a^2n`, `x^3/2` and `a^m+n` take the short exponent: a² times n, x³ over 2, and aᵐ plus n.
 - A fraction after `div` is the divisor. So `12 div 6/2` is 4.
 - `!=` always means "is not equal to", even in `5!=120`, and `e` is always a letter, even in `2.5e-3`.
-- Any other word, or a label such as `(a)`, is taken for a product.
+- Any other word, or a label such as `(a)`, is taken for a product. Use `sheet` for those.
 
 ## What to tell a listener
 
@@ -84,6 +121,8 @@ A few slips cannot be told from a formula, so look over each script before you r
   closing word, such as "close root".
 - If that is left out, the group runs until a relation such as "equals", the end of its sentence, or
   the closing word of another kind of group around it.
+- In a worksheet, a formula runs from "begin maths" until "end maths" or the end of its sentence, and
+  all its groups end with it. A part's explanation runs until the end of its sentence.
 
 ## What is proved, and what is not
 
@@ -101,10 +140,25 @@ These are proved for every formula that `speak` accepts, both forms and any `--d
 - No sentence has more than `--depth` groups open at once. A part is named only where saying it in
   place would open one too many. That does not always give the fewest parts.
 - A full stop ends a word only at the end of the script, or before the "Part" or "The" that begins a
-  sentence. That is also proved of every script that `read` accepts.
+  sentence. That is also proved of every script that plain `read` accepts, and so is that it has no
+  tab between its words.
 - No factor stands beside a divisor, as in "a divided by b c", and no number follows a factor with
   no operator between them. Nor does a fraction of two numbers follow a number that has no exponent,
   as in the mixed number "2 fraction 1 over 2".
+
+These are proved for the formulas on any line that `sheet` accepts, both forms and any `--depth`:
+
+- The text of the parts and the text of each formula read back to exactly the formulas' trees.
+- Each part is used once among all the formulas and parts, and only after the sentence that explains it.
+- Each formula, with the line's parts, is heard in only one way, leaves out only the closing words that
+  are safe, and keeps within `--depth`, as above. This takes it that the listener hears where the
+  formula and the last part end.
+
+Putting those texts among the teacher's words is not proved. Instead each finished line is read back
+before anything is printed, and the program stops if its marked formulas are not the ones that were
+typed. It is proved that `sheet` prints no script when it returns an exit code other than 0. That a
+mistake gives such a code, and that a good worksheet is printed whole and in order, is only tested.
+Output that fails partway, as on a full disk, cannot be taken back.
 
 The proofs stop in these places:
 
@@ -130,6 +184,9 @@ These are only tested:
   roots with every shape of bracket. The other refusals have examples.
 - That a root has its "the" exactly where it stands beside a factor.
 - That each sentence of a script with parts ends in a full stop.
+- A worksheet's labels, spacing, marks and mistakes, and that `sheet` names just the parts that `speak`
+  would. 3,000 drawn lines put formulas among words that look like marks, labels and mathematics.
 - That `speak` accepts whatever `read` prints, as the same formula.
-- The English wording, the options, what the command prints, and what else `read` refuses.
+- The English wording, the options, what the command prints, and what else `read` and
+  `read --sheet` refuse.
 - That the deepest formula fits on the stack, and that a damaged line causes no crash.
