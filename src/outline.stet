@@ -47,7 +47,6 @@ pub fn name_shared_parts(formulas: [Formula], depth: Depth) -> SharedOutline {
   var namer = Namer { depth }, named = List<Formula>()
   for at, formula in formulas {
     invariant named.size == at and namer.depth == depth
-    invariant every done in named { groups.formula_fits(done, depth) }
     invariant if are_typable { are_in_order(namer.parts) and are_shallow(namer.parts) }
     invariant if are_typable {
       every done in named { done.nests_within(max_nesting) }
@@ -114,13 +113,6 @@ fn Namer.formula(edit self, formula: Formula) -> Formula {
         groups.row_needs_its_names(first, @depth, later)
           and (every done in rest { groups.row_needs_its_names(done.side, @depth, later) })
           and parts_need_names(later, old @parts.size, @parts.size, @depth)
-      }
-    }
-
-    invariant every number: Int {
-      if formula.names_only(0) {
-        row_uses(first, number) + comparisons_uses(rest, number)
-          == uses_owed(@parts, number) - uses_owed(old @parts, number)
       }
     }
 

@@ -167,6 +167,7 @@ fn Listener.enclosed(edit self, room: Size) -> Row {
   } by {
     if formula.lone_base(expected) is some(:fraction(above, below))
         and row_nests_within(expected, room) {
+      // The same holds of each of the two rows.
       formula.row_needs_no_more_room(above, room)
       formula.row_needs_no_more_room(below, room)
     }

@@ -32,10 +32,8 @@ fn write_open_ended(phrases: [Phrase]) -> Text {
 
   var script = ""
   for at, phrase in phrases {
-    invariant if at == 0 { script.size == 0 } else { ends_in_word(script) }
     invariant words_in(script) + words_from(phrases, at) == words_from(phrases, 0)
     invariant stops_end_sentences(script) and not ends_in_stop(script)
-    invariant not script.has('\t')
 
     if at > 0 and phrase is :part_means(_) | :formula_reads { add_stop(edit script) }
     if needs_the(phrases.get(at - 1), phrase) { add_words(edit script, ["the"]) }

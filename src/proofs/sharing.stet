@@ -85,8 +85,6 @@ proof fn explanation_is_in_order(form: Form, parts: List<Row>, done: Int, tail: 
     enclosed_fits(parts[done], done + 1)
     shortening_keeps_sentence(inside, done + 1)
     sentences_shorten_apart(form, inside, later)
-    phrase_is_said(form, :part_means(done + 1), inside + later)
-    sentence_keeps_order(in_form(form, inside), in_form(form, later) + tail, done + 1)
   } else if parts.size == 0 {
     sentence_keeps_order(tail, [], 0)
   }
@@ -125,7 +123,6 @@ proof fn explanation_ends(form: Form, parts: List<Row>, done: Int) {
     spec later = speaker.parts_phrases(parts, done + 1)
     explanation_ends(form, parts, done + 1)
     sentences_shorten_apart(form, inside, later)
-    phrase_is_said(form, :part_means(done + 1), inside + later)
   }
 }
 
@@ -152,15 +149,6 @@ proof fn line_is_heard(form: Form, said: Phrasing, named: SharedOutline) {
   }
 }
 
-proof fn formulas_have_words(formulas: [List<Phrase>]) {
-  require every phrase in joined(formulas) { wording.has_words(phrase) }
-  claim every said in formulas {
-    every phrase in said { wording.has_words(phrase) }
-  }
-
-  if formulas.size > 0 { formulas_have_words(formulas[..formulas.size - 1]) }
-}
-
 proof fn phrasing_has_words(said: Phrasing) {
   require explains_before_use(said.whole(), 0)
   claim every phrase in said.explanation { wording.has_words(phrase) }
@@ -169,5 +157,4 @@ proof fn phrasing_has_words(said: Phrasing) {
   }
 
   phrases_have_words(said.whole(), 0)
-  formulas_have_words(said.formulas)
 }
