@@ -86,3 +86,5 @@
   that stands for it, even at the end of the line, and the last part needs its full stop.
 - `read --sheet` makes each gap one space, and leaves other words alone, even a `+` or a `$`. Words
   such as "Question 3." at the start of a line come back as a label, however they were typed.
+- A `#` after a no-break space begins no comment, so `sheet` speaks that line. Its script then begins
+  with `#`, and `read --sheet` skips it.

@@ -149,9 +149,9 @@ These are proved for every formula that `speak` accepts, both forms and any `--d
 These are proved for the formulas on any line that `sheet` accepts, both forms and any `--depth`:
 
 - The text of the parts and the text of each formula read back to exactly the formulas' trees.
-- Each part is used once among all the formulas and parts, and only after the sentence that explains it.
-- Each formula, with the line's parts, is heard in only one way, leaves out only the closing words that
-  are safe, and keeps within `--depth`, as above. This takes it that the listener hears where the
+- With the parts said first, each is used once in the whole line, after the sentence that explains it.
+- Each formula, with the line's parts, is heard in only one way, leaves out only the closing words
+  that are safe, and keeps within `--depth`, as above. This assumes that the listener hears where the
   formula and the last part end.
 
 Putting those texts among the teacher's words is not proved. Instead each finished line is read back
@@ -184,8 +184,8 @@ These are only tested:
   roots with every shape of bracket. The other refusals have examples.
 - That a root has its "the" exactly where it stands beside a factor.
 - That each sentence of a script with parts ends in a full stop.
-- A worksheet's labels, spacing, marks and mistakes, and that `sheet` names just the parts that `speak`
-  would. 3,000 drawn lines put formulas among words that look like marks, labels and mathematics.
+- A worksheet's labels, spacing, marks and mistakes, and that `sheet` names no more parts than `speak`
+  would. Up to 3,000 drawn lines put formulas among words that look like marks, labels and scripts.
 - That `speak` accepts whatever `read` prints, as the same formula.
 - The English wording, the options, what the command prints, and what else `read` and
   `read --sheet` refuse.
