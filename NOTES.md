@@ -2,12 +2,11 @@
 
 ## Open questions about the spec
 
-- **Is a full stop enough to end a part in a worksheet?** Without "The formula reads", only the pause
-  stands between the last part and the teacher's words, as in "Part 1 means 1 plus square root of y.
-  x is less than …". The ticket's cases rely on that pause, so a sentence's end counts as ending every
-  group, whatever words come next.
-- **Should "part two" be refused like "part 2"?** They sound the same, but only digits count as a
-  number, since the teacher's words may be in any language.
+- **How far does a pasted root sign reach?** Pasting loses the bar over a root, and the ticket does not
+  say what `√2x`, `√3/2`, `√x²`, `√(x + 1)²` or `√(x + 1)(x - 1)` means. Each can mean two things, so
+  rule 5 refuses it. `√3/2` is common and mostly means `sqrt(3)/2`, but `√9/16` looks just the same.
+- **Is the `³` of `2³√8` an exponent or an index?** The ticket makes it both, so rule 5 refuses it, and
+  `x²√3` too. A space settles it, as in `2³ √8` and `2 ³√8`.
 
 ## Rules that must always hold
 
@@ -20,6 +19,7 @@
 6. A listener can always tell where each marked formula of a worksheet begins and ends, and it reads
    back to exactly what was typed, whatever words are around it.
 7. A worksheet is printed whole and in order, or not at all.
+8. A pasted formula gets exactly the scripts of the same formula typed in the plain notation.
 
 ## Other rules that a user would notice
 
@@ -47,7 +47,18 @@
   formulas, even where a named part holds the top or the bottom.
 - A sign after another operator or a slash needs brackets, as in `2*(-3)`.
 - A root's index is one number or letter. A factor straight after `sqrt[…]` is refused, since in LaTeX
-  square brackets there hold an index.
+  square brackets there hold an index. So is one after `√[…]`.
+- A raised exponent may have a gap before it, as `^` may. A second exponent is refused however the two
+  are written, as in `x²^3` and `x^2³`. The dash `–` is also the minus of `+/–`.
+- A root sign covers one number, letter, bracket, root or `frac`, even after a gap. So `√√x` is
+  `sqrt(sqrt(x))`, and `√-1` needs brackets.
+- A root sign's root cannot have an exponent, even after a gap. Unless the root has its own brackets, a
+  factor or a slash after it needs a space, except where another root comes next, as in `√2√3` and
+  `√2/√3`. If it has them, only another bracket needs the space. As an exponent after `^`, a root
+  that ends in a number or a letter always needs it, so `x^√2√3` is refused.
+- A raised run between a factor and `√` belongs to the one that it touches, and is refused if it touches
+  both or neither. An index has no `⁻`, so `x⁻¹√y` needs no space, but `x⁻²³√y` does. `∛` takes no
+  other index, so `x²∛y` needs none.
 - Letters that spell a word of the notation are that word, so p times i is typed `p i`. With a capital
   among them, as in `Sqrt` or `PI`, they are refused.
 - These names are refused, with or without capitals and even among other letters: sin, cos, tan, cot,
@@ -80,6 +91,8 @@
 - "begin maths", "end maths" and "part" are looked for as whole words, so "weekend maths" is fine.
   Hyphens, brackets and quotation marks are not heard, so `end-maths`, `part (2)` and `part $2$` are
   refused, but "the end. Maths" is not. The number after "part" may be in any script's digits.
+- A sentence's end closes every group, whatever words come next, so only a full stop ends the last part
+  before the teacher's words.
 - `sheet` reports the first mistake of each line. An empty formula is reported at its first `$`.
 - `read --sheet` refuses any words that `sheet` would refuse as ours, unless they are a mark in its
   place, with the capitals that `sheet` writes. A formula needs its "end maths" or the `.`, `?` or `!`
