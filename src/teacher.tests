@@ -50,7 +50,7 @@ fn Teacher.relation(edit self, relation: Relation) -> Text {
 fn Teacher.operator(edit self, operator: Operator?) -> Text {
   match operator else return "" {
     :plus => "+"
-    :minus => @either("-", "−")
+    :minus => @either("-", @either("−", "–"))
     :plus_or_minus => @either("+/-", "±")
     :times => @either("*", "×")
     :divided_by => @either("div", "÷")

@@ -49,6 +49,8 @@ fn all_spellings() -> List<(Text, Kind)> {
     ("^", :caret),
     (",", :comma),
     ("−", :operator(:minus)),
+    ("–", :operator(:minus)),  // This is the dash U+2013, which textbooks print for a minus.
+    ("+/–", :operator(:plus_or_minus)),
     ("±", :operator(:plus_or_minus)),
     ("×", :operator(:times)),
     ("÷", :operator(:divided_by)),

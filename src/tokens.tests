@@ -11,6 +11,8 @@ test "printed signs mean the same as typed ones" {
   expect kinds("− ± × ÷ ≠ ≤ ≥ π θ") == kinds("- +/- * div != <= >= pi theta")
 }
 
+test "a dash is a minus sign" { expect kinds("\u{2013}x +/\u{2013} 1") == kinds("-x +/- 1") }
+
 test "a number keeps all of its digits" {
   digits = each("1.50", "007", "123456789012345678901234567890")
   expect kinds(digits) == [:symbol(:number(digits)), :end]

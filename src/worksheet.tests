@@ -33,6 +33,11 @@ test "a sign of mathematics is refused outside the dollar signs" {
   }
 }
 
+test "a dash outside the dollar signs stays among the words" {
+  text = each("Class 9 – algebra", "pages 3–5", "–x", "–")
+  expect parse(text).words == [text]
+}
+
 test "a hyphen has to join a letter on to a word or a formula" {
   good = each("2-digit", "$x$-axis", "($x$)-axis", "\"x\"-axis", "one-to-one", "दो-दो")
   expect parse(good).labels == Labels { question: none, item: none }
