@@ -517,3 +517,18 @@ test "a damaged line of a worksheet or its script never panics" (seed: u16, at: 
     read_sheet_line,
   )
 }
+
+test "raised exponents and dashes are spoken as the plain ones are" with scenarios {
+  (line, script) = each(
+    ("x² – 5x + 6 = 0", "x squared minus 5 x plus 6 equals 0"),
+    ("10¹² + x⁻¹", "10 to the power 12 close power plus x to the power minus 1 close power"),
+    ("(a + b)⁻ⁿ", "open bracket a plus b close bracket to the power minus n close power"),
+    ("2²x", "2 squared x"),
+    ("8²/4", "8 squared over 4"),
+    ("–a²b³ + c^4", "minus a squared b cubed plus c to the power 4 close power"),
+    ("x⁰ = 1", "x to the power 0 close power equals 1"),
+  )
+  with_tool(() => {
+    expect run_command("speak --form full", input: line) == CommandResult { stdout: "{script}\n" }
+  })
+}

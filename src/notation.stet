@@ -45,6 +45,8 @@ fn Parser.require_next(edit self, kind: Kind, typed: Str) {
 
 fn Parser.is_at_factor(self) -> Bool { @peek() is :symbol(_) | :open(_) | :function(_) }
 
+fn Parser.is_at_exponent(self) -> Bool { @peek() is :caret | :raised(_) }
+
 fn Parser.formula(edit self) -> Formula {
   claim if succeeds { result.names_only(0) }
 
@@ -188,17 +190,30 @@ fn Parser.factor(edit self) -> Term {
   }
 
   base = @base()
-  if not @eat(:caret) { return Term { base } }
+  if not @is_at_exponent() { return Term { base } }
 
-  operator = @sign()
-
-  // allow(slow-guard): the row has one term.
-  exponent = without_bracket([Term { operator, base: @base() }])
-  if @peek() is :caret {
+  exponent = @exponent()
+  if @is_at_exponent() {
     fail @mistake("a^b^c can mean two things: type (a^b)^c or a^(b^c)")
   }
 
   Term { base, exponent }
+}
+
+fn Parser.exponent(edit self) -> Row {
+  claim if succeeds { formula.row_names_only(result, 0) }
+
+  if @peek() is :raised(raised) {
+    @at += 1
+    operator: Operator? = if raised.is_negative { :minus } else { none }
+    return [Term { operator, base: :symbol(raised.symbol) }]
+  }
+
+  @require_next(:caret, "^")
+  operator = @sign()
+
+  // allow(slow-guard): the row has one term.
+  without_bracket([Term { operator, base: @base() }])
 }
 
 fn Parser.base(edit self) -> Base {

@@ -112,6 +112,12 @@ fn meaning(line: Str) -> (Formula?, Int?) {
   (parsed, none)
 }
 
+// Returns the formula, or else why the line is refused.
+fn outcome(line: Str) -> (Formula?, Text?) {
+  parsed = parse(line) catch mistake { return (none, mistake.message) }
+  (parsed, none)
+}
+
 // Places where a product can stand, as the text before it and the text after it.
 const places: List<(Text, Text)> = [
   ("", ""),
@@ -150,6 +156,30 @@ test "an exponent is refused exactly when it may have been meant to take in what
       }
     }
   }
+}
+
+test "a raised exponent is the same as a typed one in brackets, whatever follows it" {
+  base = each("8", "1.5", "x", "x ", "pi", "(8)", "sqrt[8]", "frac(1, 2)", "a^mb", "2^5/2")
+  (raised, typed) =
+    each(("¹", "1"), ("²", "2"), ("⁰¹²", "012"), ("ⁿ", "n"), ("⁻¹", "-1"), ("⁻ⁿ", "-n"))
+  (before, after) = each(places)
+  for next in "|y| y|(y)|y²|y^2|sqrt(y)|frac(1, 2)|/3|/y|/2³|+y|*y|div y|3".split('|') {
+    pasted = "{before}{base}{raised}{next}{after}"
+    plain = "{before}{base}^({typed}){next}{after}"
+    expect (pasted, outcome(pasted)) == (pasted, outcome(plain))
+  }
+}
+
+test "a second exponent is refused, however the two are written" {
+  first = each("x²", "x⁻ⁿ", "x^2", "x^(2)", "x^-n")
+  expect refusal(first + each("^3", " ³", " ⁻¹")).1
+    == "a^b^c can mean two things: type (a^b)^c or a^(b^c)"
+  expect refusal("x^2³").0 == 3
+}
+
+test "a raised exponent needs a base" {
+  (before, after) = each(("", "x"), ("1 + ", ""), ("(", ")"), ("x^", ""), ("x¹/", ""))
+  expect refusal("{before}²{after}") == (before.size, "expected a number, a letter or a bracket")
 }
 
 test "a fraction is refused exactly when it would make a mixed number" {

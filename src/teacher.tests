@@ -3,8 +3,13 @@
 import random
 import ./formula { Base, Formula, Operator, Relation, Symbol, Term }
 
-// The ways to leave a bracket out, as in 2x/3, x^2/4, a/b^2, x^-1 and x^2y.
-pub type Shortcut = factors_over | power_over | over_power | signed_exponent | factor_after_exponent
+pub type Shortcut =
+  | factors_over           // 2x/3
+  | power_over             // x^2/4
+  | over_power             // a/b^2
+  | signed_exponent        // x^-1
+  | factor_after_exponent  // x^2y
+  | raised_exponent        // x²
 
 type Teacher { rng: random.Rng, shortcuts: List<Shortcut> = [] }
 
@@ -86,7 +91,7 @@ fn Teacher.row(edit self, row: [Term]) -> Text {
 }
 
 fn ends_in_bare_exponent(text: Str, last: Term) -> Bool {
-  last.exponent is not none and not ")]}".has(text[text.size - 1])
+  last.exponent is not none and not ")]}⁰²³".char_list().any(ending => text.ends_with("{ending}"))
 }
 
 // Whether the text needs a space before a slash or a factor, unless a power comes next.
@@ -120,10 +125,31 @@ fn Teacher.denominator(edit self, bottom: [Term]) -> (Text, Bool) {
   (@factor(bottom[0]), is_power)
 }
 
+// Covers the symbols of samples.tests that can be printed raised.
+fn raised(symbol: Symbol) -> Text? {
+  match symbol {
+    :number("2") => "²"
+    :number("3") => "³"
+    :number("20") => "²⁰"
+    else => none
+  }
+}
+
+fn raised_row(row: [Term]) -> Text? {
+  [Term { operator, base: :symbol(symbol), exponent: none }] = row else return none
+  printed = try raised(symbol)
+  if operator is none { printed } else if operator == :minus { "⁻{printed}" } else { none }
+}
+
 // `is_followed` says whether another factor comes straight after this one.
 fn Teacher.factor(edit self, term: Term, is_followed: Bool = false) -> Text {
   base = @base(term.base, is_followed and term.exponent is none)
   exponent = term.exponent else return base
+  if raised_row(exponent) is some(printed) and @is_brief() {
+    @shortcuts.push(:raised_exponent)
+    return base + printed
+  }
+
   may_be_bare = exponent is [Term { exponent: none, .. }] and not is_bare_bracket(exponent)
   if not may_be_bare or not @is_brief() { return "{base}^{@bracketed(@row(exponent))}" }
   if exponent[0].operator is not none { @shortcuts.push(:signed_exponent) }

@@ -11,8 +11,14 @@ pub table Bracket | opening: Str | closing: Str {
 
 pub type Function = sqrt | cbrt | root | frac
 
+pub type TypedSymbol = Symbol where it is not :part(_)
+
+// A run of raised characters, such as the ⁻¹² of x⁻¹².
+pub data Raised { is_negative: Bool, symbol: TypedSymbol }
+
 pub type Kind =
   | symbol(Symbol)
+  | raised(Raised)
   | operator(Operator)
   | relation(Relation)
   | function(Function)
@@ -42,6 +48,10 @@ const unknown_words: List<Text> = [
 ]
 
 const number_characters = ascii_set("0123456789.")
+
+const raised_digits: List<Char> = "⁰¹²³⁴⁵⁶⁷⁸⁹".char_list()
+
+pub const raised_characters: List<Char> = raised_digits + "ⁿ⁻".char_list()
 
 fn all_spellings() -> List<(Text, Kind)> {
   var all: List<(Text, Kind)> = [
@@ -74,6 +84,16 @@ fn all_spellings() -> List<(Text, Kind)> {
   all
 }
 
+fn lower(run: Str) -> Raised? {
+  is_negative = run.starts_with("⁻")
+  unsigned = run.strip_prefix("⁻") else run
+  if unsigned == "ⁿ" { return Raised { is_negative, symbol: :letter('n') } }
+
+  var digits = ""
+  for character in unsigned.chars { digits.add_int(try raised_digits.find(character)) }
+  Raised { is_negative, symbol: :number(try Numeral.of(digits)) }
+}
+
 fn next_kind(edit input: scan.Scanner) -> Kind {
   offset = input.offset()
   character = input.peek() else return :end
@@ -85,6 +105,14 @@ fn next_kind(edit input: scan.Scanner) -> Kind {
 
   for (text, kind) in spellings {
     if input.eat(text) { return kind }
+  }
+
+  if raised_characters.has(character) {
+    run = input.eat_chars_while(next => raised_characters.has(next))
+    raised = lower(run)
+      else fail Mistake { offset, message: "{run} is not a number or n: use ^, as in x^(2n - 1)" }
+
+    return :raised(raised)
   }
 
   // A keyboard may add the capital of Sqrt by itself, but PI may really be P times I.

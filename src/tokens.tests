@@ -95,3 +95,26 @@ test "the products in well-known formulas are not taken for names" {
   product = each("abc", "xyz", "mgh", "lbh", "PRT", "nRT", "mx", "ut", "at", "nd", "ar", "yi", "uv")
   expect is_spelled_out("2", product, "")
 }
+
+// Returns every text of `count` characters that are drawn from these.
+fn texts_of(characters: Str, count: Int) -> List<Text> {
+  if count == 0 { return [""] }
+  texts_of(characters, count - 1).flat_map(text => characters.char_list().map(c => "{text}{c}"))
+}
+
+test "a raised run is digits or n, perhaps after a minus, and any other is refused whole" {
+  (raised, level) = ("⁰¹²³⁴⁵⁶⁷⁸⁹ⁿ⁻", "0123456789n-")
+  count = each(1..=3)
+  plain_runs = texts_of(level, count)
+  for at, run in texts_of(raised, count) {
+    is_negative = plain_runs[at].starts_with("-")
+    unsigned = if is_negative { plain_runs[at][1..] } else { plain_runs[at][..] }
+    if unsigned == "n" or formula.is_digits(unsigned) {
+      [:symbol(symbol), :end] = kinds(unsigned) else panic("{unsigned} is one symbol")
+      expect (run, kinds(run)) == (run, [:raised(Raised { is_negative, symbol }), :end])
+    } else {
+      message = "{run} is not a number or n: use ^, as in x^(2n - 1)"
+      expect split("x{run}y") fails Mistake { offset: 1, message }
+    }
+  }
+}
