@@ -532,3 +532,46 @@ test "raised exponents and dashes are spoken as the plain ones are" with scenari
     expect run_command("speak --form full", input: line) == CommandResult { stdout: "{script}\n" }
   })
 }
+
+test "root signs are spoken as the plain roots are" with scenarios {
+  with_tool(() => {
+    expect run_command("speak", input: "x² – 5x + 6 = 0\n2√3\n") == CommandResult {
+      stdout: "x² – 5x + 6 = 0\n  full:  x squared minus 5 x plus 6 equals 0\n"
+        + "  short: x squared minus 5 x plus 6 equals 0\n"
+        + "2√3\n  full:  2 the square root of 3 close root\n  short: 2 the square root of 3\n",
+    }
+
+    expect run_command("speak --form short", input: "1/(√3 + √2)\n√(x² + 1) – sqrt(y)\n1/√x\n")
+      == CommandResult {
+        stdout: "fraction 1 over square root of 3 close root plus square root of 2\n"
+          + "square root of x squared plus 1 close root minus square root of y\n"
+          + "fraction 1 over square root of x\n",
+      }
+
+    expect run_command("speak --form short --depth 2", input: "√(1 + 1/(x + 2ⁿ))\n")
+      == CommandResult {
+        stdout: "Part 1 means x plus 2 to the power n. "
+          + "The formula reads square root of 1 plus fraction 1 over part 1.\n",
+      }
+  })
+}
+
+test "a pasted sign that makes no formula is reported at its column" with scenarios {
+  with_tool(() => {
+    expect run_command("speak --form full", input: "x⁻\nx²ⁿ\n²x\n1 + √\nx³\n") == CommandResult {
+      exit_code: 1,
+      stdout: "x cubed\n",
+      stderr: "aloud: line 1, column 2: ⁻ is not a number or n: use ^, as in x^(2n - 1)\n"
+        + "aloud: line 2, column 2: ²ⁿ is not a number or n: use ^, as in x^(2n - 1)\n"
+        + "aloud: line 3, column 1: expected a number, a letter or a bracket\n"
+        + "aloud: line 4, column 6: expected a number, a letter or a bracket\n",
+    }
+  })
+}
+
+test "read prints the plain notation" with scenarios {
+  with_tool(() => {
+    expect run_command("read", input: "x squared minus 2 the square root of 3\n")
+      == CommandResult { stdout: "x^2 - 2 sqrt(3)\n" }
+  })
+}

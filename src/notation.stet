@@ -6,7 +6,7 @@ import ./formula {
   Base, Comparison, Formula, Operator, Row, Term, is_mixed_number, lone_base, max_nesting, row_of,
 }
 import ./mistake { Mistake }
-import ./tokens { Bracket, Function, Kind, Token }
+import ./tokens { Bracket, Function, Kind, Token, TypedSymbol }
 
 type Parser { tokens: List<Token>, at: Size = 0 }
   claim @at < @tokens.size and @tokens[@tokens.size - 1].kind is :end
@@ -43,7 +43,9 @@ fn Parser.require_next(edit self, kind: Kind, typed: Str) {
   if not @eat(kind) { fail @mistake("expected \"{typed}\"") }
 }
 
-fn Parser.is_at_factor(self) -> Bool { @peek() is :symbol(_) | :open(_) | :function(_) }
+fn Parser.is_at_factor(self) -> Bool {
+  @peek() is :symbol(_) | :open(_) | :function(_) | :root_sign(_)
+}
 
 fn Parser.is_at_exponent(self) -> Bool { @peek() is :caret | :raised(_) }
 
@@ -230,13 +232,12 @@ fn Parser.base(edit self) -> Base {
       bracket = @opening()
       base = @arguments(function)
       @closing(bracket)
-
-      // In LaTeX, sqrt[3]{x} is a cube root.
-      if function is :sqrt and bracket is :square and @is_at_factor() {
-        fail @mistake("sqrt[n]x can mean two things: type root(n, x) or sqrt(n)x")
-      }
-
+      if function is :sqrt { @check_holds_no_index(bracket) }
       base
+    }
+    :root_sign(sign) => {
+      @at += 1
+      @printed_root(sign.index)
     }
     :open(_) => {
       bracket = @opening()
@@ -249,6 +250,51 @@ fn Parser.base(edit self) -> Base {
     }
     else => fail @mistake("expected a number, a letter or a bracket")
   }
+}
+
+// In LaTeX, sqrt[3]{x} is a cube root.
+fn Parser.check_holds_no_index(self, bracket: Bracket) {
+  if bracket is :square and @is_at_factor() {
+    fail @mistake("sqrt[n]x can mean two things: type root(n, x) or sqrt(n)x")
+  }
+}
+
+// Reads what follows a root sign. Signs can nest without any row between them, as in √√x.
+fn Parser.printed_root(edit self, index: TypedSymbol) -> Base {
+  max_depth max_nesting
+  claim if succeeds {
+    formula.base_names_only(result, 0) and result is not :symbol(_)
+  }
+
+  bracket: Bracket? = if @peek() is :open(opening) { opening } else { none }
+  inside = without_bracket(row_of(@base()))
+  if index == :number("2") and bracket is some(shape) { @check_holds_no_index(shape) }
+  @check_root_ends(bracket is not none)
+  :root(index, inside)
+}
+
+// Pasting loses the bar that shows how far a root reaches, so this refuses whatever comes next if
+// the bar may have covered it. Another root has a bar of its own, as in √2√3 and √2/√3.
+fn Parser.check_root_ends(self, has_brackets: Bool) {
+  if @is_at_exponent() {
+    fail @mistake("√a² can mean two things: type √(a²) or sqrt(a)²")
+  }
+
+  if @tokens[@at].follows_gap { return }
+
+  if has_brackets {
+    if @peek() is :open(_) {
+      fail @mistake("√(a)(b) can mean two things: type √((a)(b)) or √(a) (b)")
+    }
+  } else if @peek() is :slash and not @is_root_at(@at + 1) {
+    fail @mistake("√a/b can mean two things: type √(a/b) or √a / b")
+  } else if @is_at_factor() and not @is_root_at(@at) {
+    fail @mistake("√ab can mean two things: type √(ab) or √a b")
+  }
+}
+
+fn Parser.is_root_at(self, at: Int) -> Bool {
+  @tokens.get(at)?.kind is some(:root_sign(_) | :function(:sqrt | :cbrt | :root))
 }
 
 fn Parser.opening(edit self) -> Bracket {

@@ -233,6 +233,67 @@ test "a root is refused exactly when LaTeX would take its inside for an index" {
   }
 }
 
+// Each way to print a root, and how the same root begins in the plain notation.
+const root_signs: List<(Text, Text)> = [("√", "sqrt("), ("√ ", "sqrt("), ("∛", "cbrt(")]
+
+test "a root sign is refused exactly when its bar may have covered what follows" {
+  bare: List<Text> = ["2", "1.5", "x", "pi", "θ", "√2", "sqrt(x)", "frac(1, 2)"]
+  bracketed: List<Text> = ["(x + 1)", "\{2}", "((x))"]
+  factors: List<Text> = ["y", "π", "y²", "frac(1, y)", "/3", "/ y", "/(√3)", "/y²"]
+  brackets: List<Text> = ["(y + 1)", "[y]²"]
+  exponents: List<Text> = ["²", "⁻ⁿ", "^2", "^(n)"]
+  roots: List<Text> = ["√3", "∛(y)", "sqrt(y)", "root(4, y)", "/√3", "/ cbrt(y)"]
+  others: List<Text> = ["", "+√y", "–y", "*y", "÷y"]
+
+  (sign, opening) = each(root_signs)
+  (before, after) = each(places + [("2", ""), ("y² ", ""), ("y^2 ", "")])
+  gap = each("", " ")
+  for operand in bare + bracketed {
+    is_bare = bare.has(operand)
+    inside = if is_bare { operand[..] } else { operand[1..operand.size - 1] }
+    root = "{before}{sign}{operand}{gap}"
+    for next in factors + brackets + exponents + roots + others {
+      line = "{root}{next}{after}"
+      runs_on = gap.is_empty() and (brackets.has(next) or (is_bare and factors.has(next)))
+      if runs_on or exponents.has(next) {
+        expect (line, meaning(line)) == (line, (none, root.size))
+      } else {
+        plain = parse("{before}{opening}{inside}){next}{after}")
+        expect (line, meaning(line)) == (line, (plain, none))
+      }
+    }
+  }
+}
+
+test "a root whose end is lost gets a hint" {
+  expect refusal("√2x") == (4, "√ab can mean two things: type √(ab) or √a b")
+  expect refusal("√9/16") == (4, "√a/b can mean two things: type √(a/b) or √a / b")
+  expect refusal("√b² – 4ac") == (4, "√a² can mean two things: type √(a²) or sqrt(a)²")
+  expect refusal("√(x-1)(x-2)") == (8, "√(a)(b) can mean two things: type √((a)(b)) or √(a) (b)")
+}
+
+test "a root sign is refused wherever the plain root is" {
+  (pasted, plain) = each(
+    ("1/2√3", "1/2sqrt(3)"),
+    ("1/√2 x", "1/sqrt(2) x"),
+    ("6÷2√3", "6÷2sqrt(3)"),
+    ("2^n√3", "2^nsqrt(3)"),
+    ("√2 3", "sqrt(2) 3"),
+    ("√[3]\{8}", "sqrt[3]\{8}"),
+    ("√[3] x", "sqrt[3] x"),
+    ("√(x", "sqrt(x"),
+    ("1 + √", "1 + sqrt()"),
+  )
+  expect refusal(pasted).1 == refusal(plain).1
+  expect refusal("√–1") == (3, refusal("2*-1").1)
+}
+
+test "a root sign after ^ needs a space to end the exponent" {
+  next = each("y", "/3", "√3", "/√3")
+  expect meaning("x^√2{next}") == (none, 6)
+  expect parse("x^√2 {next}") == parse("x^(sqrt(2)){next}")
+}
+
 // Returns every way to join the first `count` letters.
 fn lines_of(count: Int) -> List<List<Text>> {
   if count == 1 { return [["a"]] }
@@ -290,4 +351,12 @@ test "nesting is limited" {
     == (1001, "more than 1000 groups are inside one another")
   expect refusal("1/x^sqrt(".repeat(334) + "x" + ")".repeat(334))
     == (0, "more than 1000 groups are inside one another")
+}
+
+test "root signs count toward the nesting" {
+  (opening, closing) = each(("√", ""), ("∛(", ")"))
+  expect parse(opening.repeat(1000) + "x" + closing.repeat(1000)).nesting() == 1000
+  count = each(1001, 100_000)
+  expect refusal(opening.repeat(count) + "x" + closing.repeat(count)).1
+    == "more than 1000 groups are inside one another"
 }

@@ -10,6 +10,8 @@ pub type Shortcut =
   | signed_exponent        // x^-1
   | factor_after_exponent  // x^2y
   | raised_exponent        // x²
+  | bare_root              // √x
+  | bracketed_root         // √(x + 1)
 
 type Teacher { rng: random.Rng, shortcuts: List<Shortcut> = [] }
 
@@ -143,6 +145,8 @@ fn raised_row(row: [Term]) -> Text? {
 
 // `is_followed` says whether another factor comes straight after this one.
 fn Teacher.factor(edit self, term: Term, is_followed: Bool = false) -> Text {
+  if term.exponent is none and @printed_root(term.base) is some(printed) { return printed }
+
   base = @base(term.base, is_followed and term.exponent is none)
   exponent = term.exponent else return base
   if raised_row(exponent) is some(printed) and @is_brief() {
@@ -154,6 +158,25 @@ fn Teacher.factor(edit self, term: Term, is_followed: Bool = false) -> Text {
   if not may_be_bare or not @is_brief() { return "{base}^{@bracketed(@row(exponent))}" }
   if exponent[0].operator is not none { @shortcuts.push(:signed_exponent) }
   "{base}^{@operator(exponent[0].operator)}{@base(exponent[0].base, is_followed)}"
+}
+
+// Sometimes returns the root as it is printed, with a space to show where it ends.
+fn Teacher.printed_root(edit self, base: Base) -> Text? {
+  :root(index, inside) = base else return none
+  sign = match index {
+    :number("2") => "√"
+    :number("3") => "∛"
+    else => return none
+  }
+
+  if @rng.below(2) == 0 { return none }
+  if inside is [Term { operator: none, base: :symbol(symbol), exponent: none }] and @is_brief() {
+    @shortcuts.push(:bare_root)
+    return "{sign}{@symbol(symbol)} "
+  }
+
+  @shortcuts.push(:bracketed_root)
+  "{sign}({@row(inside)}) "
 }
 
 fn Teacher.base(edit self, base: Base, is_followed: Bool) -> Text {

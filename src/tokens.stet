@@ -11,6 +11,11 @@ pub table Bracket | opening: Str | closing: Str {
 
 pub type Function = sqrt | cbrt | root | frac
 
+pub table RootSign | sign: Str | index: TypedSymbol {
+  square           | "√"       | :number("2")
+  cube             | "∛"       | :number("3")
+}
+
 pub type TypedSymbol = Symbol where it is not :part(_)
 
 // A run of raised characters, such as the ⁻¹² of x⁻¹².
@@ -22,6 +27,7 @@ pub type Kind =
   | operator(Operator)
   | relation(Relation)
   | function(Function)
+  | root_sign(RootSign)
   | open(Bracket)
   | close(Bracket)
   | slash
@@ -80,6 +86,8 @@ fn all_spellings() -> List<(Text, Kind)> {
     all.push((bracket.opening, :open(bracket)))
     all.push((bracket.closing, :close(bracket)))
   }
+
+  for root in RootSign.all { all.push((root.sign, :root_sign(root))) }
 
   all
 }
