@@ -575,3 +575,12 @@ test "read prints the plain notation" with scenarios {
       == CommandResult { stdout: "x^2 - 2 sqrt(3)\n" }
   })
 }
+
+test "a raised index is spoken as the plain one is" with scenarios {
+  with_tool(() => {
+    expect run_command("speak --form short", input: "∛8 = ³√8\n⁴√16 + ⁿ√a\n") == CommandResult {
+      stdout: "cube root of 8 equals cube root of 8\n"
+        + "root with index 4 of 16 close root plus root with index n of a\n",
+    }
+  })
+}

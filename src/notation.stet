@@ -6,7 +6,7 @@ import ./formula {
   Base, Comparison, Formula, Operator, Row, Term, is_mixed_number, lone_base, max_nesting, row_of,
 }
 import ./mistake { Mistake }
-import ./tokens { Bracket, Function, Kind, Token, TypedSymbol }
+import ./tokens { Bracket, Function, Kind, Raised, Token, TypedSymbol }
 
 type Parser { tokens: List<Token>, at: Size = 0 }
   claim @at < @tokens.size and @tokens[@tokens.size - 1].kind is :end
@@ -44,10 +44,24 @@ fn Parser.require_next(edit self, kind: Kind, typed: Str) {
 }
 
 fn Parser.is_at_factor(self) -> Bool {
-  @peek() is :symbol(_) | :open(_) | :function(_) | :root_sign(_)
+  @peek() is :symbol(_) | :open(_) | :function(_) | :root_sign(_) or @is_at_spaced_index()
 }
 
-fn Parser.is_at_exponent(self) -> Bool { @peek() is :caret | :raised(_) }
+fn Parser.is_at_exponent(self) -> Bool {
+  @peek() is :caret | :raised(_) and not @is_at_spaced_index()
+}
+
+// Returns the √ after the raised run at `at`, if it has one.
+fn Parser.sign_after_raised(self, at: Size) -> read Token? {
+  if @tokens.get(at)?.kind is not some(:raised(_)) { return none }
+  next = try @tokens.get(at + 1)
+  if next.kind is :root_sign(:square) { next } else { none }
+}
+
+// After a factor, a raised run is an index only if it touches the √ and not the factor: 2 ³√8.
+fn Parser.is_at_spaced_index(self) -> Bool {
+  @tokens[@at].follows_gap and @sign_after_raised(@at) is some(sign) and not sign.follows_gap
+}
 
 fn Parser.formula(edit self) -> Formula {
   claim if succeeds { result.names_only(0) }
@@ -206,6 +220,12 @@ fn Parser.exponent(edit self) -> Row {
   claim if succeeds { formula.row_names_only(result, 0) }
 
   if @peek() is :raised(raised) {
+    if @sign_after_raised(@at) is some(sign)
+        and sign.follows_gap == @tokens[@at].follows_gap
+        and may_end_in_index(raised) {
+      fail @mistake("2³√8 can mean two things: type 2³ √8 or 2 ³√8")
+    }
+
     @at += 1
     operator: Operator? = if raised.is_negative { :minus } else { none }
     return [Term { operator, base: :symbol(raised.symbol) }]
@@ -216,6 +236,11 @@ fn Parser.exponent(edit self) -> Row {
 
   // allow(slow-guard): the row has one term.
   without_bracket([Term { operator, base: @base() }])
+}
+
+// An index has no minus, but x⁻²³√y may still be x⁻² beside ³√y.
+fn may_end_in_index(raised: Raised) -> Bool {
+  not raised.is_negative or (raised.symbol is :number(digits) and digits.size > 1)
 }
 
 fn Parser.base(edit self) -> Base {
@@ -238,6 +263,12 @@ fn Parser.base(edit self) -> Base {
     :root_sign(sign) => {
       @at += 1
       @printed_root(sign.index)
+    }
+    :raised(raised) if @sign_after_raised(@at) is not none => {
+      if raised.is_negative { fail @mistake("expected a number or a letter, as in ⁴√x") }
+      @at += 1
+      @require_next(:root_sign(:square), "√")
+      @printed_root(raised.symbol)
     }
     :open(_) => {
       bracket = @opening()
@@ -293,8 +324,9 @@ fn Parser.check_root_ends(self, has_brackets: Bool) {
   }
 }
 
-fn Parser.is_root_at(self, at: Int) -> Bool {
+fn Parser.is_root_at(self, at: Size) -> Bool {
   @tokens.get(at)?.kind is some(:root_sign(_) | :function(:sqrt | :cbrt | :root))
+    or @sign_after_raised(at) is not none
 }
 
 fn Parser.opening(edit self) -> Bracket {

@@ -234,7 +234,15 @@ test "a root is refused exactly when LaTeX would take its inside for an index" {
 }
 
 // Each way to print a root, and how the same root begins in the plain notation.
-const root_signs: List<(Text, Text)> = [("√", "sqrt("), ("√ ", "sqrt("), ("∛", "cbrt(")]
+const root_signs: List<(Text, Text)> = [
+  ("√", "sqrt("),
+  ("√ ", "sqrt("),
+  ("∛", "cbrt("),
+  (" ²√", "sqrt("),
+  (" ³√", "cbrt("),
+  (" ¹²√", "root(12, "),
+  (" ⁿ√", "root(n, "),
+]
 
 test "a root sign is refused exactly when its bar may have covered what follows" {
   bare: List<Text> = ["2", "1.5", "x", "pi", "θ", "√2", "sqrt(x)", "frac(1, 2)"]
@@ -242,7 +250,7 @@ test "a root sign is refused exactly when its bar may have covered what follows"
   factors: List<Text> = ["y", "π", "y²", "frac(1, y)", "/3", "/ y", "/(√3)", "/y²"]
   brackets: List<Text> = ["(y + 1)", "[y]²"]
   exponents: List<Text> = ["²", "⁻ⁿ", "^2", "^(n)"]
-  roots: List<Text> = ["√3", "∛(y)", "sqrt(y)", "root(4, y)", "/√3", "/ cbrt(y)"]
+  roots: List<Text> = ["√3", "∛(y)", "sqrt(y)", "root(4, y)", "/√3", "/⁴√y", "/ cbrt(y)"]
   others: List<Text> = ["", "+√y", "–y", "*y", "÷y"]
 
   (sign, opening) = each(root_signs)
@@ -263,6 +271,47 @@ test "a root sign is refused exactly when its bar may have covered what follows"
       }
     }
   }
+}
+
+test "a raised run between a factor and √ belongs to the one that it touches" {
+  base = each("2", "x", "pi", "(x + 1)", "sqrt(x)")
+  (raised, typed) = each(("²", "2"), ("³", "3"), ("¹²", "12"), ("ⁿ", "n"))
+  (before, after) = each(places)
+  first = "{before}{base}"
+  power = parse("{first}^({typed})sqrt(8){after}")
+  expect parse("{first}{raised} √8{after}") == power
+  expect parse("{first} {raised}√8{after}") == parse("{first} root({typed}, 8){after}")
+  expect meaning("{first}{raised}√8{after}") == (none, first.size)
+  expect meaning("{first} {raised} √8{after}") == (none, first.size + 1)
+}
+
+test "a raised run that can be only an exponent or only an index needs no space" {
+  (pasted, plain) = each(
+    ("x²∛y", "x^2 cbrt(y)"),
+    ("x²sqrt(y)", "x^2 sqrt(y)"),
+    ("x⁻¹√y", "x^-1 sqrt(y)"),
+    ("x⁻ⁿ√y", "x^-n sqrt(y)"),
+    ("³ √8", "cbrt(8)"),
+    ("x–³√8=⁴√y", "x - cbrt(8) = root(4, y)"),
+    ("1/³√8", "1/cbrt(8)"),
+    ("x^³√8", "x^cbrt(8)"),
+    ("√³√8", "sqrt(cbrt(8))"),
+    ("√2 ³√8", "sqrt(2) cbrt(8)"),
+  )
+  expect parse(pasted) == parse(plain)
+}
+
+test "a raised run that may hold both an exponent and an index is refused" {
+  expect refusal(each("2³√8", "x²³√y", "x⁻²³√y"))
+    == (1, "2³√8 can mean two things: type 2³ √8 or 2 ³√8")
+  expect meaning(each("x^2³√y", "(x)³√y")) == (none, 3)
+  expect meaning("√2³√8") == (none, 4)
+}
+
+test "an index has no minus, and ∛ takes no other" {
+  expect refusal("⁻²√x") == (0, "expected a number or a letter, as in ⁴√x")
+  expect refusal("2 ⁻²√x") == (2, "expected a number or a letter, as in ⁴√x")
+  expect refusal("²∛x") == (0, "expected a number, a letter or a bracket")
 }
 
 test "a root whose end is lost gets a hint" {
@@ -354,7 +403,7 @@ test "nesting is limited" {
 }
 
 test "root signs count toward the nesting" {
-  (opening, closing) = each(("√", ""), ("∛(", ")"))
+  (opening, closing) = each(("√", ""), ("∛(", ")"), ("⁴√", ""))
   expect parse(opening.repeat(1000) + "x" + closing.repeat(1000)).nesting() == 1000
   count = each(1001, 100_000)
   expect refusal(opening.repeat(count) + "x" + closing.repeat(count)).1

@@ -12,6 +12,7 @@ pub type Shortcut =
   | raised_exponent        // x²
   | bare_root              // √x
   | bracketed_root         // √(x + 1)
+  | raised_index           // ⁴√x
 
 type Teacher { rng: random.Rng, shortcuts: List<Shortcut> = [] }
 
@@ -86,14 +87,17 @@ fn Teacher.row(edit self, row: [Term]) -> Text {
 
     factor = @factor(term, is_followed)
     if text.ends_with("p") and factor.starts_with("i") { text.add(" ") }
+    if ends_raised(text) and factor.starts_with("√") { text.add(" ") }
     text.add(factor)
   }
 
   text
 }
 
+fn ends_raised(text: Str) -> Bool { "⁰²³".char_list().any(ending => text.ends_with("{ending}")) }
+
 fn ends_in_bare_exponent(text: Str, last: Term) -> Bool {
-  last.exponent is not none and not ")]}⁰²³".char_list().any(ending => text.ends_with("{ending}"))
+  last.exponent is not none and not ")]}".has(text[text.size - 1]) and not ends_raised(text)
 }
 
 // Whether the text needs a space before a slash or a factor, unless a power comes next.
@@ -163,13 +167,18 @@ fn Teacher.factor(edit self, term: Term, is_followed: Bool = false) -> Text {
 // Sometimes returns the root as it is printed, with a space to show where it ends.
 fn Teacher.printed_root(edit self, base: Base) -> Text? {
   :root(index, inside) = base else return none
-  sign = match index {
-    :number("2") => "√"
-    :number("3") => "∛"
-    else => return none
+  raised_index = try raised(index)
+  if @rng.below(2) == 0 { return none }
+
+  sign: Text = match index {
+    :number("2") if @is_brief() => "√"
+    :number("3") if @is_brief() => "∛"
+    else => {
+      @shortcuts.push(:raised_index)
+      " {raised_index}√"
+    }
   }
 
-  if @rng.below(2) == 0 { return none }
   if inside is [Term { operator: none, base: :symbol(symbol), exponent: none }] and @is_brief() {
     @shortcuts.push(:bare_root)
     return "{sign}{@symbol(symbol)} "
