@@ -584,3 +584,32 @@ test "a raised index is spoken as the plain one is" with scenarios {
     }
   })
 }
+
+test "a worksheet takes pasted formulas, and keeps a dash among its words" with scenarios {
+  sheet = """
+    Class 9 – algebra
+    1. Factorise $x³ – 8$.
+    (a) Is $√2$ less than $2⁻¹$?
+
+    """
+  stdout = """
+    Class 9 – algebra
+    Question 1. Factorise begin maths x cubed minus 8 end maths.
+    Item a. Is begin maths square root of 2 close root end maths less than begin maths 2 to the power minus 1 close power end maths?
+
+    """
+  with_tool(() => {
+    write_file("monday.txt", sheet)
+    expect run_command("sheet monday.txt") == CommandResult { stdout }
+  })
+}
+
+test "a raised exponent outside the dollar signs holds back the worksheet" with scenarios {
+  with_tool(() => {
+    expect run_command("sheet", input: "1. Expand $(x + 1)²$.\n2. Factorise x⁴.\n")
+      == CommandResult {
+        exit_code: 1,
+        stderr: "aloud: line 2, column 15: \"⁴\" is mathematics: put its formula between dollar signs\n",
+      }
+  })
+}

@@ -6,6 +6,7 @@ import ./formula { Formula }
 import ./marks
 import ./mistake { Mistake }
 import ./notation
+import ./tokens
 import ./typing
 
 pub data Labels { question: Str?, item: Str? }
@@ -15,7 +16,8 @@ pub data Labels { question: Str?, item: Str? }
 pub data Line { labels: Labels, words: List<Str>, formulas: List<Formula> }
   where words.size == formulas.size + 1
 
-const maths_signs: List<Char> = "+*/^=<>−±×÷≠≤≥√²³".char_list()
+// The dash – is not among these, since it is punctuation in "Class 9 – algebra".
+const maths_signs: List<Char> = "+*/^=<>−±×÷≠≤≥√∛".char_list() + tokens.raised_characters
 
 pub fn parse(text: Str) -> Line fails Mistake {
   claim if succeeds {

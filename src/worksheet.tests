@@ -26,7 +26,7 @@ test "a mistake in a formula is placed in the whole line" {
 }
 
 test "a sign of mathematics is refused outside the dollar signs" {
-  for sign in "+ * / ^ = < > − ± × ÷ ≠ ≤ ≥ √ ² ³".words() {
+  for sign in "+ * / ^ = < > − ± × ÷ ≠ ≤ ≥ √ ∛ ⁰ ¹ ² ³ ⁴ ⁵ ⁶ ⁷ ⁸ ⁹ ⁿ ⁻".words() {
     message = "\"{sign}\" is mathematics: put its formula between dollar signs"
     expect refusal("1. a{sign}b $x$") == (4, message)
     expect refusal("$x$ {sign} $y$") == (4, message)
