@@ -2,8 +2,10 @@
 # Runs a long worksheet, a very long formula and the deepest formulas through the built program.
 set -eu
 
+repeat='function repeat(text, count,  i) { for (i = 0; i < count; i++) printf "%s", text }'
+
 # The formulas are typed just as `read` writes them, so they have to come back unchanged.
-awk 'function repeat(text, count,  i) { for (i = 0; i < count; i++) printf "%s", text }
+awk "$repeat"'
 BEGIN {
   for (n = 1; n <= 5000; n++) print "x = (-b +/- sqrt(b^2 - " n " a c))/(2 a)"
   printf "x"; repeat(" + 1/(1 + sqrt(2^(n/(y + sqrt(z)))))", 10000); print ""
@@ -19,6 +21,32 @@ for options in '--form full --depth 5000' '--form short' '--form short --depth 1
   "$PROGRAM" read scripts > heard
   cmp sheet heard
 done
+
+# Long and deep pasted formulas get the scripts of the plain ones.
+awk "$repeat"'
+BEGIN {
+  printf "x"; repeat(" – 2√3 a²b⁻ⁿ + ⁴√(x¹² + 1)/∛y", 10000); print ""
+  printf "10"; repeat("⁹", 100000); print ""
+  repeat("√", 1000); print "x"
+  repeat("2 ⁿ√(", 1000); printf "x"; repeat(")", 1000); print ""
+}' > pasted
+awk "$repeat"'
+BEGIN {
+  printf "x"; repeat(" - 2sqrt(3) a^2b^-n + root(4, x^12 + 1)/cbrt(y)", 10000); print ""
+  printf "10^"; repeat("9", 100000); print ""
+  repeat("sqrt(", 1000); printf "x"; repeat(")", 1000); print ""
+  repeat("2 root(n, ", 1000); printf "x"; repeat(")", 1000); print ""
+}' > plain
+"$PROGRAM" speak --form full pasted > scripts
+"$PROGRAM" speak --form full plain > expected
+cmp expected scripts
+
+# Root signs and brackets are counted apart, so together they take the parser deepest.
+awk "$repeat"' BEGIN { repeat("1/x^√(", 100000); print "x" }' > deep
+code=0
+"$PROGRAM" speak deep 2> err || code=$?
+test "$code" = 1
+grep -q 'more than 1000 groups' err
 
 # A chain of parts can stand for a formula that is deeper than any of its sentences.
 awk 'BEGIN {
