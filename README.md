@@ -56,14 +56,16 @@ each. It skips what `speak` skips, and takes `--form` (full by default) and `--d
   one. Each needs a space or the end of the line after it.
 - One number or letter alone is said bare, and any other formula between "begin maths" and "end
   maths". The short form leaves out "end maths" just before a `.`, `?` or `!` that ends a sentence.
-- Named parts are explained after the labels, and are numbered from 1 on each line.
+- Named parts are explained after the labels, and are numbered from 1 on each line. **Pause at the full
+  stop that ends a part** as you record, since nothing else tells a listener that the part is over.
 
 If any line has a mistake, every such line is reported, no script is printed, and the exit code is 1.
 These are mistakes:
 
 - a formula that `speak` refuses, an empty formula, or an unpaired `$`
-- any of `+ * / ^ = < > − ± × ÷ ≠ ≤ ≥ √ ² ³` outside the dollar signs, or a `-` there that begins a word
-  or has no letter after it. `2-digit` and `$x$-axis` are fine.
+- any of `+ * / ^ = < > − ± × ÷ ≠ ≤ ≥ √ ∛ ⁰ ¹ ² ³ ⁴ ⁵ ⁶ ⁷ ⁸ ⁹ ⁿ ⁻` outside the dollar signs, or a `-`
+  there that begins a word or has no letter after it. `2-digit` and `$x$-axis` are fine, and so is the
+  dash in `Class 9 – algebra`.
 - the words "begin maths", "end maths", or "part" before a number, with or without capitals
 
 **The teacher's words are not otherwise checked.** They may be in any language, and stay as typed but
@@ -108,6 +110,36 @@ A few slips cannot be told from a formula, so look over each script before you r
 - A fraction after `div` is the divisor. So `12 div 6/2` is 4.
 - `!=` always means "is not equal to", even in `5!=120`, and `e` is always a letter, even in `2.5e-3`.
 - Any other word, or a label such as `(a)`, is taken for a product. Use `sheet` for those.
+
+## Pasting from a textbook
+
+These signs can be mixed with the plain notation, and get the same scripts. `read` prints only the
+plain notation.
+
+| Paste | For |
+|-|-|
+| `x²`, `10¹²`, `(a + b)⁻ⁿ` | `x^2`, `10^12`, `(a + b)^-n` |
+| `√2`, `2√x`, `√(x + 1)` | `sqrt(2)`, `2 sqrt(x)`, `sqrt(x + 1)` |
+| `∛8`, `³√8`, `⁴√16`, `ⁿ√a` | `cbrt(8)`, `cbrt(8)`, `root(4, 16)`, `root(n, a)` |
+| the dash `–` | `-` |
+
+A raised exponent is a run of the digits `⁰¹²³⁴⁵⁶⁷⁸⁹`, or `ⁿ` alone, and may have `⁻` before it. It needs
+no space after it, as in `2²x` and `8²/4`. Any other run, such as `x⁻` or `x²ⁿ`, is refused.
+
+Pasting loses the bar over a root, so these can mean two things, and are refused with a hint:
+
+| Refused | Type | Or |
+|-|-|-|
+| `√2x` | `√(2x)` | `√2 x` |
+| `√3/2` | `√(3/2)` | `√3 / 2` |
+| `√x²` | `√(x²)` | `sqrt(x)²` |
+| `√(x + 1)²` | `√((x + 1)²)` | `sqrt(x + 1)²` |
+| `√(x + 1)(x – 1)` | `√((x + 1)(x – 1))` | `√(x + 1) (x – 1)` |
+| `2³√8` | `2 ³√8` | `2³ √8` |
+
+A root still ends at an operator, a space or another root, as in `√3 + √2`, `√2√3` and `√2/√3`. So if
+the book's bar covered all of `√x + 1`, add the brackets yourself. Look out too for an index that was
+pasted on the line, since `3√8` is 3 times a square root.
 
 ## What to tell a listener
 
@@ -173,7 +205,10 @@ The proofs stop in these places:
 These are only tested:
 
 - That a line gets the tree that the teacher meant. 8,000 drawn formulas are typed with teachers'
-  shortcuts, such as `2x/3` and `x^-1`, and have to parse back.
+  shortcuts, such as `2x/3`, `x^-1`, `x²` and `√x`, and have to parse back.
+- That a pasted formula gets the tree of the plain one, and so its scripts, or is refused if it can mean
+  two things. Every raised run of up to three characters is tried, and each kind of root with each
+  thing that can follow it, with and without a space.
 - That the lines of a worksheet are kept apart, whichever line ends it has, and that a tab between
   columns is refused.
 - That a line with two meanings is refused. Every way to join up to five letters with `+`, `-`, `*`,
