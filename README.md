@@ -158,49 +158,51 @@ pasted on the line, since `3√8` is 3 times a square root.
 
 ## What is proved, and what is not
 
-These are proved for every formula that `speak` accepts, both forms and any `--depth`:
+The program first works out a formula's *tree*: its symbols in order, and what each bracket, fraction,
+root and power covers. The proofs begin at that tree, and end at the text that is ready to print.
+**That the tree is the formula that the teacher meant is only tested.**
 
-- The finished text reads back to exactly the formula's tree. The reader never finds it too deep,
-  never objects to its parts, and never takes its words for other phrases. The program still reads
-  each script back before printing it, and that check is proved to pass.
-- A listener who ends groups as described above can hear the script's grouping in only one way, and
-  it is the right one. That holds even if they would take any "over" to divide any terms before it
-  by any terms after it, as in "a plus b over c".
-- The short form leaves out only closing words. It leaves one out exactly when the words said next
-  could neither join its group nor be taken as that closing word.
+These are proved for every formula that `speak` accepts, in both forms and at any `--depth`:
+
+- Its script reads back to exactly the same tree.
+- A listener who follows the rules above can hear only one place for each group to begin and end, and
+  it is the right one. That holds even for a listener who would let "over" divide any terms before it
+  by any terms after it.
+- The short form leaves out only closing words. It leaves one out exactly when the next words could
+  neither join its group nor be taken for that closing word.
 - A named part is used once, and only after the sentence that explains it has ended.
 - No sentence has more than `--depth` groups open at once. A part is named only where saying it in
-  place would open one too many. That does not always give the fewest parts.
-- A full stop ends a word only at the end of the script, or before the "Part" or "The" that begins a
-  sentence. That is also proved of every script that plain `read` accepts, and so is that it has no
-  tab between its words.
-- No factor stands beside a divisor, as in "a divided by b c", and no number follows a factor with
-  no operator between them. Nor does a fraction of two numbers follow a number that has no exponent,
-  as in the mixed number "2 fraction 1 over 2".
+  place would open one too many, though that does not always give the fewest parts.
+- A full stop comes only at the end of the script, or before "Part" or "The", which begin its sentences.
+  Plain `read` refuses a script with one anywhere else, or with a tab between its words.
+- No script has a factor beside a divisor ("a divided by b c"), a number straight after a factor
+  ("x 2"), or a mixed number ("2 fraction 1 over 2").
 
-These are proved for the formulas on any line that `sheet` accepts, both forms and any `--depth`:
+These are proved for every line that `sheet` accepts, in both forms and at any `--depth`:
 
-- The text of the parts and the text of each formula read back to exactly the formulas' trees.
-- With the parts said first, each is used once in the whole line, after the sentence that explains it.
-- Each formula, with the line's parts, is heard in only one way, leaves out only the closing words
-  that are safe, and keeps within `--depth`, as above. This assumes that the listener hears where the
-  formula and the last part end.
+- The words for its formulas and named parts read back to exactly the formulas' trees.
+- Each part is used once in the whole line, and only after it is explained.
+- Each formula can be grouped in only one way, leaves out only the closing words that are safe, and
+  keeps within `--depth`, as above.
 
-Putting those texts among the teacher's words is not proved. Instead each finished line is read back
-before anything is printed, and the program stops if its marked formulas are not the ones that were
-typed. It is proved that `sheet` prints no script when it returns an exit code other than 0. That a
-mistake gives such a code, and that a good worksheet is printed whole and in order, is only tested.
-Output that fails partway, as on a full disk, cannot be taken back.
+Putting those formulas among the teacher's words is not proved, so neither is that a listener can tell
+where a formula or the last part ends. Instead each finished line is read back before anything is
+printed, and the program stops unless the formulas after "begin maths" are the ones that were typed.
+That check leaves out a number or letter that is said bare, and two of those can run together:
+`$20$ $3$` is said "20 3". Put a comma or a word between them.
 
-The proofs stop in these places:
+It is proved that `sheet` prints no script when it returns an exit code other than 0. That a mistake
+gives such a code, and that a good worksheet is printed whole and in order, is only tested. Output that
+fails partway, as on a full disk, cannot be taken back.
 
-- They begin at the tree that the parser made, and end at the text that is handed over for printing.
-- They cover calls that return, and do not rule out every crash. Running out of stack is one, and so
-  is a slip in working out the column of a mistake.
-- Their listener hears every word correctly. They say nothing of words that sound alike, or of
-  whether the English is well chosen. The scripts have not been tried with real listeners.
-- They do not say that every grouping word is needed. Some are not, such as the "fraction" that begins
-  `1/sqrt(2)`.
+The proofs do not cover:
+
+- The choice of English words. Scripts are written and read back with the same list of words, so only
+  the tests would notice if "less than" and "greater than" were swapped.
+- Mishearing, or words that sound alike. The scripts have not been tried with real listeners.
+- The order of working inside a group. A listener has to know that "a plus b times c" multiplies only b.
+- Whether every grouping word is needed. Some are not, such as the "fraction" that begins `1/sqrt(2)`.
+- Crashes, such as running out of stack.
 
 These are only tested:
 
@@ -209,8 +211,8 @@ These are only tested:
 - That a pasted formula gets the tree of the plain one, and so its scripts, or is refused if it can mean
   two things. Every raised run of up to three characters is tried, and each kind of root with each
   thing that can follow it, with and without a space.
-- That the lines of a worksheet are kept apart, whichever line ends it has, and that a tab between
-  columns is refused.
+- That the lines of a file are kept apart, whichever line ends it has, and that a tab inside a formula
+  is refused. `sheet` takes a tab outside the dollar signs as a space, so it runs two columns together.
 - That a line with two meanings is refused. Every way to join up to five letters with `+`, `-`, `*`,
   `div`, `/`, `^` or nothing is worked out under four habits of reading, and has to be refused exactly
   when they disagree. Those lines are spaced, and all four habits agree on `a div b/c`, though people
