@@ -80,3 +80,70 @@ In any formula:
 
 The two open questions in NOTES.md still stand. `√3/2` and `x²√3` are refused with a hint, and both are
 common in textbooks.
+
+## 2027-01-07, second review, at commit 1432f16
+
+Three more small bugs were found, all on unusual input. No formula was given a script with the wrong
+meaning, and nothing crashed or was slow. The code has not changed, so the review above still stands.
+
+### What was tried
+
+- 30,000 drawn trees, typed in a mix of pasted and plain notation, in both forms at depths 1 and 3. A
+  separate listener, written from README.md, got the exact tree back from each script's English. So this
+  checks the signs and the words for relations, which a comparison of absolute values cannot.
+- 590,000 random lines of plain notation, against the program as it was before the last ticket. The
+  same 45,000 were accepted, with the same full scripts. Every case in the two `.jsonl` files passes.
+- 360,000 worksheet lines, with each character from U+3100 to U+1FFFF beside a mark or a formula.
+- About 150 lines by hand: scripts with moved stops, parts and marks, for both kinds of `read`, and
+  worksheets with prices, wrapped lines, other styles of label and numbered equations.
+- UTF-16 and Latin-1 files, control characters, lines that only look blank, 300,000 lines ended by CR
+  alone, a slow pipe, closed input and output, and output added to the file that is being read.
+
+### Bugs, worst first
+
+1. **`sheet` misjudges words that have a soft hyphen in them, or « » around them.**
+
+       printf 'Now be\302\255gin maths with $x + 1$.\n' | aloud sheet
+
+   It should be refused, as it is without the soft hyphen U+00AD, which is neither seen nor heard. It
+   printed `Now begin maths with begin maths x plus 1 end maths.`, with exit code 0, so a listener
+   cannot tell where the formula begins (rule 6 of NOTES.md). `part 1` passes with one inside "part".
+   The other way round, `week\302\255end maths` is refused, though NOTES.md says that "weekend maths" is
+   fine. `Do part «1» with «-x».` passes too, though NOTES.md says that quotation marks change neither
+   rule, and both are refused with “ ”.
+
+2. **`+/−` is refused if its minus is the printed sign U+2212.**
+
+       printf 'x = 1 +/\342\210\222 2\n' | aloud speak
+
+   It should say "x equals 1 plus or minus 2", as it does for `+/-` and `+/–`, since README.md says that
+   `−` can be typed too. It gave `column 8: expected a number, a letter or a bracket`, and exit code 1.
+   The three look alike on screen, and the message does not say what to mend. `sheet` refuses it too.
+
+3. **A root as an exponent needs no space, if the next root has an exponent.**
+
+       echo 'x^√2sqrt(3)²' | aloud speak
+
+   It should be refused, as `x^√2sqrt(3)` is, since NOTES.md says that such an exponent "always needs"
+   the space. It was spoken as `x^(sqrt(2)) sqrt(3)^2`, with exit code 0. That is the likely meaning, so
+   it may be NOTES.md that should change.
+
+### For the owner to decide
+
+These are as README.md, NOTES.md or a ticket says, and are not in the list above. Each passed with no
+warning, and could put the wrong question on a recording. The first three are the likeliest.
+
+| Command | Typed | What comes out |
+|-|-|-|
+| `sheet` | `The price rose from $5 to $8.` | `The price rose from begin maths 5 t o end maths 8.` Two prices are taken for a formula, and there is no way to type a dollar sign as itself. |
+| `sheet` | `1. The sum of two numbers is`, and on the next line `15. Find them.` | `Question 15. Find them.` A line that was wrapped in pasting turns its number into a label. |
+| `speak` | `x + y = 5    x - y = 1`, with spaces between the columns | One formula, "x plus y equals 5 x minus y equals 1". Only a tab is refused. |
+| `speak` | `x + y = 5   (1)`, with the equation's number | "… equals 5 open bracket 1 close bracket", a product. |
+| `sheet` | `Q2. Find $√(1+√(2+√(5+√y)))$.` | `Part 1 means … Q2. Find …`. `Q2.` and `Question 2.` are not labels, so the part is heard at the end of the question before, which may have its own part 1. |
+| `sheet` | `Solve \|$x - 1$\|` | The bars stay as typed, with no words for them. The notation has no absolute value. |
+| `sheet` | `Add 3$frac(1, 2)$` | `Add 3 begin maths 1 over 2 end maths.`, though `$3 frac(1, 2)$` is refused for having two meanings. |
+| `sheet` | `Simplify:-x`, `Order 2,-x` | The `-` is taken for a hyphen, and stays as typed. |
+| `speak` | `(32)^2/5`, `(8/27)^2/3` | A square over 5 or over 3, though `32^2/5` is refused. Exercises on indices often bracket the base. |
+
+`Solve:- $x = 1$` is refused, since its `-` has no letter after it. That is as the ticket on worksheets
+says, but a teacher who ends each instruction with `:-` will have to change them all.
