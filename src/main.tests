@@ -613,3 +613,13 @@ test "a raised exponent outside the dollar signs holds back the worksheet" with 
       }
   })
 }
+
+test "a question that is numbered #2 holds back the worksheet" with scenarios {
+  sheet = "# for Monday\n1. Solve $x = 3$.\n#2 Solve $x + 1 = 3$\n"
+  with_tool(() => {
+    expect run_command("sheet", input: sheet) == CommandResult {
+      exit_code: 1,
+      stderr: "aloud: line 3, column 1: #1 can mean two things: type 1. for a question, or # 1 for a comment\n",
+    }
+  })
+}
