@@ -623,3 +623,31 @@ test "a question that is numbered #2 holds back the worksheet" with scenarios {
     }
   })
 }
+
+// Returns the numbers of the lines that a command reported.
+fn reported_lines(answer: CommandResult) -> List<Int> {
+  answer.stderr.lines().map(line => {
+    line.cut(',').0.trim_prefix("aloud: line ").to_int() else panic("{line} has no line number")
+  })
+}
+
+test "however a line begins, sheet speaks it or reports it, unless it is a comment" with scenarios {
+  signs = "#0123456789.()aQ-:$२ ".char_list()
+  indent = each("", " \t")
+  starts = signs.flat_map(first => signs.map(second => "{first}{second}"))
+  typed = List.filled_by(starts.size, at => "{indent}{starts[at]} Solve $x + 1$, row {at}")
+  with_tool(() => {
+    reported = reported_lines(run_command("sheet", input: typed.join("\n")))
+    var mended = ""
+    for at, line in typed {
+      if not reported.has(at + 1) { mended.add("{line}\n") }
+    }
+
+    spoken = run_command("sheet", input: mended).stdout
+    for at, start in starts {
+      is_comment = start.trim().starts_with("#") and not start.bytes.any(byte => byte.is_digit())
+      is_noticed = reported.has(at + 1) or spoken.contains("row {at}\n")
+      expect (start, is_noticed) == (start, not is_comment)
+    }
+  })
+}
