@@ -8,8 +8,8 @@ leave out. Each script is read back and compared with its formula before it is p
 ## Running it
 
 Build it with `stet build -o tmp/aloud`. Then give it a file, or standard input, with one formula on
-each line. Blank lines and lines that begin with `#` are skipped. A tab inside a formula or a script is
-refused, since it may stand between two columns.
+each line. Blank lines are skipped, and so are comments, which begin with `#`. A tab inside a formula or a
+script is refused, since it may stand between two columns.
 
     $ printf '%s\n' 'a + b/c' '(a + b)/c' 'x^2/4 = sqrt(y) + 1' | tmp/aloud speak
     a + b/c
@@ -41,7 +41,7 @@ for a wrong option or a file that cannot be read.
 ## A whole worksheet
 
 `sheet` takes lines of words, with formulas between dollar signs, and prints one line of script for
-each. It skips what `speak` skips, and takes `--form` (full by default) and `--depth`.
+each. It skips blank lines and comments, and takes `--form` (full by default) and `--depth`.
 
     $ cat monday.txt
     Class 9: algebra
@@ -62,6 +62,8 @@ each. It skips what `speak` skips, and takes `--form` (full by default) and `--d
 If any line has a mistake, every such line is reported, no script is printed, and the exit code is 1.
 These are mistakes:
 
+- a `#` that begins a line and has a digit straight after it, as in `#1 Solve …`. Type `1.` for a
+  question. **`# 1 Solve …` is still a comment**, and is skipped with no warning.
 - a formula that `speak` refuses, an empty formula, or an unpaired `$`
 - any of `+ * / ^ = < > − ± × ÷ ≠ ≤ ≥ √ ∛ ⁰ ¹ ² ³ ⁴ ⁵ ⁶ ⁷ ⁸ ⁹ ⁿ ⁻` outside the dollar signs, or a `-`
   there that begins a word or has no letter after it. `2-digit` and `$x$-axis` are fine, and so is the

@@ -42,6 +42,9 @@ Speak is cli.Cli { file as "FILE", form as "--form" }
 Sheet is cli.Cli { file as "FILE", form as "--form" }
 Read is cli.Cli { file as "FILE" }
 
+// What a command's lines hold.
+type Input = formulas | worksheet | scripts
+
 const exit_mistake: u8 = 1
 const exit_unreadable: u8 = 2
 
@@ -60,11 +63,15 @@ fn read_line(line: Str) { Console.print(typing.write(translate.from_script(line)
 
 fn read_sheet_line(line: Str) { Console.print(worksheet.write(narration.read(line))) }
 
+fn answer_line(line: Str, input: Input, answer: fn(Str) fails Mistake) fails Mistake {
+  if input is :worksheet { worksheet.check_hash(line) }
+  if not line.is_blank() and not line.trim().starts_with("#") { answer(line) }
+}
+
 // Returns what to tell the user if the line has a mistake.
-fn try_line(bytes: [u8], answer: fn(Str) fails Mistake) -> Text? {
+fn try_line(bytes: [u8], input: Input, answer: fn(Str) fails Mistake) -> Text? {
   line = bytes.utf8() else return "column 1: the line is not UTF-8 text"
-  if line.is_blank() or line.trim().starts_with("#") { return none }
-  answer(line) catch mistake {
+  answer_line(line, input, answer) catch mistake {
     return "column {line[..mistake.offset].char_count() + 1}: {mistake.message}"
   }
 
@@ -72,12 +79,12 @@ fn try_line(bytes: [u8], answer: fn(Str) fails Mistake) -> Text? {
 }
 
 // Returns the exit code.
-fn answer_each_line(file: cli.File?, answer: fn(Str) fails Mistake) -> u8 {
+fn answer_each_line(file: cli.File?, input: Input, answer: fn(Str) fails Mistake) -> u8 {
   var line_number = 0, exit_code: u8 = 0
   io.reader_or_stdin(file?.path()).each_line(bytes => {
     for line in lines.split(bytes) {
       line_number += 1
-      problem = try_line(line, answer) else continue
+      problem = try_line(line, input, answer) else continue
       exit_code =
         io.report(exit_mistake, "aloud: line {line_number}, {system.unquoted_line(problem)}")
     }
@@ -94,7 +101,7 @@ fn speak_sheet(options: Sheet) -> u8 {
   claim if result != 0 { Console.print never called }
 
   var scripts = List<Text>()
-  exit_code = answer_each_line(options.file, line => {
+  exit_code = answer_each_line(options.file, :worksheet, line => {
     scripts.push(narration.write(worksheet.parse(line), options.form, options.depth))
   })
 
@@ -107,9 +114,9 @@ fn speak_sheet(options: Sheet) -> u8 {
 fn main() -> u8 {
   options = cli.read<Options>("aloud") catch e { return cli.report(e) }
   match options.command {
-    :speak(speak) => answer_each_line(speak.file, line => speak_line(line, speak))
+    :speak(speak) => answer_each_line(speak.file, :formulas, line => speak_line(line, speak))
     :sheet(sheet) => speak_sheet(sheet)
-    :read(Read { file, sheet: false }) => answer_each_line(file, read_line)
-    :read(Read { file, sheet: true }) => answer_each_line(file, read_sheet_line)
+    :read(Read { file, sheet: false }) => answer_each_line(file, :scripts, read_line)
+    :read(Read { file, sheet: true }) => answer_each_line(file, :scripts, read_sheet_line)
   }
 }

@@ -308,8 +308,12 @@ fn damaged(line: Str, position: u16, insertion: Str) -> List<u8> {
 test "a damaged line is answered or refused, and never panics" (seed: u16, at: u16, junk: Text) {
   formula = samples.formula_from(seed)
   options = Speak { file: none, form: none, depth: 2 }
-  _ = try_line(damaged(typing.write(formula), at, junk), line => speak_line(line, options))
-  _ = try_line(damaged(translate.to_script(formula, :short, 2), at, junk), read_line)
+  _ = try_line(
+    damaged(typing.write(formula), at, junk),
+    :formulas,
+    line => speak_line(line, options),
+  )
+  _ = try_line(damaged(translate.to_script(formula, :short, 2), at, junk), :scripts, read_line)
 }
 
 test "a worksheet is spoken with its labels and its words" with scenarios {
@@ -508,12 +512,13 @@ test "read --sheet refuses a line with a mistake, and answers the others" with s
 test "a damaged line of a worksheet or its script never panics" (seed: u16, at: u16, junk: Text) {
   (one, other) = (samples.formula_from(seed), samples.formula_from(Int(seed) + 1))
   typed = "1. (a) Is ${typing.write(one)}$ part of ($x$-axis) ${typing.write(other)}$? हल"
-  _ = try_line(damaged(typed, at, junk), line => {
+  _ = try_line(damaged(typed, at, junk), :worksheet, line => {
     _ = narration.write(worksheet.parse(line), :short, 2)
   })
 
   _ = try_line(
     damaged(narration.write(worksheet.parse(typed), :short, 2), at, junk),
+    :scripts,
     read_sheet_line,
   )
 }
@@ -649,5 +654,12 @@ test "however a line begins, sheet speaks it or reports it, unless it is a comme
       is_noticed = reported.has(at + 1) or spoken.contains("row {at}\n")
       expect (start, is_noticed) == (start, not is_comment)
     }
+  })
+}
+
+test "only sheet refuses #1, and it does so at the #" with scenarios {
+  with_tool(() => {
+    expect run_command("sheet", input: " \t#1").stderr.starts_with("aloud: line 1, column 3: #1")
+    expect run_command(each("speak", "read", "read --sheet"), input: "#1 x") == CommandResult {}
   })
 }

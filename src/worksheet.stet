@@ -19,6 +19,17 @@ pub data Line { labels: Labels, words: List<Str>, formulas: List<Formula> }
 // The dash – is not among these, since it is punctuation in "Class 9 – algebra".
 const maths_signs: List<Char> = "+*/^=<>−±×÷≠≤≥√∛".char_list() + tokens.raised_characters
 
+// A line that begins "#1" may be a question, which must not be skipped as a comment.
+pub fn check_hash(line: Str) fails Mistake {
+  text = line.trim_start()
+  if text.bytes is ['#', '0'..='9', ..] {
+    fail Mistake {
+      offset: line.size - text.size,
+      message: "#1 can mean two things: type 1. for a question, or # 1 for a comment",
+    }
+  }
+}
+
 pub fn parse(text: Str) -> Line fails Mistake {
   claim if succeeds {
     every formula in result.formulas { formula.is_typable() }
