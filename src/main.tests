@@ -663,3 +663,29 @@ test "only sheet refuses #1, and it does so at the #" with scenarios {
     expect run_command(each("speak", "read", "read --sheet"), input: "#1 x") == CommandResult {}
   })
 }
+
+test "two joined files keep their comments and their labels" with scenarios {
+  joined = "\u{feff}# answer is 2\n1. Solve $x + 1 = 3$.\n"
+    + "\u{feff}# answer is 4\n\u{feff}2. Solve $y = 4$.\n"
+    + "\u{a0}# note $x+1$\n\u{200b} \u{ad}# 3 is too hard\n\u{200b}(a) Try box #2.\n"
+  stdout = """
+    Question 1. Solve begin maths x plus 1 equals 3 end maths.
+    Question 2. Solve begin maths y equals 4 end maths.
+    Item a. Try box #2.
+
+    """
+  with_tool(() => {
+    write_file("joined.txt", joined)
+    expect run_command("sheet joined.txt") == CommandResult { stdout }
+  })
+}
+
+test "speak passes over what cannot be seen before a formula or a comment" with scenarios {
+  typed = "x + 1\n\u{feff}x + 2\n\u{a0}# note\n#1 x + 3\nx^√2sqrt(3)²\n"
+  with_tool(() => {
+    expect run_command("speak --form short", input: typed) == CommandResult {
+      stdout: "x plus 1\nx plus 2\n"
+        + "x to the power square root of 2 close power the square root of 3 close root squared\n",
+    }
+  })
+}
