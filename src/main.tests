@@ -689,3 +689,45 @@ test "speak passes over what cannot be seen before a formula or a comment" with 
     }
   })
 }
+
+const unseen_marks: List<Char> = ['\u{feff}', '\u{200b}', '\u{ad}']
+
+// Each command meets a blank line, comments, labels, parts and mistakes.
+const line_starts: List<Text> = [
+  "",
+  "# note $x$",
+  "#1 x",
+  "x + 1",
+  "x plus 1",
+  "-x",
+  "2. (a) Find $2x$",
+  "Question 2. Find begin maths 2 x.",
+  "Part 1 means x. The formula reads cube root of part 1.",
+  "Part 1 means x. Find begin maths cube root of part 1.",
+]
+
+test "whatever cannot be seen at the start of a line, it is answered as if that were spaces"
+    with scenarios {
+  command = each("speak", "sheet", "read", "read --sheet")
+  line = line_starts[each(0..line_starts.size)]
+  blanks = white_space.filter(space => is_gap(space)) + unseen_marks
+  indents = blanks.flat_map(first => blanks.map(second => "{first}{second}"))
+
+  // The first line is empty, since a byte-order mark there is dropped with its column.
+  with_tool(() => {
+    expect run_command(command, input: indents.map(indent => "\n{indent}{line}").join(""))
+      == run_command(command, input: "\n  {line}".repeat(indents.size))
+  })
+}
+
+test "read --sheet gives back a line for each one that sheet prints" with scenarios {
+  starts = [' ', '\u{a0}', '\u{3000}', '\u{200c}', '\u{200e}', '\u{2060}'] + unseen_marks
+  line = each("", "#", "# note $x + 1$", "1. # of pens", "$x$")
+  typed = starts.flat_map(first => starts.map(second => "{first}{second}{line}\n"))
+  with_tool(() => {
+    spoken = run_command("sheet", input: typed.join(""))
+    heard = run_command("read --sheet", input: spoken.stdout)
+    expect (spoken.exit_code, heard.exit_code) == (0, 0)
+    expect heard.stdout.count("\n") == spoken.stdout.count("\n")
+  })
+}
