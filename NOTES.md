@@ -20,12 +20,15 @@
    back to exactly what was typed, whatever words are around it.
 7. A worksheet is printed whole and in order, or not at all.
 8. A pasted formula gets exactly the scripts of the same formula typed in the plain notation.
+9. A comment is never spoken, and `read --sheet` gives back a line for every line that `sheet` prints.
 
 ## Other rules that a user would notice
 
 - A line ends at LF, CR LF, CR, a vertical tab, a form feed, U+0085, U+2028 or U+2029, and each of
   those counts toward the line numbers in messages. All other white space is a gap, but a tab is
   refused inside a formula, inside its script, and among a line's named parts.
+- A column in a message counts every character before it, even white space and unseen marks at the
+  start of the line. Only a byte-order mark that begins the file is left out.
 - A formula is spoken as it stands on the page. Nothing is simplified or reordered, `ab` is "a b",
   `a*b` is "a times b", and a number keeps the digits that were typed.
 - Brackets around a whole numerator, denominator or exponent are only for typing, and are not spoken.
@@ -99,5 +102,3 @@
   that stands for it, even at the end of the line, and the last part needs its full stop.
 - `read --sheet` makes each gap one space, and leaves other words alone, even a `+` or a `$`. Words
   such as "Question 3." at the start of a line come back as a label, however they were typed.
-- A `#` after a no-break space begins no comment, so `sheet` speaks that line. Its script then begins
-  with `#`, and `read --sheet` skips it.

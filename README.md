@@ -11,6 +11,10 @@ Build it with `stet build -o tmp/aloud`. Then give it a file, or standard input,
 each line. Blank lines are skipped, and so are comments, which begin with `#`. A tab inside a formula or a
 script is refused, since it may stand between two columns.
 
+In every command, white space and *unseen marks* at the start of a line count for nothing. The unseen
+marks are the byte-order mark U+FEFF, the zero-width space U+200B and the soft hyphen U+00AD. A `#`
+after anything else begins no comment, even if that is another invisible character.
+
     $ printf '%s\n' 'a + b/c' '(a + b)/c' 'x^2/4 = sqrt(y) + 1' | tmp/aloud speak
     a + b/c
       full:  a plus fraction b over c close fraction

@@ -8,6 +8,7 @@ import ./mistake { Mistake }
 import ./narration
 import ./notation
 import ./outline { Depth }
+import ./spacing
 import ./translate { Form }
 import ./typing
 import ./worksheet
@@ -70,7 +71,8 @@ fn answer_line(line: Str, input: Input, answer: fn(Str) fails Mistake) fails Mis
 
 // Returns what to tell the user if the line has a mistake.
 fn try_line(bytes: [u8], input: Input, answer: fn(Str) fails Mistake) -> Text? {
-  line = bytes.utf8() else return "column 1: the line is not UTF-8 text"
+  typed = bytes.utf8() else return "column 1: the line is not UTF-8 text"
+  line = spacing.with_plain_indent(typed)
   answer_line(line, input, answer) catch mistake {
     return "column {line[..mistake.offset].char_count() + 1}: {mistake.message}"
   }

@@ -1,0 +1,11 @@
+// The characters that cannot be seen, or cannot be told from a space.
+import unicode
+
+// An unseen mark is a byte-order mark, a zero-width space or a soft hyphen.
+pub fn is_unseen(character: Char) -> Bool { character is '\u{feff}' | '\u{200b}' | '\u{ad}' }
+
+// Puts a space for each gap or unseen mark at the start, so that the rest keeps its columns.
+pub fn with_plain_indent(line: Str) -> Text {
+  (indent, rest) = unicode.split_prefix_where(line, c => c.is_space() or is_unseen(c))
+  " ".repeat(indent.char_count()) + rest
+}
