@@ -731,3 +731,13 @@ test "read --sheet gives back a line for each one that sheet prints" with scenar
     expect heard.stdout.count("\n") == spoken.stdout.count("\n")
   })
 }
+
+test "two prices are not taken for a formula" with scenarios {
+  sheet = "1. A pen costs ₹$p$. Find $ p + 1 $.\nThe price rose from $5 to $8.\n"
+  with_tool(() => {
+    expect run_command("sheet", input: sheet) == CommandResult {
+      exit_code: 1,
+      stderr: "aloud: line 2, column 27: this $ may begin a price: write a price in words, as in \"5 dollars\"\n",
+    }
+  })
+}
