@@ -101,3 +101,20 @@ test "words that only look like the script's own are fine" {
 test "the first mistake of a line is the one that is reported" {
   expect refusal(each("a part 2 + $1/2x$ $", "a + part 2 $1/2x$ $", "a $$ + part 2 $")).0 == 2
 }
+
+// What stands between two prices may or may not be a good formula.
+test "a line with two prices is refused with the hint for a price, whatever is between them" {
+  between = each(" to ", " and ", ", ", "-", " + ", "", " each, but a book is ", " से ")
+  before = each("", "1. From US", "If $x$ is ", "$x + 1$ ")
+  (cents, after) = each(("", ""), ("0", "."), (".50", " or $2"), ("", " for $y$"))
+  for digit in 0..=9 {
+    start = "{before}${digit}{cents}{between}"
+    expect refusal("{start}${9 - digit}{after}")
+      == (start.size, "this $ may begin a price: write a price in words, as in \"5 dollars\"")
+  }
+}
+
+test "only a digit straight after it keeps a $ from ending a formula" {
+  text = each("$ x + 1 $", "₹$p$", "2$x$", "$2$ 3", "$x$.5", "$n$th", "$x$२", "$ 5 to $ 8")
+  expect parse(text).formulas.size == 1
+}
