@@ -96,7 +96,8 @@
   refused, but "the end. Maths" is not. The number after "part" may be in any script's digits.
 - A sentence's end closes every group, whatever words come next, so only a full stop ends the last part
   before the teacher's words.
-- `sheet` reports the first mistake of each line. An empty formula is reported at its first `$`.
+- `sheet` reports the first mistake of each line. An empty formula is reported at its first `$`. Two
+  prices are reported at the second `$`, in place of any mistake in the words between them.
 - `read --sheet` refuses any words that `sheet` would refuse as ours, unless they are a mark in its
   place, with the capitals that `sheet` writes. A formula needs its "end maths" or the `.`, `?` or `!`
   that stands for it, even at the end of the line, and the last part needs its full stop.

@@ -69,6 +69,8 @@ These are mistakes:
 - a `#` that begins a line and has a digit straight after it, as in `#1 Solve …`. Type `1.` for a
   question. **`# 1 Solve …` is still a comment**, and is skipped with no warning.
 - a formula that `speak` refuses, an empty formula, or an unpaired `$`
+- a `$` that would end a formula and has a digit straight after it, as in `from $5 to $8`. A dollar
+  sign cannot be typed as itself, so write "5 dollars". **`$ 5 to $ 8` still passes**, as a formula.
 - any of `+ * / ^ = < > − ± × ÷ ≠ ≤ ≥ √ ∛ ⁰ ¹ ² ³ ⁴ ⁵ ⁶ ⁷ ⁸ ⁹ ⁿ ⁻` outside the dollar signs, or a `-`
   there that begins a word or has no letter after it. `2-digit` and `$x$-axis` are fine, and so is the
   dash in `Class 9 – algebra`.

@@ -98,6 +98,15 @@ fn eat_formula(edit input: scan.Scanner) -> Formula fails Mistake {
   }
 
   if typed.is_blank() { fail Mistake { offset, message: "this formula is empty" } }
+
+  // This comes before parsing, so that "$5 and $8" is not told to mend its "and".
+  if input.peek_byte() is some('0'..='9') {
+    fail Mistake {
+      offset: offset + 1 + typed.size,
+      message: "this $ may begin a price: write a price in words, as in \"5 dollars\"",
+    }
+  }
+
   notation.parse(typed) catch mistake { fail mistake.moved_by(offset + 1) }
 }
 
