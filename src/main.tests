@@ -741,3 +741,34 @@ test "two prices are not taken for a formula" with scenarios {
     }
   })
 }
+
+test "a soft hyphen neither hides a mark nor makes one" with scenarios {
+  with_tool(() => {
+    expect run_command("sheet", input: "1. Solve $x = 3$.\nNow be\u{ad}gin maths with $x + 1$.\n")
+      == CommandResult {
+        exit_code: 1,
+        stderr: "aloud: line 2, column 5: \"begin maths\" would be heard as the script's own words: say it another way\n",
+      }
+
+    sheet = "Class 9 – week\u{ad}end maths\n"
+      + "1. A 2\u{2011}digit «lucky» number costs ₹$p$. Find $ p + 1 $.\n"
+    expect run_command("sheet", input: sheet) == CommandResult {
+      stdout: "Class 9 – week\u{ad}end maths\n"
+        + "Question 1. A 2\u{2011}digit «lucky» number costs ₹ p. Find begin maths p plus 1 end maths.\n",
+    }
+  })
+}
+
+test "a printed dash or « » does not hide a part or a minus" with scenarios {
+  with_tool(() => {
+    sheet = "Do part\u{2011}1.\nPart – 1\nDo part «1».\nTry «-x».\n"
+    expect reported_lines(run_command("sheet", input: sheet)) == [1, 2, 3, 4]
+    expect run_command("read --sheet", input: "Do part\u{2011}1.\nDo part «1».\nPart – 1\n")
+      == CommandResult {
+        exit_code: 1,
+        stderr: "aloud: line 1, column 4: \"part\" before a number is out of place here\n"
+          + "aloud: line 2, column 4: \"part\" before a number is out of place here\n"
+          + "aloud: line 3, column 1: \"part\" before a number is out of place here\n",
+      }
+  })
+}
