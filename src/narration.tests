@@ -184,3 +184,52 @@ test "a listener hears a mark only for a formula, and each part explained once b
 
   expect later_parts > 200
 }
+
+// Returns what `sheet` and `read --sheet` make of a line: its answer, or the mistake's message.
+fn answers(line: Str) -> List<Text> {
+  spoken = full(line) catch mistake { mistake.message }
+  heard = read_back(line) catch mistake { mistake.message }
+  [spoken, heard]
+}
+
+fn inserted(text: Str, at: Size, extra: Str) -> Text { "{text[..at]}{extra}{text[at..]}" }
+
+const marks_and_lookalikes: List<Text> = [
+  "Do begin maths",
+  "End maths",
+  "Do part 12",
+  "part2",
+  "part $2$",
+  "weekend maths",
+  "end mathsheets",
+  "beginmaths",
+  "apart 2 parts 1",
+  "end. Maths",
+]
+
+test "an unseen mark anywhere in the words changes nothing but itself" {
+  words = marks_and_lookalikes[each(0..marks_and_lookalikes.size)]
+  unseen = each("\u{feff}", "\u{200b}", "\u{ad}", "\u{ad}\u{200b}")
+  for at in 0..=(words.find('$') else words.size) {
+    line = inserted(words, at, unseen)
+    expect (line, answers(line).map(answer => answer.replace(unseen, ""))) == (line, answers(words))
+  }
+}
+
+test "a mark in its place is read back with an unseen mark inside it" {
+  unseen = each("\u{feff}", "\u{200b}", "\u{ad}")
+  for at in 1.."end maths".size {
+    (opening, closing) = (inserted("begin maths", at, unseen), inserted("end maths", at, unseen))
+    expect read_back("Add {opening} 2 x {closing}{unseen}.") == "Add $2 x${unseen}."
+  }
+}
+
+test "no hyphen, dash or quotation mark is heard between the two words of a mark" {
+  (first, second) = each(("begin", "maths"), ("End", "maths"), ("Part", "1"), ("part", "$1$"))
+  gap = each("", " ")
+  for sign in "\u{2010}\u{2011}\u{2012}\u{2013}\u{2014}\u{2015}\"'‘’“”«»".chars {
+    line = "Do {first}{gap}{sign}{gap}{second}"
+    expect (line, answers(line)[0]) == (line, answers("Do {first} {second}")[0])
+    if second != "$1$" { expect refusal(line).0 == 3 }
+  }
+}

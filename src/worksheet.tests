@@ -39,7 +39,7 @@ test "a dash outside the dollar signs stays among the words" {
 }
 
 test "a hyphen has to join a letter on to a word or a formula" {
-  good = each("2-digit", "$x$-axis", "($x$)-axis", "\"x\"-axis", "one-to-one", "दो-दो")
+  good = each("2-digit", "$x$-axis", "($x$)-axis", "\"x\"-axis", "«x»-axis", "one-to-one", "दो-दो")
   expect parse(good).labels == Labels { question: none, item: none }
 
   bad = each(
@@ -50,6 +50,9 @@ test "a hyphen has to join a letter on to a word or a formula" {
     "$a$ -b",
     "f(-x)",
     "\"-x\"",
+    "“-x”",
+    "«-x»",
+    "a »-x«",
     "a - b",
     "a- b",
     "x-1",
