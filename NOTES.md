@@ -89,11 +89,14 @@
   z. What is not quite a label, such as `3.(a)` or `(A)`, stays as words.
 - A gap that the teacher typed beside a formula is kept, so `$x + 1$ .` keeps its space and its "end
   maths". The space that sets a formula off counts as white space after a `.`, `?` or `!` before it.
-- A `-` begins a word after a gap or an opening bracket, even with a quotation mark between. So `(-x)`
-  is refused outside the dollar signs. The letter after a `-` may be in any alphabet.
+- A `-` begins a word after a gap or an opening bracket, even with any of `" ' ‘ “ « »` between. So
+  `(-x)` and `«-x»` are refused outside the dollar signs. The letter after a `-` may be in any alphabet.
 - "begin maths", "end maths" and "part" are looked for as whole words, so "weekend maths" is fine.
-  Hyphens, brackets and quotation marks are not heard, so `end-maths`, `part (2)` and `part $2$` are
-  refused, but "the end. Maths" is not. The number after "part" may be in any script's digits.
+  `-`, the hyphens and dashes U+2010 to U+2015, brackets and quotation marks are not heard, so
+  `end-maths`, `part (2)` and `part $2$` are refused, but "the end. Maths" is not. The number after
+  "part" may be in any script's digits.
+- In that search an unseen mark is no gap. So "begin" and "maths" with only a
+  zero-width space between them are the one word "beginmaths", which passes.
 - A sentence's end closes every group, whatever words come next, so only a full stop ends the last part
   before the teacher's words.
 - `sheet` reports the first mistake of each line. An empty formula is reported at its first `$`. Two
@@ -101,5 +104,7 @@
 - `read --sheet` refuses any words that `sheet` would refuse as ours, unless they are a mark in its
   place, with the capitals that `sheet` writes. A formula needs its "end maths" or the `.`, `?` or `!`
   that stands for it, even at the end of the line, and the last part needs its full stop.
+- `read --sheet` takes an unseen mark inside "begin maths" or "end maths". Both kinds of `read` refuse
+  one among the words of a formula or a part.
 - `read --sheet` makes each gap one space, and leaves other words alone, even a `+` or a `$`. Words
   such as "Question 3." at the start of a line come back as a label, however they were typed.

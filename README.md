@@ -74,7 +74,8 @@ These are mistakes:
 - any of `+ * / ^ = < > − ± × ÷ ≠ ≤ ≥ √ ∛ ⁰ ¹ ² ³ ⁴ ⁵ ⁶ ⁷ ⁸ ⁹ ⁿ ⁻` outside the dollar signs, or a `-`
   there that begins a word or has no letter after it. `2-digit` and `$x$-axis` are fine, and so is the
   dash in `Class 9 – algebra`.
-- the words "begin maths", "end maths", or "part" before a number, with or without capitals
+- the words "begin maths", "end maths", or "part" before a number, with or without capitals. Hyphens,
+  dashes, brackets, quotation marks and unseen marks do not hide them, so `Part – 1` is refused.
 
 **The teacher's words are not otherwise checked.** They may be in any language, and stay as typed but
 for their spacing. So "a plus b over c", "2x" and "part two" are all passed on as they are.

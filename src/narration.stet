@@ -6,6 +6,7 @@ import ./formula { Formula, lone_base }
 import ./marks { Mark }
 import ./mistake { Mistake }
 import ./outline { Depth }
+import ./spacing
 import ./translate { Excerpt, Form }
 import ./worksheet { Labels, Line }
 
@@ -124,7 +125,7 @@ fn begins_part(text: Str) -> Bool {
 }
 
 fn require_mark(script: Str, mark: Mark, expected: Str) fails Mistake {
-  if worksheet.tidy(script[mark.start..mark.end]) != expected {
+  if worksheet.tidy(spacing.without_unseen(script[mark.start..mark.end])) != expected {
     fail Mistake { offset: mark.start, message: "{mark.kind.name} is out of place here" }
   }
 }

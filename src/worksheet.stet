@@ -145,7 +145,7 @@ fn stray_maths(words: Str, follows_formula: Bool) -> Mistake? {
 
     if character.is_space() or character is '(' | '[' | '{' {
       is_in_word = false
-    } else if character is not '"' | '\'' | '‘' | '“' {
+    } else if character is not '"' | '\'' | '‘' | '“' | '«' | '»' {
       is_in_word = true
     }
   }
