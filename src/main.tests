@@ -772,3 +772,18 @@ test "a printed dash or « » does not hide a part or a minus" with scenarios {
       }
   })
 }
+
+test "read takes a no-break space or a thin space between words" with scenarios {
+  scripts = "x\u{a0}plus 1\n\u{a0}# note\n\u{feff}square\u{2009}root\u{202f}of y\n"
+    + "Part\u{a0}1 means x plus 1.\u{a0}The formula reads square root of part\u{a0}1.\n"
+  sheet = "Question 2. Find begin maths x\u{a0}plus\u{2009}1 end maths.\n"
+    + "Do part\u{2011}1.\nDo part «1».\n\u{a0}# note\nPart – 1\n"
+  with_tool(() => {
+    expect run_command("read", input: scripts)
+      == CommandResult { stdout: "x + 1\nsqrt(y)\nsqrt(x + 1)\n" }
+
+    heard = run_command("read --sheet", input: sheet)
+    expect (heard.exit_code, heard.stdout) == (1, "2. Find $x + 1$.\n")
+    expect reported_lines(heard) == [2, 3, 5]
+  })
+}
