@@ -1,4 +1,5 @@
 // These tests run the real main on a simulated machine.
+import random
 import unicode
 import server/scenarios { CommandResult, run_command, start_command, write_file }
 import ./samples
@@ -785,5 +786,36 @@ test "read takes a no-break space or a thin space between words" with scenarios 
     heard = run_command("read --sheet", input: sheet)
     expect (heard.exit_code, heard.stdout) == (1, "2. Find $x + 1$.\n")
     expect reported_lines(heard) == [2, 3, 5]
+  })
+}
+
+// These have mistakes, or tabs that are allowed only because nothing but a gap is beside them.
+const odd_scripts: List<Text> = [
+  "x plus capital x",
+  "square root of x. plus 1",
+  "x \t plus 1",
+  " \t x plus 1 \t ",
+  "Do begin maths \t x plus 1 \t end maths",
+  "Part 1 means x. \t Do begin maths cube root of part 1. Then stop.",
+]
+
+test "a script reads back the same, whichever gaps stand between its words" (seed: u16)
+    with scenarios {
+  formula = samples.formula_from(seed)
+  (form, depth) = (Form.all[seed % 2], 1 + Int(seed) % 3)
+  line = worksheet.parse("1. (a) Is ${typing.write(formula)}$ odd? Say why.")
+  scripts = [translate.to_script(formula, form, depth), narration.write(line, form, depth)]
+  plain = (odd_scripts + scripts).join("\n")
+
+  gaps = white_space.filter(space => is_gap(space) and space != '\t')
+  var rng = random.new(seed), mixed = ""
+  for character in plain.chars {
+    mixed.push_char(if character == ' ' { gaps[rng.below(gaps.size)] } else { character })
+  }
+
+  with_tool(() => {
+    for command in ["read", "read --sheet"] {
+      expect run_command(command, input: mixed) == run_command(command, input: plain)
+    }
   })
 }
