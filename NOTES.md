@@ -21,6 +21,8 @@
 7. A worksheet is printed whole and in order, or not at all.
 8. A pasted formula gets exactly the scripts of the same formula typed in the plain notation.
 9. A comment is never spoken, and `read --sheet` gives back a line for every line that `sheet` prints.
+10. Whatever kind of space stands between a script's words, it reads back the same. Tabs and line ends
+    have their own rules, below.
 
 ## Other rules that a user would notice
 

@@ -32,7 +32,8 @@ groups would be open at once, and `--depth` changes that number.
     $ echo 'sqrt(1 + 1/(x + 2^n))' | tmp/aloud speak --form short --depth 2
     Part 1 means x plus 2 to the power n. The formula reads square root of 1 plus fraction 1 over part 1.
 
-`read` shows what a script means, which helps if you have changed one by hand.
+`read` shows what a script means, which helps if you have changed one by hand. Any kind of space
+may stand between its words, such as a no-break one from a word processor.
 
     $ echo 'fraction a plus b over c' | tmp/aloud read
     (a + b)/c

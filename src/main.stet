@@ -72,7 +72,10 @@ fn answer_line(line: Str, input: Input, answer: fn(Str) fails Mistake) fails Mis
 // Returns what to tell the user if the line has a mistake.
 fn try_line(bytes: [u8], input: Input, answer: fn(Str) fails Mistake) -> Text? {
   typed = bytes.utf8() else return "column 1: the line is not UTF-8 text"
-  line = spacing.with_plain_indent(typed)
+  var line = spacing.with_plain_indent(typed)
+
+  // The reader splits a script at plain spaces. A formula keeps its gaps, since `speak` prints it.
+  if input is :scripts { line = spacing.with_plain_gaps(line) }
   answer_line(line, input, answer) catch mistake {
     return "column {line[..mistake.offset].char_count() + 1}: {mistake.message}"
   }

@@ -11,3 +11,8 @@ pub fn with_plain_indent(line: Str) -> Text {
   (indent, rest) = unicode.split_prefix_where(line, c => c.is_space() or is_unseen(c))
   " ".repeat(indent.char_count()) + rest
 }
+
+// Puts a space for each gap but a tab, which may stand between two columns.
+pub fn with_plain_gaps(line: Str) -> Text {
+  unicode.split_where(line, c => c.is_space() and c is not ' ' | '\t').join(" ")
+}
