@@ -2,11 +2,7 @@
 
 ## Open questions about the spec
 
-- **How far does a pasted root sign reach?** Pasting loses the bar over a root, and the ticket does not
-  say what `√2x`, `√3/2`, `√x²`, `√(x + 1)²` or `√(x + 1)(x - 1)` means. Each can mean two things, so
-  rule 5 refuses it. `√3/2` is common and mostly means `sqrt(3)/2`, but `√9/16` looks just the same.
-- **Is the `³` of `2³√8` an exponent or an index?** The ticket makes it both, so rule 5 refuses it, and
-  `x²√3` too. A space settles it, as in `2³ √8` and `2 ³√8`.
+None.
 
 ## Rules that must always hold
 
@@ -57,13 +53,17 @@
   are written, as in `x²^3` and `x^2³`. The dash `–` is also the minus of `+/–`.
 - A root sign covers one number, letter, bracket, root or `frac`, even after a gap. So `√√x` is
   `sqrt(sqrt(x))`, and `√-1` needs brackets.
+- Pasting loses the bar over a root, so rule 5 refuses `√2x`, `√3/2`, `√x²`, `√(x + 1)²` and
+  `√(x + 1)(x - 1)`. `√3/2` mostly means `sqrt(3)/2`, but `√9/16` looks just the same.
 - A root sign's root cannot have an exponent, even after a gap. Unless the root has its own brackets, a
   factor or a slash after it needs a space, except where another root comes next, as in `√2√3` and
   `√2/√3`. If it has them, only another bracket needs the space. As an exponent after `^`, a root
-  that ends in a number or a letter always needs it, so `x^√2√3` is refused.
+  that ends in a number or a letter needs it before another root too, unless that one has an exponent
+  of its own. So `x^√2√3` is refused, but `x^√2sqrt(3)²` is `x^(sqrt(2)) sqrt(3)^2`.
 - A raised run between a factor and `√` belongs to the one that it touches, and is refused if it touches
-  both or neither. An index has no `⁻`, so `x⁻¹√y` needs no space, but `x⁻²³√y` does. `∛` takes no
-  other index, so `x²∛y` needs none.
+  both or neither. So `2³√8` and `x²√3` are refused, and a space settles them, as in `2³ √8` and
+  `2 ³√8`. An index has no `⁻`, so `x⁻¹√y` needs no space, but `x⁻²³√y` does. `∛` takes no other
+  index, so `x²∛y` needs none.
 - Letters that spell a word of the notation are that word, so p times i is typed `p i`. With a capital
   among them, as in `Sqrt` or `PI`, they are refused.
 - These names are refused, with or without capitals and even among other letters: sin, cos, tan, cot,

@@ -343,6 +343,11 @@ test "a root sign after ^ needs a space to end the exponent" {
   expect parse("x^√2 {next}") == parse("x^(sqrt(2)){next}")
 }
 
+test "a root sign after ^ needs no space before a root that has its own exponent" {
+  next = each("sqrt(3)²", "/sqrt(3)²")
+  expect parse("x^√2{next}") == parse("x^(sqrt(2)){next}")
+}
+
 // Returns every way to join the first `count` letters.
 fn lines_of(count: Int) -> List<List<Text>> {
   if count == 1 { return [["a"]] }
