@@ -72,6 +72,17 @@ for options in '--depth 5000' '--form short' '--form short --depth 1'; do
   cmp worksheet heard
 done
 
+# Long runs of unseen marks and odd spaces count for nothing, or for one gap.
+awk "$repeat"'
+BEGIN {
+  repeat("\357\273\277\302\240", 200000); print "# note"
+  repeat("\342\200\213", 200000); printf "Question 1. Add be"; repeat("\302\255", 200000)
+  printf "gin maths x"; repeat("\302\240plus\342\200\2111", 200000); print " end maths."
+}' > edited
+awk "$repeat"' BEGIN { printf "1. Add $x"; repeat(" + 1", 200000); print "$." }' > expected
+"$PROGRAM" read --sheet edited > heard
+cmp expected heard
+
 # A mistake on the last line holds back all the others.
 echo 'Find x + 1.' >> worksheet
 code=0
