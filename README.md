@@ -184,7 +184,8 @@ These are proved for every formula that `speak` accepts, in both forms and at an
 - No sentence has more than `--depth` groups open at once. A part is named only where saying it in
   place would open one too many, though that does not always give the fewest parts.
 - A full stop comes only at the end of the script, or before "Part" or "The", which begin its sentences.
-  Plain `read` refuses a script with one anywhere else, or with a tab between its words.
+  Plain `read` refuses a script with one anywhere else, or with a tab between its words. It first
+  makes every other kind of space a plain one, and that step is only tested.
 - No script has a factor beside a divisor ("a divided by b c"), a number straight after a factor
   ("x 2"), or a mixed number ("2 fraction 1 over 2").
 
@@ -223,6 +224,10 @@ These are only tested:
   thing that can follow it, with and without a space.
 - That the lines of a file are kept apart, whichever line ends it has, and that a tab inside a formula
   is refused. `sheet` takes a tab outside the dollar signs as a space, so it runs two columns together.
+- That a comment is never spoken, that `sheet` speaks or reports every other line that is not blank, and
+  that `read --sheet` loses none of them. Each command is tried with every pair of spaces and unseen
+  marks at the start of a line.
+- That a script reads back the same with any kind of space between its words.
 - That a line with two meanings is refused. Every way to join up to five letters with `+`, `-`, `*`,
   `div`, `/`, `^` or nothing is worked out under four habits of reading, and has to be refused exactly
   when they disagree. Those lines are spaced, and all four habits agree on `a div b/c`, though people
@@ -233,6 +238,7 @@ These are only tested:
 - That each sentence of a script with parts ends in a full stop.
 - A worksheet's labels, spacing, marks and mistakes, and that `sheet` names no more parts than `speak`
   would. Up to 3,000 drawn lines put formulas among words that look like marks, labels and scripts.
+  Pairs of prices are tried too, and marks with each dash, quotation mark and unseen mark in them.
 - That `speak` accepts whatever `read` prints, as the same formula.
 - The English wording, the options, what the command prints, and what else `read` and
   `read --sheet` refuse.
