@@ -97,8 +97,8 @@ None.
   `-`, the hyphens and dashes U+2010 to U+2015, brackets and quotation marks are not heard, so
   `end-maths`, `part (2)` and `part $2$` are refused, but "the end. Maths" is not. The number after
   "part" may be in any script's digits.
-- In that search an unseen mark is no gap. So "begin" and "maths" with only a
-  zero-width space between them are the one word "beginmaths", which passes.
+- In that search an unseen mark is no gap. So "begin" and "maths" with only a zero-width space between
+  them are the one word "beginmaths", which passes.
 - A sentence's end closes every group, whatever words come next, so only a full stop ends the last part
   before the teacher's words.
 - `sheet` reports the first mistake of each line. An empty formula is reported at its first `$`. Two

@@ -8,12 +8,8 @@ leave out. Each script is read back and compared with its formula before it is p
 ## Running it
 
 Build it with `stet build -o tmp/aloud`. Then give it a file, or standard input, with one formula on
-each line. Blank lines are skipped, and so are comments, which begin with `#`. A tab inside a formula or a
-script is refused, since it may stand between two columns.
-
-In every command, white space and *unseen marks* at the start of a line count for nothing. The unseen
-marks are the byte-order mark U+FEFF, the zero-width space U+200B and the soft hyphen U+00AD. A `#`
-after anything else begins no comment, even if that is another invisible character.
+each line. Blank lines are skipped, and so are comments, which begin with `#`. A tab inside a formula
+or a script is refused, since it may stand between two columns.
 
     $ printf '%s\n' 'a + b/c' '(a + b)/c' 'x^2/4 = sqrt(y) + 1' | tmp/aloud speak
     a + b/c
@@ -39,6 +35,11 @@ may stand between its words, such as a no-break one from a word processor.
     (a + b)/c
     $ echo 'a plus b over c' | tmp/aloud read
     aloud: line 1, column 10: this "over" can be heard in two ways
+
+In every command, white space and *unseen marks* at the start of a line count for nothing. The unseen
+marks are the byte-order mark U+FEFF, the zero-width space U+200B and the soft hyphen U+00AD. A `#`
+after anything else begins no comment, even if that is another invisible character. So end a file's last
+line before you join another file to it.
 
 A line with a mistake is reported, the others are still answered, and the exit code is 1. It is 2
 for a wrong option or a file that cannot be read.
