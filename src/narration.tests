@@ -1,5 +1,6 @@
 import random
 import ./notation
+import ./refusals { refusal }
 import ./samples
 import ./typing
 
@@ -47,11 +48,6 @@ test "end maths is left out only before a sign that has white space or nothing a
 
 fn read_back(script: Str) -> Text { worksheet.write(read(script)) }
 
-fn refusal(script: Str) -> (Int, Text) {
-  _ = read(script) catch mistake { return (mistake.offset, mistake.message) }
-  panic("{script} was accepted")
-}
-
 test "labels are read only at the start of a line, and in their order" {
   expect read_back(" Question  03.\tItem xiv.") == "03. (xiv)"
   expect read_back("Item a. Question 3.") == "(a) Question 3."
@@ -70,21 +66,22 @@ test "a formula ends at end maths, or where its sentence does" {
   sign = each(".", "?", "!")
   expect read_back("begin maths 2.5 x{sign} plus begin maths y{sign}")
     == "$2.5 x${sign} plus $y${sign}"
-  expect refusal("begin maths 2 x{sign} plus 1 end maths")
+  expect refusal(read, "begin maths 2 x{sign} plus 1 end maths")
     == (24, "\"end maths\" is out of place here")
-  expect refusal("begin maths 2 x.{sign}") == (15, "expected \"end maths\"")
-  expect refusal(each("begin maths 2 x", "begin maths 2.)")) == (15, "expected \"end maths\"")
-  expect refusal("begin maths end maths.") == (12, "expected a number, a letter or a group")
+  expect refusal(read, "begin maths 2 x.{sign}") == (15, "expected \"end maths\"")
+  expect refusal(read, each("begin maths 2 x", "begin maths 2.)")) == (15, "expected \"end maths\"")
+  expect refusal(read, "begin maths end maths.") == (12, "expected a number, a letter or a group")
 }
 
 test "a mark is refused unless it is in its place, and written as sheet writes it" {
-  expect refusal("begin maths x begin maths y.") == (14, "\"begin maths\" is out of place here")
-  expect refusal(each("Do Begin maths x.", "Do begin-maths x."))
+  expect refusal(read, "begin maths x begin maths y.")
+    == (14, "\"begin maths\" is out of place here")
+  expect refusal(read, each("Do Begin maths x.", "Do begin-maths x."))
     == (3, "\"begin maths\" is out of place here")
-  expect refusal("begin maths x End maths.") == (14, "\"end maths\" is out of place here")
-  expect refusal(each("Do part 1.", "Do Part 1 means x. begin maths cube root of part 1."))
+  expect refusal(read, "begin maths x End maths.") == (14, "\"end maths\" is out of place here")
+  expect refusal(read, each("Do part 1.", "Do Part 1 means x. begin maths cube root of part 1."))
     == (3, "\"part\" before a number is out of place here")
-  expect refusal("Part 1 means x begin maths cube root of part 1.")
+  expect refusal(read, "Part 1 means x begin maths cube root of part 1.")
     == (15, "\"begin\" is not a phrase of a script")
 }
 
@@ -94,7 +91,7 @@ test "a tab is refused inside a formula or among its parts" {
     "Part 1 means\tx. begin maths cube root of part 1.",
     "Part 1 means x.\tPart 2 means y. begin maths part 1 over part 2.",
   )
-  expect refusal(script).0 == (script.find('\t') else panic("no tab"))
+  expect refusal(read, script).0 == (script.find('\t') else panic("no tab"))
 }
 
 // These are run together at random, to look like marks, labels, and the words of a formula.
@@ -230,6 +227,6 @@ test "no hyphen, dash or quotation mark is heard between the two words of a mark
   for sign in "\u{2010}\u{2011}\u{2012}\u{2013}\u{2014}\u{2015}\"'‘’“”«»".chars {
     line = "Do {first}{gap}{sign}{gap}{second}"
     expect (line, answers(line)[0]) == (line, answers("Do {first} {second}")[0])
-    if second != "$1$" { expect refusal(line).0 == 3 }
+    if second != "$1$" { expect refusal(read, line).0 == 3 }
   }
 }

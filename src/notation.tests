@@ -1,13 +1,9 @@
 import ./habits
+import ./refusals { refusal }
 import ./samples
 import ./teacher
 
 fn letter(name: formula.Letter) -> Base { :symbol(:letter(name)) }
-
-fn refusal(line: Str) -> (Int, Text) {
-  _ = parse(line) catch mistake { return (mistake.offset, mistake.message) }
-  panic("{line} was accepted")
-}
 
 test "brackets decide what a fraction covers" {
   (a, b, c) = (letter('a'), letter('b'), letter('c'))
@@ -70,7 +66,8 @@ test "a tab is refused between any two tokens, and is fine before and after them
     starts = tokens.split(line).map(token => token.offset)
     for start in starts[1..starts.size - 1] {
       columns = "{line[..start]}{gap}{line[start..]}"
-      expect (columns, refusal(columns).0) == (columns, columns.find('\t') else panic("no tab"))
+      expect (columns, refusal(parse, columns).0)
+        == (columns, columns.find('\t') else panic("no tab"))
     }
   }
 }
@@ -81,12 +78,12 @@ test "these pairs look different on the page" {
 }
 
 test "what can mean two things is refused" {
-  expect refusal("1/2x") == (3, "a/bc can mean two things: type a/(bc) or frac(a, b)c")
-  expect refusal("a/b/c") == (3, "a/b/c can mean two things: type (a/b)/c or a/(b/c)")
-  expect refusal("2^3^4") == (3, "a^b^c can mean two things: type (a^b)^c or a^(b^c)")
-  expect refusal(each("2 1/2", "x 2", "20 3")).1
+  expect refusal(parse, "1/2x") == (3, "a/bc can mean two things: type a/(bc) or frac(a, b)c")
+  expect refusal(parse, "a/b/c") == (3, "a/b/c can mean two things: type (a/b)/c or a/(b/c)")
+  expect refusal(parse, "2^3^4") == (3, "a^b^c can mean two things: type (a^b)^c or a^(b^c)")
+  expect refusal(parse, each("2 1/2", "x 2", "20 3")).1
     == "a number needs an operator before it, as in x*2, x^2 or 2 + 1/2"
-  expect refusal("a+-b")
+  expect refusal(parse, "a+-b")
     == (2, "a sign here needs brackets, as in 2*(-3), and plus or minus is typed +/-")
 }
 
@@ -99,7 +96,8 @@ test "a factor beside a divisor is refused" {
     ("a div 2x/3", 7),
     ("sqrt(a div frac(1, 2)x)", 21),
   )
-  expect refusal(line) == (offset, "a div bc can mean two things: type a div (bc) or (a div b)c")
+  expect refusal(parse, line)
+    == (offset, "a div bc can mean two things: type a div (bc) or (a div b)c")
 }
 
 // Returns the formula, or else where the line is refused for having two meanings.
@@ -172,14 +170,15 @@ test "a raised exponent is the same as a typed one in brackets, whatever follows
 
 test "a second exponent is refused, however the two are written" {
   first = each("x²", "x⁻ⁿ", "x^2", "x^(2)", "x^-n")
-  expect refusal(first + each("^3", " ³", " ⁻¹")).1
+  expect refusal(parse, first + each("^3", " ³", " ⁻¹")).1
     == "a^b^c can mean two things: type (a^b)^c or a^(b^c)"
-  expect refusal("x^2³").0 == 3
+  expect refusal(parse, "x^2³").0 == 3
 }
 
 test "a raised exponent needs a base" {
   (before, after) = each(("", "x"), ("1 + ", ""), ("(", ")"), ("x^", ""), ("x¹/", ""))
-  expect refusal("{before}²{after}") == (before.size, "expected a number, a letter or a bracket")
+  expect refusal(parse, "{before}²{after}")
+    == (before.size, "expected a number, a letter or a bracket")
 }
 
 test "a fraction is refused exactly when it would make a mixed number" {
@@ -209,7 +208,8 @@ test "a fraction is refused exactly when it would make a mixed number" {
 }
 
 test "LaTeX's cube root is not taken for a square root" {
-  expect refusal("sqrt[3]\{8}") == (7, "sqrt[n]x can mean two things: type root(n, x) or sqrt(n)x")
+  expect refusal(parse, "sqrt[3]\{8}")
+    == (7, "sqrt[n]x can mean two things: type root(n, x) or sqrt(n)x")
 }
 
 // In LaTeX, square brackets after sqrt hold the index, and the next factor is under the root.
@@ -302,23 +302,24 @@ test "a raised run that can be only an exponent or only an index needs no space"
 }
 
 test "a raised run that may hold both an exponent and an index is refused" {
-  expect refusal(each("2³√8", "x²³√y", "x⁻²³√y"))
+  expect refusal(parse, each("2³√8", "x²³√y", "x⁻²³√y"))
     == (1, "2³√8 can mean two things: type 2³ √8 or 2 ³√8")
   expect meaning(each("x^2³√y", "(x)³√y")) == (none, 3)
   expect meaning("√2³√8") == (none, 4)
 }
 
 test "an index has no minus, and ∛ takes no other" {
-  expect refusal("⁻²√x") == (0, "expected a number or a letter, as in ⁴√x")
-  expect refusal("2 ⁻²√x") == (2, "expected a number or a letter, as in ⁴√x")
-  expect refusal("²∛x") == (0, "expected a number, a letter or a bracket")
+  expect refusal(parse, "⁻²√x") == (0, "expected a number or a letter, as in ⁴√x")
+  expect refusal(parse, "2 ⁻²√x") == (2, "expected a number or a letter, as in ⁴√x")
+  expect refusal(parse, "²∛x") == (0, "expected a number, a letter or a bracket")
 }
 
 test "a root whose end is lost gets a hint" {
-  expect refusal("√2x") == (4, "√ab can mean two things: type √(ab) or √a b")
-  expect refusal("√9/16") == (4, "√a/b can mean two things: type √(a/b) or √a / b")
-  expect refusal("√b² – 4ac") == (4, "√a² can mean two things: type √(a²) or sqrt(a)²")
-  expect refusal("√(x-1)(x-2)") == (8, "√(a)(b) can mean two things: type √((a)(b)) or √(a) (b)")
+  expect refusal(parse, "√2x") == (4, "√ab can mean two things: type √(ab) or √a b")
+  expect refusal(parse, "√9/16") == (4, "√a/b can mean two things: type √(a/b) or √a / b")
+  expect refusal(parse, "√b² – 4ac") == (4, "√a² can mean two things: type √(a²) or sqrt(a)²")
+  expect refusal(parse, "√(x-1)(x-2)")
+    == (8, "√(a)(b) can mean two things: type √((a)(b)) or √(a) (b)")
 }
 
 test "a root sign is refused wherever the plain root is" {
@@ -333,8 +334,8 @@ test "a root sign is refused wherever the plain root is" {
     ("√(x", "sqrt(x"),
     ("1 + √", "1 + sqrt()"),
   )
-  expect refusal(pasted).1 == refusal(plain).1
-  expect refusal("√–1") == (3, refusal("2*-1").1)
+  expect refusal(parse, pasted).1 == refusal(parse, plain).1
+  expect refusal(parse, "√–1") == (3, refusal(parse, "2*-1").1)
 }
 
 test "a root sign after ^ needs a space to end the exponent" {
@@ -387,23 +388,23 @@ test "the same holds with a bracket around any of its letters" {
 }
 
 test "a slip is reported where it is" {
-  expect refusal("a +") == (3, "expected a number, a letter or a bracket")
-  expect refusal("*a") == (0, "expected a number, a letter or a bracket")
-  expect refusal("()") == (1, "expected a number, a letter or a bracket")
-  expect refusal("[a)") == (2, "expected \"]\"")
-  expect refusal("(a = b)") == (3, "expected \")\"")
-  expect refusal("a)") == (1, "\")\" closes nothing")
-  expect refusal("1,000") == (1, "expected an operator")
-  expect refusal("sqrt 2") == (5, "expected \"(\"")
-  expect refusal("frac(1)") == (6, "expected \",\"")
-  expect refusal("root(-2, x)") == (5, "expected a number or a letter, as in root(4, x)")
+  expect refusal(parse, "a +") == (3, "expected a number, a letter or a bracket")
+  expect refusal(parse, "*a") == (0, "expected a number, a letter or a bracket")
+  expect refusal(parse, "()") == (1, "expected a number, a letter or a bracket")
+  expect refusal(parse, "[a)") == (2, "expected \"]\"")
+  expect refusal(parse, "(a = b)") == (3, "expected \")\"")
+  expect refusal(parse, "a)") == (1, "\")\" closes nothing")
+  expect refusal(parse, "1,000") == (1, "expected an operator")
+  expect refusal(parse, "sqrt 2") == (5, "expected \"(\"")
+  expect refusal(parse, "frac(1)") == (6, "expected \",\"")
+  expect refusal(parse, "root(-2, x)") == (5, "expected a number or a letter, as in root(4, x)")
 }
 
 test "nesting is limited" {
   _ = parse("(".repeat(1000) + "x" + ")".repeat(1000))
-  expect refusal("(".repeat(1001) + "x" + ")".repeat(1001))
+  expect refusal(parse, "(".repeat(1001) + "x" + ")".repeat(1001))
     == (1001, "more than 1000 groups are inside one another")
-  expect refusal("1/x^sqrt(".repeat(334) + "x" + ")".repeat(334))
+  expect refusal(parse, "1/x^sqrt(".repeat(334) + "x" + ")".repeat(334))
     == (0, "more than 1000 groups are inside one another")
 }
 
@@ -411,6 +412,6 @@ test "root signs count toward the nesting" {
   (opening, closing) = each(("√", ""), ("∛(", ")"), ("⁴√", ""))
   expect parse(opening.repeat(1000) + "x" + closing.repeat(1000)).nesting() == 1000
   count = each(1001, 100_000)
-  expect refusal(opening.repeat(count) + "x" + closing.repeat(count)).1
+  expect refusal(parse, opening.repeat(count) + "x" + closing.repeat(count)).1
     == "more than 1000 groups are inside one another"
 }

@@ -1,4 +1,5 @@
 import ./notation
+import ./refusals { refusal }
 import ./samples
 
 fn full(typed: Str) -> Text { to_script(notation.parse(typed), :full) }
@@ -60,11 +61,6 @@ test "a full stop ends each sentence of a script with parts, and stands nowhere 
   expect with_parts > 200
 }
 
-fn refusal(script: Str) -> (Int, Text) {
-  _ = from_script(script) catch mistake { return (mistake.offset, mistake.message) }
-  panic("{script} was accepted")
-}
-
 test "every script reads back to its formula" {
   for seed in 0..2000 {
     formula = samples.formula_from(seed)
@@ -113,7 +109,7 @@ test "a root has its the exactly when it stands beside a factor, and read insist
         if with_the.last() == true {
           beside_factors += 1
           start = words[..at - 1].join(" ")
-          expect refusal("{start} {words[at..].join(" ")}").0 == start.size + 1
+          expect refusal(from_script, "{start} {words[at..].join(" ")}").0 == start.size + 1
         }
       }
 
@@ -128,12 +124,14 @@ test "read takes a the before any square or cube root, and nowhere else" {
   expect from_script("the square root of x to the power the cube root of y")
     == notation.parse("sqrt(x^cbrt(y))")
   expect from_script("x root with index 2 of y") == notation.parse("x sqrt(y)")
-  expect refusal(each("x the y", "x the root with index 4 of y", "x the the square root of y"))
-    == (2, "\"the\" is not a phrase of a script")
+  expect refusal(
+    from_script,
+    each("x the y", "x the root with index 4 of y", "x the the square root of y"),
+  ) == (2, "\"the\" is not a phrase of a script")
 }
 
 test "the reader refuses an over that has two meanings" {
-  expect refusal("a plus b over c") == (9, "this \"over\" can be heard in two ways")
+  expect refusal(from_script, "a plus b over c") == (9, "this \"over\" can be heard in two ways")
   script = each(
     "a over b plus c",
     "1 over x squared",
@@ -142,42 +140,42 @@ test "the reader refuses an over that has two meanings" {
     "square root of a over b",
     "x to the power 1 over 2",
   )
-  expect refusal(script).1 == "this \"over\" can be heard in two ways"
+  expect refusal(from_script, script).1 == "this \"over\" can be heard in two ways"
 }
 
 test "divided by covers one factor or fraction" {
   expect full("a div (bc)") == "a divided by open bracket b c close bracket"
   expect full("2a div b^2 * c") == "2 a divided by b squared times c"
   expect short("3/4 div 1/2") == "fraction 3 over 4 close fraction divided by fraction 1 over 2"
-  expect refusal(each("a divided by b c", "6 divided by 2 open bracket 1 plus 2"))
+  expect refusal(from_script, each("a divided by b c", "6 divided by 2 open bracket 1 plus 2"))
     == (15, "\"divided by\" may or may not cover this")
 }
 
 test "the reader says where a script goes wrong" {
-  expect refusal("a plus") == (6, "expected a number, a letter or a group")
-  expect refusal("fraction a close fraction") == (11, "expected \"over\"")
-  expect refusal("x squared cubed") == (10, "these words do not fit here")
-  expect refusal("x close root") == (2, "these words do not fit here")
-  expect refusal("x  and y") == (3, "\"and\" is not a phrase of a script")
-  expect refusal("capital x") == (0, "\"capital x\" is not a phrase of a script")
-  expect refusal("root with index 4 x") == (17, "expected \"of\"")
-  expect refusal("20 3") == (3, reader.Problem.misplaced_term.message)
-  expect refusal("times 3") == (0, reader.Problem.misplaced_term.message)
-  expect refusal("open bracket ".repeat(1001) + "x")
+  expect refusal(from_script, "a plus") == (6, "expected a number, a letter or a group")
+  expect refusal(from_script, "fraction a close fraction") == (11, "expected \"over\"")
+  expect refusal(from_script, "x squared cubed") == (10, "these words do not fit here")
+  expect refusal(from_script, "x close root") == (2, "these words do not fit here")
+  expect refusal(from_script, "x  and y") == (3, "\"and\" is not a phrase of a script")
+  expect refusal(from_script, "capital x") == (0, "\"capital x\" is not a phrase of a script")
+  expect refusal(from_script, "root with index 4 x") == (17, "expected \"of\"")
+  expect refusal(from_script, "20 3") == (3, reader.Problem.misplaced_term.message)
+  expect refusal(from_script, "times 3") == (0, reader.Problem.misplaced_term.message)
+  expect refusal(from_script, "open bracket ".repeat(1001) + "x")
     == (0, "more than 1000 groups are inside one another")
 }
 
 test "a script that breaks off is reported at its end" {
-  expect refusal("x plus capital") == (7, "\"capital\" is not a phrase of a script")
-  expect refusal("root with index ") == (16, "\"\" is not a phrase of a script")
-  expect refusal("root with index 4") == (17, "expected \"of\"")
-  expect refusal("  Part") == (6, "expected a part's number")
-  expect refusal("Part 1") == (6, "expected \"means\"")
+  expect refusal(from_script, "x plus capital") == (7, "\"capital\" is not a phrase of a script")
+  expect refusal(from_script, "root with index ") == (16, "\"\" is not a phrase of a script")
+  expect refusal(from_script, "root with index 4") == (17, "expected \"of\"")
+  expect refusal(from_script, "  Part") == (6, "expected a part's number")
+  expect refusal(from_script, "Part 1") == (6, "expected \"means\"")
 }
 
 test "read ignores spacing and a last full stop, but not one inside a phrase" {
   expect from_script("\ta plus  or minus 1.5.\t") == notation.parse("a +/- 1.5")
-  expect refusal(" a plus.  or minus 1.5. ").0 == 7
+  expect refusal(from_script, " a plus.  or minus 1.5. ").0 == 7
 }
 
 test "read refuses a tab between any two words" {
@@ -186,7 +184,8 @@ test "read refuses a tab between any two words" {
     words = words_of(to_script(samples.formula_from(seed), Form.all[seed % 2], 1 + seed % 3))
     for at in 1..words.size {
       columns = " {words[..at].join(" ")}{gap}{words[at..].join(" ")}"
-      expect (columns, refusal(columns).0) == (columns, columns.find('\t') else panic("no tab"))
+      expect (columns, refusal(from_script, columns).0)
+        == (columns, columns.find('\t') else panic("no tab"))
     }
   }
 }
@@ -206,7 +205,7 @@ test "read takes a full stop after a word exactly when a sentence ends there" {
         inner_stops += Int(at < words.size)
         expect from_script(script) == formula
       } else {
-        expect (script, refusal(script).0) == (script, start.size)
+        expect (script, refusal(from_script, script).0) == (script, start.size)
       }
     }
   }
@@ -333,25 +332,32 @@ test "the reader accepts 1000 groups and no more, in one sentence or across two"
   (outer, last) = if inner.is_empty() { (1000, "x") } else { (999, "part 1") }
   opening = each("open bracket ", "cube root of ", "2 to the power ", "fraction 1 over ")
   expect from_script("{inner}{opening.repeat(outer)}{last}").nesting() == 1000
-  expect refusal("{inner}{opening.repeat(outer + 1)}{last}")
+  expect refusal(from_script, "{inner}{opening.repeat(outer + 1)}{last}")
     == (0, "more than 1000 groups are inside one another")
 }
 
 test "the reader refuses a misused part" {
-  expect refusal("square root of part 1") == (15, "part 1 is used before it is explained")
+  expect refusal(from_script, "square root of part 1")
+    == (15, "part 1 is used before it is explained")
   expect refusal(
-    "Part 1 means cube root of part 2. Part 2 means x. The formula reads cube root of part 1."
+    from_script,
+    "Part 1 means cube root of part 2. Part 2 means x. The formula reads cube root of part 1.",
   ) == (26, "part 2 is used before it is explained")
-  expect refusal("Part 1 means a plus b. The formula reads 2 part 1.")
+  expect refusal(from_script, "Part 1 means a plus b. The formula reads 2 part 1.")
     == (43, "part 1 has to be all that is inside its group")
-  expect refusal("Part 1 means x. Part 3 means cube root of part 1. The formula reads part 3.")
-    == (16, "expected the next part, or \"The formula reads\"")
-  expect refusal(each("Part 1 means x.", "Part 1 means x. The formula reads part 1 over part 1."))
-    == (0, "part 1 has to be used once")
-  expect refusal("Part 1 means cube root of part 1. The formula reads x.")
+  expect refusal(
+    from_script,
+    "Part 1 means x. Part 3 means cube root of part 1. The formula reads part 3.",
+  ) == (16, "expected the next part, or \"The formula reads\"")
+  expect refusal(
+    from_script,
+    each("Part 1 means x.", "Part 1 means x. The formula reads part 1 over part 1."),
+  ) == (0, "part 1 has to be used once")
+  expect refusal(from_script, "Part 1 means cube root of part 1. The formula reads x.")
     == (26, "part 1 is used before it is explained")
-  expect refusal("cube root of part -1") == (13, "part -1 is used before it is explained")
-  expect refusal("Part one means x.") == (4, "expected a part's number")
+  expect refusal(from_script, "cube root of part -1")
+    == (13, "part -1 is used before it is explained")
+  expect refusal(from_script, "Part one means x.") == (4, "expected a part's number")
 }
 
 // The speaker and the reader share their rule for a plain "over", so this looks at the words alone.
@@ -432,11 +438,7 @@ test "every passage reads back to its formulas" {
 }
 
 fn passage_refusal(explanation: Str, formulas: List<Text>) -> (Int, Text) {
-  _ = read_passage(Passage { explanation, formulas }) catch mistake {
-    return (mistake.offset, mistake.message)
-  }
-
-  panic("{explanation} {formulas} was accepted")
+  refusal(read_passage, Passage { explanation, formulas })
 }
 
 test "a passage is refused for what a script would be, with the place in its line" {

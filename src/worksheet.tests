@@ -1,7 +1,4 @@
-fn refusal(text: Str) -> (Int, Text) {
-  _ = parse(text) catch mistake { return (mistake.offset, mistake.message) }
-  panic("{text} was accepted")
-}
+import ./refusals { refusal }
 
 test "a line may begin with a number, an item or both" {
   expect parse(each("3.", "3)", " 3.\tAdd", "3)\u{a0}(A)", "3. (a)b", "3. 4.")).labels
@@ -17,19 +14,19 @@ test "what is not quite a label stays as words" {
 }
 
 test "a mistake in a formula is placed in the whole line" {
-  expect refusal("8. Simplify $1/2x$.")
+  expect refusal(parse, "8. Simplify $1/2x$.")
     == (16, "a/bc can mean two things: type a/(bc) or frac(a, b)c")
-  expect refusal("$x$ or $y +$") == (11, "expected a number, a letter or a bracket")
-  expect refusal("Add $x\ty$").0 == 6
-  expect refusal(each("Add $$.", "Add $ $", "Add $$x$$")) == (4, "this formula is empty")
-  expect refusal(each("$x$ $", "$x$ $y + 1")) == (4, "this $ has no $ to end its formula")
+  expect refusal(parse, "$x$ or $y +$") == (11, "expected a number, a letter or a bracket")
+  expect refusal(parse, "Add $x\ty$").0 == 6
+  expect refusal(parse, each("Add $$.", "Add $ $", "Add $$x$$")) == (4, "this formula is empty")
+  expect refusal(parse, each("$x$ $", "$x$ $y + 1")) == (4, "this $ has no $ to end its formula")
 }
 
 test "a sign of mathematics is refused outside the dollar signs" {
   for sign in "+ * / ^ = < > − ± × ÷ ≠ ≤ ≥ √ ∛ ⁰ ¹ ² ³ ⁴ ⁵ ⁶ ⁷ ⁸ ⁹ ⁿ ⁻".words() {
     message = "\"{sign}\" is mathematics: put its formula between dollar signs"
-    expect refusal("1. a{sign}b $x$") == (4, message)
-    expect refusal("$x$ {sign} $y$") == (4, message)
+    expect refusal(parse, "1. a{sign}b $x$") == (4, message)
+    expect refusal(parse, "$x$ {sign} $y$") == (4, message)
   }
 }
 
@@ -62,7 +59,7 @@ test "a hyphen has to join a letter on to a word or a formula" {
     "x-$y$",
     "$x$-1",
   )
-  expect refusal(bad)
+  expect refusal(parse, bad)
     == (
       bad.find('-') else panic("no hyphen"),
       "\"-\" is mathematics: put its formula between dollar signs",
@@ -84,7 +81,7 @@ test "words that would be heard as the script's own are refused" {
     ("part($ 2.5 $)", "\"part\" before a number"),
   )
   before = each("", "1. Do ", "(", "$x$", "$x$-", "2")
-  expect refusal("{before}{words}{each("", ".", " $y$")}")
+  expect refusal(parse, "{before}{words}{each("", ".", " $y$")}")
     == (before.size, "{name} would be heard as the script's own words: say it another way")
 }
 
@@ -102,7 +99,8 @@ test "words that only look like the script's own are fine" {
 }
 
 test "the first mistake of a line is the one that is reported" {
-  expect refusal(each("a part 2 + $1/2x$ $", "a + part 2 $1/2x$ $", "a $$ + part 2 $")).0 == 2
+  expect refusal(parse, each("a part 2 + $1/2x$ $", "a + part 2 $1/2x$ $", "a $$ + part 2 $")).0
+    == 2
 }
 
 // What stands between two prices may or may not be a good formula.
@@ -112,7 +110,7 @@ test "a line with two prices is refused with the hint for a price, whatever is b
   (cents, after) = each(("", ""), ("0", "."), (".50", " or $2"), ("", " for $y$"))
   for digit in 0..=9 {
     start = "{before}${digit}{cents}{between}"
-    expect refusal("{start}${9 - digit}{after}")
+    expect refusal(parse, "{start}${9 - digit}{after}")
       == (start.size, "this $ may begin a price: write a price in words, as in \"5 dollars\"")
   }
 }
