@@ -1,6 +1,7 @@
 #!/bin/sh
-# Runs a long worksheet, a very long formula and the deepest formulas through the built program.
+# Runs long files, very long lines and the deepest formulas through the built program.
 set -eu
+. "$(dirname "$0")/expect.sh"
 
 repeat='function repeat(text, count,  i) { for (i = 0; i < count; i++) printf "%s", text }'
 
@@ -14,12 +15,12 @@ BEGIN {
   repeat("2 cbrt(", 1000); printf "x"; repeat(")", 1000); print ""
   repeat("(", 1000); printf "x"; repeat(")", 1000); print ""
   repeat("1/(1 + ", 1000); printf "x"; repeat(")", 1000); print ""
-}' > sheet
+}' > formulas
 
 for options in '--form full --depth 5000' '--form short' '--form short --depth 1'; do
-  "$PROGRAM" speak $options sheet > scripts
+  "$PROGRAM" speak $options formulas > scripts
   "$PROGRAM" read scripts > heard
-  cmp sheet heard
+  cmp formulas heard
 done
 
 # Long and deep pasted formulas get the scripts of the plain ones.
@@ -43,10 +44,8 @@ cmp expected scripts
 
 # Root signs and brackets are counted apart, so together they take the parser deepest.
 awk "$repeat"' BEGIN { repeat("1/x^√(", 100000); print "x" }' > deep
-code=0
-"$PROGRAM" speak deep 2> err || code=$?
-test "$code" = 1
-grep -q 'more than 1000 groups' err
+expect_exit 1 "$PROGRAM" speak deep
+expect_text err 'more than 1000 groups'
 
 # A chain of parts can stand for a formula that is deeper than any of its sentences.
 awk 'BEGIN {
@@ -54,17 +53,15 @@ awk 'BEGIN {
   for (n = 2; n <= 50000; n++) printf "Part %d means square root of part %d. ", n, n - 1
   print "The formula reads square root of part 50000."
 }' > chain
-code=0
-"$PROGRAM" read chain 2> err || code=$?
-test "$code" = 1
-grep -q 'more than 1000 groups' err
+expect_exit 1 "$PROGRAM" read chain
+expect_text err 'more than 1000 groups'
 
 # The same formulas as a worksheet, with a line of many formulas, and a line of many words.
 awk '{ print NR ". (a) Is $" $0 "$ more than $2 x$? Say why." }
 END {
   printf "Add"; for (n = 1; n <= 20000; n++) printf " $sqrt(1 + 2^(n + %d))$,", n; print " and stop."
   for (n = 1; n <= 100000; n++) printf "Part of a 2-digit end. "; print "$x + 1$."
-}' sheet > worksheet
+}' formulas > worksheet
 
 for options in '--depth 5000' '--form short' '--form short --depth 1'; do
   "$PROGRAM" sheet $options worksheet > scripts
@@ -85,8 +82,6 @@ cmp expected heard
 
 # A mistake on the last line holds back all the others.
 echo 'Find x + 1.' >> worksheet
-code=0
-"$PROGRAM" sheet worksheet > scripts 2> err || code=$?
-test "$code" = 1
-test ! -s scripts
-grep -q 'line 5009, column 8' err
+expect_exit 1 "$PROGRAM" sheet worksheet
+test ! -s out
+expect_text err 'line 5009, column 8'

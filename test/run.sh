@@ -1,29 +1,14 @@
 #!/bin/sh
 # Tests the output and exit codes of the built program, $PROGRAM. It runs in an empty folder.
 set -eu
+. "$(dirname "$0")/expect.sh"
 
-# Runs a command, saves what it prints in the files out and err, and checks its exit code.
-expect_exit() {
-  expected_code=$1
-  shift
-  code=0
-  "$@" > out 2> err || code=$?
-  if [ "$code" != "$expected_code" ]; then
-    echo "$*: expected exit code $expected_code, but got $code: $(cat err)"
-    exit 1
-  fi
-}
-
-expect_text() {
-  grep -qF -- "$2" "$1" || { echo "expected '$2' in $1, but got: $(cat "$1")"; exit 1; }
-}
-
-echo '(a + b)/c' > sheet
-expect_exit 0 "$PROGRAM" speak sheet
+echo '(a + b)/c' > formulas
+expect_exit 0 "$PROGRAM" speak formulas
 expect_text out 'fraction a plus b over c close fraction'
 
-echo '1/2x' > sheet
-expect_exit 1 "$PROGRAM" speak < sheet
+echo '1/2x' > formulas
+expect_exit 1 "$PROGRAM" speak < formulas
 expect_text err 'line 1, column 4: a/bc can mean two things'
 
 expect_exit 2 "$PROGRAM" speak missing
