@@ -4,7 +4,8 @@ import server/scenarios { CommandResult, run_command, start_command, write_file 
 import ./samples
 
 pub fn with_tool(scene: fn()) {
-  scenarios.run(main, autostart: false, files: [("sheet", "# Sheet 1\r\n\r\n a + b/c \r\n")], scene)
+  formulas = "# Monday\r\n\r\n a + b/c \r\n"
+  scenarios.run(main, autostart: false, files: [("formulas.txt", formulas)], scene)
 }
 
 // Returns the numbers of the lines that a command reported.
@@ -18,11 +19,10 @@ pub fn reported_lines(answer: CommandResult) -> List<Int> {
 
 test "--form prints just the scripts" with scenarios {
   with_tool(() => {
-    expect run_command("speak --form short sheet")
+    expect run_command("speak --form short formulas.txt")
       == CommandResult { stdout: "a plus fraction b over c\n" }
-    expect run_command("speak --form full sheet")
+    expect run_command("speak --form full formulas.txt")
       == CommandResult { stdout: "a plus fraction b over c close fraction\n" }
-    expect run_command("speak --form long sheet").exit_code == 2
   })
 }
 
@@ -37,8 +37,13 @@ test "--depth says when parts are named" with scenarios {
         + "  full:  Part 1 means 1 over x. The formula reads square root of part 1 close root.\n"
         + "  short: Part 1 means 1 over x. The formula reads square root of part 1.\n",
     }
+  })
+}
 
-    expect run_command("speak --depth 0 sheet").exit_code == 2
+test "speak refuses a wrong option" with scenarios {
+  option = each("--form long", "--depth 0")
+  with_tool(() => {
+    expect run_command("speak {option} formulas.txt").exit_code == 2
   })
 }
 
@@ -76,7 +81,7 @@ test "input that cannot be read is reported" with scenarios {
 
 test "a reader that goes away ends the tool with 141" with scenarios {
   with_tool(() => {
-    process = start_command("speak sheet")
+    process = start_command("speak formulas.txt")
     process.close_output()
     expect process.wait_for_exit(1m) == 141
   })

@@ -22,9 +22,9 @@ const unseen_marks: List<Char> = ['\u{feff}', '\u{200b}', '\u{ad}']
 
 // ## Line ends
 
-test "a worksheet whose lines end in a bare CR keeps its formulas apart" with scenarios {
+test "formulas whose lines end in a bare CR are kept apart" with scenarios {
   with_tool(() => {
-    expect run_command("speak --form short", input: each("", "# Sheet 1\r") + "x + 1\ry + 2\r")
+    expect run_command("speak --form short", input: each("", "# Monday\r") + "x + 1\ry + 2\r")
       == CommandResult { stdout: "x plus 1\ny plus 2\n" }
   })
 }
@@ -46,20 +46,20 @@ test "white space is a gap in a formula, the end of its line, or a tab that is r
 }
 
 // Both commands meet an answer, a mistake, a comment, a blank line and bytes that are not text.
-const sheet_lines: List<List<u8>> = [
+const sample_lines: List<List<u8>> = [
   copy "x".bytes,
   copy "π − 1".bytes,
   copy "y plus 2".bytes,
-  copy "# Sheet 1".bytes,
+  copy "# Monday".bytes,
   copy " ".bytes,
   [0xc2],
 ]
 
-test "a sheet has the same answers however its lines end" (picks: [(u8, u8); 8]) with scenarios {
+test "a file has the same answers however its lines end" (picks: [(u8, u8); 8]) with scenarios {
   endings = white_space.filter(space => not is_gap(space)).map(space => "{space}") + ["\r\n"]
   var plain = List<u8>(), mixed = List<u8>()
   for (line_pick, ending_pick) in picks {
-    line = sheet_lines[Int(line_pick) % sheet_lines.size]
+    line = sample_lines[Int(line_pick) % sample_lines.size]
     plain.append(concat([line, "\n"]))
     mixed.append(concat([line, endings[Int(ending_pick) % endings.size]]))
   }
@@ -96,15 +96,12 @@ test "two columns of scripts are not run together" with scenarios {
 test "read takes a no-break space or a thin space between words" with scenarios {
   scripts = "x\u{a0}plus 1\n\u{a0}# note\n\u{feff}square\u{2009}root\u{202f}of y\n"
     + "Part\u{a0}1 means x plus 1.\u{a0}The formula reads square root of part\u{a0}1.\n"
-  sheet = "Question 2. Find begin maths x\u{a0}plus\u{2009}1 end maths.\n"
-    + "Do part\u{2011}1.\nDo part «1».\n\u{a0}# note\nPart – 1\n"
+  question = "Question 2. Find begin maths x\u{a0}plus\u{2009}1 end maths.\n"
   with_tool(() => {
     expect run_command("read", input: scripts)
       == CommandResult { stdout: "x + 1\nsqrt(y)\nsqrt(x + 1)\n" }
-
-    heard = run_command("read --sheet", input: sheet)
-    expect (heard.exit_code, heard.stdout) == (1, "2. Find $x + 1$.\n")
-    expect reported_lines(heard) == [2, 3, 5]
+    expect run_command("read --sheet", input: question)
+      == CommandResult { stdout: "2. Find $x + 1$.\n" }
   })
 }
 
@@ -158,12 +155,10 @@ test "two joined files keep their comments and their labels" with scenarios {
 }
 
 test "speak passes over what cannot be seen before a formula or a comment" with scenarios {
-  typed = "x + 1\n\u{feff}x + 2\n\u{a0}# note\n#1 x + 3\nx^√2sqrt(3)²\n"
+  typed = "x + 1\n\u{feff}x + 2\n\u{a0}# note\n#1 x + 3\n"
   with_tool(() => {
-    expect run_command("speak --form short", input: typed) == CommandResult {
-      stdout: "x plus 1\nx plus 2\n"
-        + "x to the power square root of 2 close power the square root of 3 close root squared\n",
-    }
+    expect run_command("speak --form short", input: typed)
+      == CommandResult { stdout: "x plus 1\nx plus 2\n" }
   })
 }
 
@@ -197,9 +192,9 @@ test "whatever cannot be seen at the start of a line, it is answered as if that 
 
 // ## Comments and blank lines
 
-test "a worksheet is spoken, without its comments and blank lines" with scenarios {
+test "speak skips comments and blank lines, and says nothing for an empty file" with scenarios {
   with_tool(() => {
-    expect run_command("speak sheet") == CommandResult {
+    expect run_command("speak formulas.txt") == CommandResult {
       stdout: "a + b/c\n  full:  a plus fraction b over c close fraction\n"
         + "  short: a plus fraction b over c\n",
     }
@@ -208,10 +203,20 @@ test "a worksheet is spoken, without its comments and blank lines" with scenario
   })
 }
 
-test "a question that is numbered #2 holds back the worksheet" with scenarios {
-  sheet = "# for Monday\n1. Solve $x = 3$.\n#2 Solve $x + 1 = 3$\n"
+test "read --sheet skips a comment, but counts it when it numbers a mistake's line" with scenarios {
+  script = "Question 2. Find begin maths x plus 1 end maths.\n"
+    + "Do part\u{2011}1.\nDo part «1».\n\u{a0}# note\nPart – 1\n"
   with_tool(() => {
-    expect run_command("sheet", input: sheet) == CommandResult {
+    heard = run_command("read --sheet", input: script)
+    expect (heard.exit_code, heard.stdout) == (1, "2. Find $x + 1$.\n")
+    expect reported_lines(heard) == [2, 3, 5]
+  })
+}
+
+test "a question that is numbered #2 holds back the worksheet" with scenarios {
+  typed = "# for Monday\n1. Solve $x = 3$.\n#2 Solve $x + 1 = 3$\n"
+  with_tool(() => {
+    expect run_command("sheet", input: typed) == CommandResult {
       exit_code: 1,
       stderr: "aloud: line 3, column 1: #1 can mean two things: type 1. for a question, or # 1 for a comment\n",
     }

@@ -47,14 +47,13 @@ test "read refuses a mixed number, even one that is made of parts" with scenario
 }
 
 test "read refuses a full stop inside a sentence" with scenarios {
-  scripts = "square root of x. plus 1\n2 fraction 1 over 2\n1.5 plus x.\n"
+  scripts = "square root of x. plus 1\n1.5 plus x.\n"
     + "Part 1 means x plus 1. The formula reads square root of part 1.\n"
   with_tool(() => {
     expect run_command("read", input: scripts) == CommandResult {
       exit_code: 1,
       stdout: "1.5 + x\nsqrt(x + 1)\n",
-      stderr: "aloud: line 1, column 17: a full stop here sounds like the end: take it out, and use a closing word to end a group\n"
-        + "aloud: line 2, column 3: a mixed number can be heard in two ways: use the script for (2 + 1/2) or 2*frac(1, 2)\n",
+      stderr: "aloud: line 1, column 17: a full stop here sounds like the end: take it out, and use a closing word to end a group\n",
     }
   })
 }

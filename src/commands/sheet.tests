@@ -5,7 +5,7 @@ import ../main { reported_lines, with_tool }
 // ## The script
 
 test "a worksheet is spoken with its labels and its words" with scenarios {
-  sheet = """
+  typed = """
     # for Monday
     Class 9:  algebra
 
@@ -26,13 +26,13 @@ test "a worksheet is spoken with its labels and its words" with scenarios {
 
     """
   with_tool(() => {
-    write_file("monday.txt", sheet)
+    write_file("monday.txt", typed)
     expect run_command("sheet monday.txt") == CommandResult { stdout }
   })
 }
 
 test "the short form leaves out end maths only where a sentence ends" with scenarios {
-  sheet = """
+  typed = """
     4. If $x = sqrt(2)$, find $1/(x + 1)$
     5. Is $x - 1$ a factor of $x^n - 1$? Say why.
     6. Add $sqrt(x)$ to $2^n$. Then halve it!
@@ -47,35 +47,57 @@ test "the short form leaves out end maths only where a sentence ends" with scena
 
     """
   with_tool(() => {
-    expect run_command("sheet --form short", input: sheet) == CommandResult { stdout }
+    expect run_command("sheet --form short", input: typed) == CommandResult { stdout }
   })
 }
 
 test "a lone number or letter is said bare, and a formula is set off by spaces" with scenarios {
-  sheet = """
+  typed = """
     (b) Find the $n$th term ($n > 1$) and $A$.
     Where does $y = 2x$ meet the $x$-axis?
     A 2-digit number is $pi$ or $2.50$
-    3.5 is not a label, nor is (a).
-    9. हल कीजिए: $2x = 6$
 
     """
   stdout = """
     Item b. Find the n th term (begin maths n is greater than 1 end maths) and capital A.
     Where does begin maths y equals 2 x end maths meet the x-axis?
     A 2-digit number is pi or 2.50.
+
+    """
+  with_tool(() => {
+    expect run_command("sheet --form short", input: typed) == CommandResult { stdout }
+  })
+}
+
+test "the teacher's words stay as typed, in any language, even where they look like a label"
+    with scenarios {
+  typed = """
+    3.5 is not a label, nor is (a).
+    9. हल कीजिए: $2x = 6$
+
+    """
+  stdout = """
     3.5 is not a label, nor is (a).
     Question 9. हल कीजिए: begin maths 2 x equals 6.
 
     """
   with_tool(() => {
-    expect run_command("sheet --form short", input: sheet) == CommandResult { stdout }
+    expect run_command("sheet --form short", input: typed) == CommandResult { stdout }
+  })
+}
+
+test "a printed hyphen, « » and a rupee sign stay among the words" with scenarios {
+  typed = "1. A 2\u{2011}digit «lucky» number costs ₹$p$. Find $ p + 1 $.\n"
+  with_tool(() => {
+    expect run_command("sheet", input: typed) == CommandResult {
+      stdout: "Question 1. A 2\u{2011}digit «lucky» number costs ₹ p. Find begin maths p plus 1 end maths.\n",
+    }
   })
 }
 
 test "a line's parts are explained after its labels, and numbered on through its formulas"
     with scenarios {
-  sheet = """
+  typed = """
     8. (a) Add $sqrt(1 + 2^n)$ to $1/(1 + sqrt(y))$.
     (b) Find $(1 + sqrt(z))^2$
 
@@ -86,12 +108,12 @@ test "a line's parts are explained after its labels, and numbered on through its
 
     """
   with_tool(() => {
-    expect run_command("sheet --form short --depth 1", input: sheet) == CommandResult { stdout }
+    expect run_command("sheet --form short --depth 1", input: typed) == CommandResult { stdout }
   })
 }
 
 test "a worksheet takes pasted formulas, and keeps a dash among its words" with scenarios {
-  sheet = """
+  typed = """
     Class 9 – algebra
     1. Factorise $x³ – 8$.
     (a) Is $√2$ less than $2⁻¹$?
@@ -104,7 +126,7 @@ test "a worksheet takes pasted formulas, and keeps a dash among its words" with 
 
     """
   with_tool(() => {
-    write_file("monday.txt", sheet)
+    write_file("monday.txt", typed)
     expect run_command("sheet monday.txt") == CommandResult { stdout }
   })
 }
@@ -123,15 +145,15 @@ const worksheet_lines: List<(List<u8>, Text?)> = [
 
 test "a worksheet is printed whole and in order, or every mistake is reported" (picks: [u8; 4])
     with scenarios {
-  var sheet = List<u8>(), whole = "", wrong_lines = List<Text>()
+  var typed = List<u8>(), whole = "", wrong_lines = List<Text>()
   for at, pick in picks {
     (line, script) = worksheet_lines[Int(pick) % worksheet_lines.size]
-    sheet.append(concat([line, "\n"]))
+    typed.append(concat([line, "\n"]))
     if script is some(text) { whole.add(text) } else { wrong_lines.push("aloud: line {at + 1}") }
   }
 
   with_tool(() => {
-    spoken = run_command("sheet", input: sheet)
+    spoken = run_command("sheet", input: typed)
     expect spoken.stderr.lines().map(line => "{line.cut(',').0}") == wrong_lines
     expect spoken.exit_code == if wrong_lines.is_empty() { 0 } else { 1 }
     expect spoken.stdout == if wrong_lines.is_empty() { whole } else { "" }
@@ -139,7 +161,7 @@ test "a worksheet is printed whole and in order, or every mistake is reported" (
 }
 
 test "every line of a worksheet that has a mistake is reported" with scenarios {
-  sheet = """
+  typed = """
     1. Solve $x + 1 = 3$.
     2. Solve x + 1 = 3.
     3. Find $x + 1
@@ -163,7 +185,7 @@ test "every line of a worksheet that has a mistake is reported" with scenarios {
 
     """
   with_tool(() => {
-    expect run_command("sheet", input: sheet) == CommandResult { exit_code: 1, stderr }
+    expect run_command("sheet", input: typed) == CommandResult { exit_code: 1, stderr }
   })
 }
 
@@ -178,9 +200,9 @@ test "a raised exponent outside the dollar signs holds back the worksheet" with 
 }
 
 test "two prices are not taken for a formula" with scenarios {
-  sheet = "1. A pen costs ₹$p$. Find $ p + 1 $.\nThe price rose from $5 to $8.\n"
+  typed = "1. A pen costs ₹$p$. Find $ p + 1 $.\nThe price rose from $5 to $8.\n"
   with_tool(() => {
-    expect run_command("sheet", input: sheet) == CommandResult {
+    expect run_command("sheet", input: typed) == CommandResult {
       exit_code: 1,
       stderr: "aloud: line 2, column 27: this $ may begin a price: write a price in words, as in \"5 dollars\"\n",
     }
@@ -197,19 +219,15 @@ test "a soft hyphen neither hides a mark nor makes one" with scenarios {
         stderr: "aloud: line 2, column 5: \"begin maths\" would be heard as the script's own words: say it another way\n",
       }
 
-    sheet = "Class 9 – week\u{ad}end maths\n"
-      + "1. A 2\u{2011}digit «lucky» number costs ₹$p$. Find $ p + 1 $.\n"
-    expect run_command("sheet", input: sheet) == CommandResult {
-      stdout: "Class 9 – week\u{ad}end maths\n"
-        + "Question 1. A 2\u{2011}digit «lucky» number costs ₹ p. Find begin maths p plus 1 end maths.\n",
-    }
+    heading = "Class 9 – week\u{ad}end maths\n"
+    expect run_command("sheet", input: heading) == CommandResult { stdout: heading }
   })
 }
 
 test "a printed dash or « » does not hide a part or a minus" with scenarios {
   with_tool(() => {
-    sheet = "Do part\u{2011}1.\nPart – 1\nDo part «1».\nTry «-x».\n"
-    expect reported_lines(run_command("sheet", input: sheet)) == [1, 2, 3, 4]
+    typed = "Do part\u{2011}1.\nPart – 1\nDo part «1».\nTry «-x».\n"
+    expect reported_lines(run_command("sheet", input: typed)) == [1, 2, 3, 4]
     expect run_command("read --sheet", input: "Do part\u{2011}1.\nDo part «1».\nPart – 1\n")
       == CommandResult {
         exit_code: 1,

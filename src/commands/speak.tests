@@ -28,9 +28,9 @@ test "a word or a Greek letter that the notation lacks is not spelled out" with 
 
 test "a mixed number is not spoken as a product" with scenarios {
   hint = "2 frac(1, 2) can mean two things: type (2 + 1/2) or 2*frac(1, 2)\n"
-  sheet = "2 frac(1, 2)\nx - 3frac(1, 4)y\n2*frac(1, 2)\n2 frac(x, 3)\nx^2 frac(1, 2)\n"
+  typed = "2 frac(1, 2)\nx - 3frac(1, 4)y\n2*frac(1, 2)\n2 frac(x, 3)\nx^2 frac(1, 2)\n"
   with_tool(() => {
-    expect run_command("speak --form full", input: sheet) == CommandResult {
+    expect run_command("speak --form full", input: typed) == CommandResult {
       exit_code: 1,
       stdout: "2 times fraction 1 over 2 close fraction\n"
         + "2 fraction x over 3 close fraction\n"
@@ -45,9 +45,9 @@ test "a mixed number is not spoken as a product" with scenarios {
 test "an exponent that may have been meant to run on is refused" with scenarios {
   beside = "a^mn can mean two things: type a^(mn) or a^m n\n"
   over = "a^m/n can mean two things: type a^(m/n) or a^m / n\n"
-  sheet = "(a^m)^n = a^mn\na^m/n\nx^1/2\nx^-2/3\n8^2/3\n2^2x\nx^n(x + 1)\nx + 1\n"
+  typed = "(a^m)^n = a^mn\na^m/n\nx^1/2\nx^-2/3\n8^2/3\n2^2x\nx^n(x + 1)\nx + 1\n"
   with_tool(() => {
-    expect run_command("speak --form short", input: sheet) == CommandResult {
+    expect run_command("speak --form short", input: typed) == CommandResult {
       exit_code: 1,
       stdout: "x plus 1\n",
       stderr: "aloud: line 1, column 14: {beside}"
@@ -61,7 +61,7 @@ test "an exponent that may have been meant to run on is refused" with scenarios 
   })
 }
 
-test "the common forms keep their short exponent, and so does one before a space" with scenarios {
+test "an exponent is spoken if it is a common one, or if it is plain where it ends" with scenarios {
   (line, script) = each(
     ("x^2y", "x squared y"),
     ("x^2/4", "x squared over 4"),
@@ -74,6 +74,10 @@ test "the common forms keep their short exponent, and so does one before a space
     ("8^(2/3)", "8 to the power fraction 2 over 3"),
     ("2^(2)x", "2 squared x"),
     ("a^2n", "a squared n"),
+    (
+      "x^√2sqrt(3)²",
+      "x to the power square root of 2 close power the square root of 3 close root squared",
+    ),
   )
   with_tool(() => {
     expect run_command("speak --form short", input: line) == CommandResult { stdout: "{script}\n" }
@@ -124,12 +128,6 @@ test "a square or cube root beside a factor is said with its the" with scenarios
 
 test "root signs are spoken as the plain roots are" with scenarios {
   with_tool(() => {
-    expect run_command("speak", input: "x² – 5x + 6 = 0\n2√3\n") == CommandResult {
-      stdout: "x² – 5x + 6 = 0\n  full:  x squared minus 5 x plus 6 equals 0\n"
-        + "  short: x squared minus 5 x plus 6 equals 0\n"
-        + "2√3\n  full:  2 the square root of 3 close root\n  short: 2 the square root of 3\n",
-    }
-
     expect run_command("speak --form short", input: "1/(√3 + √2)\n√(x² + 1) – sqrt(y)\n1/√x\n")
       == CommandResult {
         stdout: "fraction 1 over square root of 3 close root plus square root of 2\n"
@@ -150,6 +148,18 @@ test "a raised index is spoken as the plain one is" with scenarios {
     expect run_command("speak --form short", input: "∛8 = ³√8\n⁴√16 + ⁿ√a\n") == CommandResult {
       stdout: "cube root of 8 equals cube root of 8\n"
         + "root with index 4 of 16 close root plus root with index n of a\n",
+    }
+  })
+}
+
+// ## Pasted formulas
+
+test "a pasted formula is shown above its scripts as it was pasted" with scenarios {
+  with_tool(() => {
+    expect run_command("speak", input: "x² – 5x + 6 = 0\n2√3\n") == CommandResult {
+      stdout: "x² – 5x + 6 = 0\n  full:  x squared minus 5 x plus 6 equals 0\n"
+        + "  short: x squared minus 5 x plus 6 equals 0\n"
+        + "2√3\n  full:  2 the square root of 3 close root\n  short: 2 the square root of 3\n",
     }
   })
 }
