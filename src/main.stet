@@ -3,12 +3,11 @@
 import cli
 import io
 import system
-import ./lines
+import ./lines { InputLine }
 import ./mistake { Mistake }
 import ./narration
 import ./notation
 import ./outline { Depth }
-import ./spacing
 import ./translate { Form }
 import ./typing
 import ./worksheet
@@ -43,53 +42,50 @@ Speak is cli.Cli { file as "FILE", form as "--form" }
 Sheet is cli.Cli { file as "FILE", form as "--form" }
 Read is cli.Cli { file as "FILE" }
 
-// What a command's lines hold.
-type Input = formulas | worksheet | scripts
-
 const exit_mistake: u8 = 1
 const exit_unreadable: u8 = 2
 
-fn speak_line(line: Str, options: Speak) {
-  formula = notation.parse(line)
+fn speak_line(line: InputLine, options: Speak) {
+  typed = line.as_formula() else return
+  formula = notation.parse(typed)
   if options.form is some(form) {
     return Console.print(translate.to_script(formula, form, options.depth))
   }
 
-  Console.print(line.trim())
+  Console.print(typed.trim())
   Console.print("  full:  {translate.to_script(formula, :full, options.depth)}")
   Console.print("  short: {translate.to_script(formula, :short, options.depth)}")
 }
 
-fn read_line(line: Str) { Console.print(typing.write(translate.from_script(line))) }
+// Returns none for a line that is skipped.
+fn narrate_line(line: InputLine, options: Sheet) -> Text? {
+  narration.write(worksheet.parse(try line.as_worksheet_line()), options.form, options.depth)
+}
 
-fn read_sheet_line(line: Str) { Console.print(worksheet.write(narration.read(line))) }
+fn read_line(edit line: InputLine) {
+  script = line.as_script() else return
+  Console.print(typing.write(translate.from_script(script)))
+}
 
-fn answer_line(line: Str, input: Input, answer: fn(Str) fails Mistake) fails Mistake {
-  if input is :worksheet { worksheet.check_hash(line) }
-  if not line.is_blank() and not line.trim().starts_with("#") { answer(line) }
+fn read_sheet_line(edit line: InputLine) {
+  script = line.as_script() else return
+  Console.print(worksheet.write(narration.read(script)))
 }
 
 // Returns what to tell the user if the line has a mistake.
-fn try_line(bytes: [u8], input: Input, answer: fn(Str) fails Mistake) -> Text? {
-  typed = bytes.utf8() else return "column 1: the line is not UTF-8 text"
-  var line = spacing.with_plain_indent(typed)
-
-  // The reader splits a script at plain spaces. A formula keeps its gaps, since `speak` prints it.
-  if input is :scripts { line = spacing.with_plain_gaps(line) }
-  answer_line(line, input, answer) catch mistake {
-    return "column {line[..mistake.offset].char_count() + 1}: {mistake.message}"
-  }
-
+fn try_line(bytes: [u8], answer: fn(edit InputLine) fails Mistake) -> Text? {
+  var line = lines.prepare(bytes) else return "column 1: the line is not UTF-8 text"
+  answer(edit line) catch mistake { return "column {line.column_of(mistake)}: {mistake.message}" }
   none
 }
 
 // Returns the exit code.
-fn answer_each_line(file: cli.File?, input: Input, answer: fn(Str) fails Mistake) -> u8 {
+fn answer_each_line(file: cli.File?, answer: fn(edit InputLine) fails Mistake) -> u8 {
   var line_number = 0, exit_code: u8 = 0
   io.reader_or_stdin(file?.path()).each_line(bytes => {
     for line in lines.split(bytes) {
       line_number += 1
-      problem = try_line(line, input, answer) else continue
+      problem = try_line(line, answer) else continue
       exit_code =
         io.report(exit_mistake, "aloud: line {line_number}, {system.unquoted_line(problem)}")
     }
@@ -106,8 +102,8 @@ fn speak_sheet(options: Sheet) -> u8 {
   claim if result != 0 { Console.print never called }
 
   var scripts = List<Text>()
-  exit_code = answer_each_line(options.file, :worksheet, line => {
-    scripts.push(narration.write(worksheet.parse(line), options.form, options.depth))
+  exit_code = answer_each_line(options.file, line => {
+    if narrate_line(line, options) is some(script) { scripts.push(script) }
   })
 
   if exit_code != 0 { return exit_code }
@@ -119,9 +115,9 @@ fn speak_sheet(options: Sheet) -> u8 {
 fn main() -> u8 {
   options = cli.read<Options>("aloud") catch e { return cli.report(e) }
   match options.command {
-    :speak(speak) => answer_each_line(speak.file, :formulas, line => speak_line(line, speak))
+    :speak(speak) => answer_each_line(speak.file, line => speak_line(line, speak))
     :sheet(sheet) => speak_sheet(sheet)
-    :read(Read { file, sheet: false }) => answer_each_line(file, :scripts, read_line)
-    :read(Read { file, sheet: true }) => answer_each_line(file, :scripts, read_sheet_line)
+    :read(Read { file, sheet: false }) => answer_each_line(file, read_line)
+    :read(Read { file, sheet: true }) => answer_each_line(file, read_sheet_line)
   }
 }

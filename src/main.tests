@@ -95,24 +95,18 @@ fn damaged(line: Str, position: u16, insertion: Str) -> List<u8> {
 test "a damaged line is answered or refused, and never panics" (seed: u16, at: u16, junk: Text) {
   formula = samples.formula_from(seed)
   options = Speak { file: none, form: none, depth: 2 }
-  _ = try_line(
-    damaged(typing.write(formula), at, junk),
-    :formulas,
-    line => speak_line(line, options),
-  )
-  _ = try_line(damaged(translate.to_script(formula, :short, 2), at, junk), :scripts, read_line)
+  _ = try_line(damaged(typing.write(formula), at, junk), line => speak_line(line, options))
+  _ = try_line(damaged(translate.to_script(formula, :short, 2), at, junk), read_line)
 }
 
 test "a damaged line of a worksheet or its script never panics" (seed: u16, at: u16, junk: Text) {
   (one, other) = (samples.formula_from(seed), samples.formula_from(Int(seed) + 1))
   typed = "1. (a) Is ${typing.write(one)}$ part of ($x$-axis) ${typing.write(other)}$? हल"
-  _ = try_line(damaged(typed, at, junk), :worksheet, line => {
-    _ = narration.write(worksheet.parse(line), :short, 2)
-  })
+  options = Sheet { file: none, form: :short, depth: 2 }
+  _ = try_line(damaged(typed, at, junk), line => { _ = narrate_line(line, options) })
 
   _ = try_line(
     damaged(narration.write(worksheet.parse(typed), :short, 2), at, junk),
-    :scripts,
     read_sheet_line,
   )
 }

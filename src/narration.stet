@@ -32,7 +32,7 @@ pub fn write(line: Line, form: Form, depth: Depth) -> Text {
     }
   }
 
-  finished = worksheet.tidy(script)
+  finished = spacing.tidy(script)
   check_meaning(finished, line)
   finished
 }
@@ -101,7 +101,7 @@ pub fn read(script: Str) -> Line fails Mistake {
 
 fn eat_label(edit input: scan.Scanner, title: Str, is_name: fn(Str) -> Bool) -> Str? {
   var ahead = input
-  if worksheet.eat_word(edit ahead) != title { return none }
+  if spacing.eat_word(edit ahead) != title { return none }
   name = try worksheet.eat_label(edit ahead, "", is_name, ".")
   input = ahead
   name
@@ -109,7 +109,7 @@ fn eat_label(edit input: scan.Scanner, title: Str, is_name: fn(Str) -> Bool) -> 
 
 // Takes each sentence that begins with "Part" and a number.
 fn eat_explanation(edit input: scan.Scanner) -> Excerpt {
-  _ = input.eat_chars_while(character => character.is_space())
+  spacing.skip_gaps(edit input)
   start = input.offset()
   while begins_part(input.rest) {
     while not input.is_at_end() and not ends_sentence(input.rest) { _ = input.next() }
@@ -121,11 +121,11 @@ fn eat_explanation(edit input: scan.Scanner) -> Excerpt {
 
 fn begins_part(text: Str) -> Bool {
   var input = scan.new(text)
-  worksheet.eat_word(edit input) == "Part" and formula.is_digits(worksheet.eat_word(edit input))
+  spacing.eat_word(edit input) == "Part" and formula.is_digits(spacing.eat_word(edit input))
 }
 
 fn require_mark(script: Str, mark: Mark, expected: Str) fails Mistake {
-  if worksheet.tidy(spacing.without_unseen(script[mark.start..mark.end])) != expected {
+  if spacing.tidy(spacing.without_unseen(script[mark.start..mark.end])) != expected {
     fail Mistake { offset: mark.start, message: "{mark.kind.name} is out of place here" }
   }
 }

@@ -6,6 +6,7 @@ import ./formula { Formula }
 import ./marks
 import ./mistake { Mistake }
 import ./notation
+import ./spacing
 import ./tokens
 import ./typing
 
@@ -18,17 +19,6 @@ pub data Line { labels: Labels, words: List<Str>, formulas: List<Formula> }
 
 // The dash – is not among these, since it is punctuation in "Class 9 – algebra".
 const maths_signs: List<Char> = "+*/^=<>−±×÷≠≤≥√∛".char_list() + tokens.raised_characters
-
-// A line that begins "#1" may be a question, which must not be skipped as a comment.
-pub fn check_hash(line: Str) fails Mistake {
-  text = line.trim_start()
-  if text.bytes is ['#', '0'..='9', ..] {
-    fail Mistake {
-      offset: line.size - text.size,
-      message: "#1 can mean two things: type 1. for a question, or # 1 for a comment",
-    }
-  }
-}
 
 pub fn parse(text: Str) -> Line fails Mistake {
   claim if succeeds {
@@ -75,16 +65,10 @@ pub fn eat_label(
   closing: Str,
 ) -> Str? {
   var ahead = input
-  name = try eat_word(edit ahead).strip_prefix(opening)?.strip_suffix(closing)
+  name = try spacing.eat_word(edit ahead).strip_prefix(opening)?.strip_suffix(closing)
   if not is_name(name) { return none }
   input = ahead
   name
-}
-
-// Returns what stands between the next two gaps, or "" at the end of the line.
-pub fn eat_word(edit input: scan.Scanner) -> Str {
-  _ = input.eat_chars_while(character => character.is_space())
-  input.eat_chars_while(character => not character.is_space())
 }
 
 fn eat_formula(edit input: scan.Scanner) -> Formula fails Mistake {
@@ -157,8 +141,5 @@ pub fn write(line: Line) -> Text {
   if line.labels.item is some(item) { text.add("({item}) ") }
   text.add(line.words[0])
   for at, formula in line.formulas { text.add("${typing.write(formula)}${line.words[at + 1]}") }
-  tidy(text)
+  spacing.tidy(text)
 }
-
-// Makes each gap one space, with none at either end.
-pub fn tidy(text: Str) -> Text { unicode.words(text).join(" ") }
