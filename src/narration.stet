@@ -3,12 +3,13 @@
 import scan
 import unicode
 import ./formula { Formula, lone_base }
+import ./labels
 import ./marks { Mark }
 import ./mistake { Mistake }
 import ./outline { Depth }
 import ./spacing
 import ./translate { Excerpt, Form }
-import ./worksheet { Labels, Line }
+import ./worksheet { Line }
 
 // A formula needs no space before these.
 const clinging = ascii_set(".,;:?!)-")
@@ -17,9 +18,7 @@ pub fn write(line: Line, form: Form, depth: Depth) -> Text {
   proved require every formula in line.formulas { formula.is_typable() }
 
   passage = translate.to_passage(line.formulas, form, depth)
-  var script = ""
-  if line.labels.question is some(question) { script.add("Question {question}. ") }
-  if line.labels.item is some(item) { script.add("Item {item}. ") }
+  var script = line.labels.spoken()
   script.add("{passage.explanation} {set_off(line, 0)}")
   for at, said in passage.formulas {
     next = set_off(line, at + 1)
@@ -74,8 +73,7 @@ fn ends_sentence(text: Str) -> Bool {
 // A formula that was said bare comes back as words.
 pub fn read(script: Str) -> Line fails Mistake {
   var input = scan.new(script)
-  question = eat_label(edit input, "Question", name => worksheet.is_question(name))
-  item = eat_label(edit input, "Item", name => worksheet.is_item(name))
+  spoken_labels = labels.eat_spoken(edit input)
   explanation = eat_explanation(edit input)
 
   // Marks inside the explanation or a formula are passed over, and left for its reader to judge.
@@ -92,19 +90,7 @@ pub fn read(script: Str) -> Line fails Mistake {
   }
 
   words.push(script[done..])
-  Line {
-    labels: Labels { question, item },
-    words,
-    formulas: translate.from_passage(explanation, formulas),
-  }
-}
-
-fn eat_label(edit input: scan.Scanner, title: Str, is_name: fn(Str) -> Bool) -> Str? {
-  var ahead = input
-  if spacing.eat_word(edit ahead) != title { return none }
-  name = try worksheet.eat_label(edit ahead, "", is_name, ".")
-  input = ahead
-  name
+  Line { labels: spoken_labels, words, formulas: translate.from_passage(explanation, formulas) }
 }
 
 // Takes each sentence that begins with "Part" and a number.

@@ -3,14 +3,13 @@
 import scan
 import unicode
 import ./formula { Formula }
+import ./labels { Labels }
 import ./marks
 import ./mistake { Mistake }
 import ./notation
 import ./spacing
 import ./tokens
 import ./typing
-
-pub data Labels { question: Str?, item: Str? }
 
 // `words[i]` stands before `formulas[i]`, and the last of them ends the line. They keep their gaps,
 // and any of them may be empty.
@@ -26,7 +25,7 @@ pub fn parse(text: Str) -> Line fails Mistake {
   }
 
   var input = scan.new(text)
-  labels = eat_labels(edit input)
+  typed_labels = labels.eat_typed(edit input)
   var words = List<Str>(), formulas = List<Formula>()
   loop {
     start = input.offset()
@@ -40,35 +39,7 @@ pub fn parse(text: Str) -> Line fails Mistake {
     formulas.push(eat_formula(edit input))
   }
 
-  Line { labels, words, formulas }
-}
-
-fn eat_labels(edit input: scan.Scanner) -> Labels {
-  question =
-    eat_label(edit input, "", is_question, ".") else eat_label(edit input, "", is_question, ")")
-  Labels { question, item: eat_label(edit input, "(", is_item, ")") }
-}
-
-pub fn is_question(name: Str) -> Bool { formula.is_digits(name) }
-
-pub fn is_item(name: Str) -> Bool {
-  if name.size == 1 { return name[0] is 'a'..='z' }
-  name.size > 1 and name.bytes.all(letter => letter is 'i' | 'v' | 'x')
-}
-
-// Returns the name between `opening` and `closing`, if they come next and a gap or the line's end
-// follows them.
-pub fn eat_label(
-  edit input: scan.Scanner,
-  opening: Str,
-  is_name: fn(Str) -> Bool,
-  closing: Str,
-) -> Str? {
-  var ahead = input
-  name = try spacing.eat_word(edit ahead).strip_prefix(opening)?.strip_suffix(closing)
-  if not is_name(name) { return none }
-  input = ahead
-  name
+  Line { labels: typed_labels, words, formulas }
 }
 
 fn eat_formula(edit input: scan.Scanner) -> Formula fails Mistake {
@@ -136,9 +107,7 @@ fn stray_maths(words: Str, follows_formula: Bool) -> Mistake? {
 }
 
 pub fn write(line: Line) -> Text {
-  var text = ""
-  if line.labels.question is some(question) { text.add("{question}. ") }
-  if line.labels.item is some(item) { text.add("({item}) ") }
+  var text = line.labels.typed()
   text.add(line.words[0])
   for at, formula in line.formulas { text.add("${typing.write(formula)}${line.words[at + 1]}") }
   spacing.tidy(text)
