@@ -1,13 +1,29 @@
-// Finds the words that a listener takes as the script's own and not the teacher's. It goes by what
-// is heard, so capitals, unspoken signs and unseen marks make no difference.
+// A mark is two words that a listener takes as the script's own and not the teacher's. The search
+// for them goes by what is heard, so capitals, unspoken signs and unseen characters make no
+// difference.
 import scan
 import unicode
+import ./punctuation { is_unspoken }
 import ./spacing { is_unseen }
 
-pub table Kind | name: Str {
-  begin        | "\"begin maths\""
-  end          | "\"end maths\""
-  part         | "\"part\" before a number"
+pub table Kind | first_word: Str {
+  begin        | "begin"
+  end          | "end"
+  part         | "part"
+}
+
+// This is the second word of each mark but a part, which has a number there.
+const maths = "maths"
+
+// These stand before and after a formula.
+pub const opening = Kind.begin.words()
+pub const closing = Kind.end.words()
+
+fn Kind.words(self) -> Text { "{@first_word} {maths}" }
+
+// Returns what a message calls the mark.
+pub fn Kind.description(self) -> Text {
+  if self is :part { "\"{@first_word}\" before a number" } else { "\"{@words()}\"" }
 }
 
 pub data Mark { kind: Kind, start: Size, end: Size }
@@ -34,10 +50,10 @@ pub fn find_all(text: Str) -> List<Mark> {
 }
 
 fn kind_of(first: Str, second: Str, is_number: Bool) -> Kind? {
-  if is_number and is_heard_as(first, "part") { return :part }
-  if not is_heard_as(second, "maths") { return none }
-  if is_heard_as(first, "begin") { return :begin }
-  if is_heard_as(first, "end") { :end } else { none }
+  if is_number and is_heard_as(first, Kind.part.first_word) { return :part }
+  if not is_heard_as(second, maths) { return none }
+  if is_heard_as(first, Kind.begin.first_word) { return :begin }
+  if is_heard_as(first, Kind.end.first_word) { :end } else { none }
 }
 
 // `wanted` is in small letters.
@@ -48,13 +64,4 @@ fn is_heard_as(word: Str, wanted: Str) -> Bool {
   }
 
   rest.is_empty()
-}
-
-// Whether the character is read aloud as neither a word nor a pause.
-fn is_unspoken(character: Char) -> Bool {
-  character.is_space()
-    or unicode.is_default_ignorable(character)
-    or character is '-' | '\u{2010}'..='\u{2015}'
-    or character is '(' | ')' | '[' | ']' | '{' | '}'
-    or character is '"' | '\'' | '‘' | '’' | '“' | '”' | '«' | '»'
 }

@@ -25,9 +25,9 @@ pub fn write(line: Line, form: Form, depth: Depth) -> Text {
     if is_bare(line.formulas[at]) {
       script.add("{said}{next}")
     } else if form is :short and ends_sentence(next) {
-      script.add("begin maths {said}{next}")
+      script.add("{marks.opening} {said}{next}")
     } else {
-      script.add("begin maths {said} end maths{next}")
+      script.add("{marks.opening} {said} {marks.closing}{next}")
     }
   }
 
@@ -81,7 +81,7 @@ pub fn read(script: Str) -> Line fails Mistake {
   var words = List<Str>(), formulas = List<Excerpt>(), done = input.offset()
   for at, mark in found {
     if mark.start < done { continue }
-    require_mark(script, mark, "begin maths")
+    require_mark(script, mark, marks.opening)
     words.push(script[done..mark.start])
     (end, resume) =
       formula_end(script, mark, found[at + 1..].first_where(next => next.kind is not :part))
@@ -112,7 +112,7 @@ fn begins_part(text: Str) -> Bool {
 
 fn require_mark(script: Str, mark: Mark, expected: Str) fails Mistake {
   if spacing.tidy(spacing.without_unseen(script[mark.start..mark.end])) != expected {
-    fail Mistake { offset: mark.start, message: "{mark.kind.name} is out of place here" }
+    fail Mistake { offset: mark.start, message: "{mark.kind.description()} is out of place here" }
   }
 }
 
@@ -122,17 +122,19 @@ fn formula_end(script: Str, opening: Mark, next: Mark?) -> (Size, Size) fails Mi
     if script.is_boundary(at) and ends_sentence(script[at..]) { return (at, at) }
   }
 
-  closing = next else fail Mistake { offset: script.size, message: "expected \"end maths\"" }
-  require_mark(script, closing, "end maths")
+  closing = next else fail missing_end(script.size)
+  require_mark(script, closing, marks.closing)
   (closing.start, closing.end)
 }
 
 // Plain `read` takes a last full stop, but here it would not be the one that ends the formula.
 fn formula_between(script: Str, start: Size, end: Size) -> Excerpt fails Mistake {
   text = script[start..end]
-  if text.trim_end().strip_suffix(".") is some(before) {
-    fail Mistake { offset: start + before.size, message: "expected \"end maths\"" }
-  }
+  if text.trim_end().strip_suffix(".") is some(before) { fail missing_end(start + before.size) }
 
   Excerpt { start, text }
+}
+
+fn missing_end(offset: Size) -> Mistake {
+  Mistake { offset, message: "expected \"{marks.closing}\"" }
 }

@@ -204,7 +204,7 @@ const marks_and_lookalikes: List<Text> = [
   "end. Maths",
 ]
 
-test "an unseen mark anywhere in the words changes nothing but itself" {
+test "an unseen character anywhere in the words changes nothing but itself" {
   words = marks_and_lookalikes[each(0..marks_and_lookalikes.size)]
   unseen = each("\u{feff}", "\u{200b}", "\u{ad}", "\u{ad}\u{200b}")
   for at in 0..=(words.find('$') else words.size) {
@@ -213,7 +213,7 @@ test "an unseen mark anywhere in the words changes nothing but itself" {
   }
 }
 
-test "a mark in its place is read back with an unseen mark inside it" {
+test "a mark in its place is read back with an unseen character inside it" {
   unseen = each("\u{feff}", "\u{200b}", "\u{ad}")
   for at in 1.."end maths".size {
     (opening, closing) = (inserted("begin maths", at, unseen), inserted("end maths", at, unseen))

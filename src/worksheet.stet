@@ -7,6 +7,7 @@ import ./labels { Labels }
 import ./marks
 import ./mistake { Mistake }
 import ./notation
+import ./punctuation
 import ./spacing
 import ./tokens
 import ./typing
@@ -78,12 +79,13 @@ fn stray_mark(words: Str, rest: Str) -> Mistake? {
   mark = try marks.find_all(heard).first()
   Mistake {
     offset: mark.start,
-    message: "{mark.kind.name} would be heard as the script's own words: say it another way",
+    message: "{mark.kind.description()} would be heard as the script's own words: say it another way",
   }
 }
 
 // Finds the first sign of mathematics among words. A "-" is a hyphen only if it joins a letter on
-// to a word or a formula.
+// to a word or a formula. A quotation may open before a minus, as in “-x”, so only a quotation mark
+// that cannot open one counts as part of a word.
 fn stray_maths(words: Str, follows_formula: Bool) -> Mistake? {
   var input = scan.new(words), is_in_word = follows_formula
   loop {
@@ -98,9 +100,9 @@ fn stray_maths(words: Str, follows_formula: Bool) -> Mistake? {
       }
     }
 
-    if character.is_space() or character is '(' | '[' | '{' {
+    if character.is_space() or punctuation.is_opening_bracket(character) {
       is_in_word = false
-    } else if character is not '"' | '\'' | '‘' | '“' | '«' | '»' {
+    } else if not punctuation.can_open_quotation(character) {
       is_in_word = true
     }
   }

@@ -66,6 +66,11 @@ test "a hyphen has to join a letter on to a word or a formula" {
     )
 }
 
+test "a closing quotation mark counts as a word before a hyphen" {
+  text = each("Say ”-x", "Say ’-y")
+  expect parse(text).words == [text]
+}
+
 test "words that would be heard as the script's own are refused" {
   (words, name) = each(
     ("begin maths", "\"begin maths\""),

@@ -69,7 +69,7 @@ for options in '--depth 5000' '--form short' '--form short --depth 1'; do
   cmp worksheet heard
 done
 
-# Long runs of unseen marks and odd spaces count for nothing, or for one gap.
+# Long runs of unseen characters and odd spaces count for nothing, or for one gap.
 awk "$repeat"'
 BEGIN {
   repeat("\357\273\277\302\240", 200000); print "# note"

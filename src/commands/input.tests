@@ -18,7 +18,7 @@ const white_space: List<Char> = List
 // Whether the character moves along a line. Any other white space moves down the page.
 fn is_gap(space: Char) -> Bool { space == '\t' or unicode.category(space) is :space_separator }
 
-const unseen_marks: List<Char> = ['\u{feff}', '\u{200b}', '\u{ad}']
+const unseen_characters: List<Char> = ['\u{feff}', '\u{200b}', '\u{ad}']
 
 // ## Line ends
 
@@ -180,7 +180,7 @@ test "whatever cannot be seen at the start of a line, it is answered as if that 
     with scenarios {
   command = each("speak", "sheet", "read", "read --sheet")
   line = line_starts[each(0..line_starts.size)]
-  blanks = white_space.filter(space => is_gap(space)) + unseen_marks
+  blanks = white_space.filter(space => is_gap(space)) + unseen_characters
   indents = blanks.flat_map(first => blanks.map(second => "{first}{second}"))
 
   // The first line is empty, since a byte-order mark there is dropped with its column.
@@ -252,7 +252,7 @@ test "however a line begins, sheet speaks it or reports it, unless it is a comme
 }
 
 test "read --sheet gives back a line for each one that sheet prints" with scenarios {
-  starts = [' ', '\u{a0}', '\u{3000}', '\u{200c}', '\u{200e}', '\u{2060}'] + unseen_marks
+  starts = [' ', '\u{a0}', '\u{3000}', '\u{200c}', '\u{200e}', '\u{2060}'] + unseen_characters
   line = each("", "#", "# note $x + 1$", "1. # of pens", "$x$")
   typed = starts.flat_map(first => starts.map(second => "{first}{second}{line}\n"))
   with_tool(() => {
