@@ -2,14 +2,14 @@
 // with each formula in its place.
 import scan
 import unicode
-import ./formula { Formula, lone_base }
+import ./formula { Formula }
 import ./labels
 import ./marks { Mark }
 import ./mistake { Mistake }
 import ./outline { Depth }
 import ./spacing
 import ./translate { Excerpt, Form }
-import ./worksheet { Line }
+import ./worksheet { Line, is_bare }
 
 // A formula needs no space before these.
 const clinging = ascii_set(".,;:?!)-")
@@ -54,11 +54,6 @@ fn set_off(line: Line, at: Size) -> Text {
   before = if is_first or (words.get(0) is some(first) and clinging.has(first)) { "" } else { " " }
   behind = if is_last or words.ends_with("(") { "" } else { " " }
   "{before}{words}{behind}"
-}
-
-// One number or letter alone cannot be joined to the words around it, so it needs no marks.
-fn is_bare(formula: Formula) -> Bool {
-  formula.rest.is_empty() and lone_base(formula.first) is some(:symbol(_))
 }
 
 // Whether the text begins with a ".", "?" or "!" that has white space or nothing after it.

@@ -2,7 +2,7 @@
 // signs.
 import scan
 import unicode
-import ./formula { Formula }
+import ./formula { Formula, Numeral, lone_base, row_of }
 import ./labels { Labels }
 import ./marks
 import ./mistake { Mistake }
@@ -19,6 +19,12 @@ pub data Line { labels: Labels, words: List<Str>, formulas: List<Formula> }
 
 // The dash – is not among these, since it is punctuation in "Class 9 – algebra".
 const maths_signs: List<Char> = "+*/^=<>−±×÷≠≤≥√∛".char_list() + tokens.raised_characters
+
+// One number or letter alone has no grouping to lose, so it is said bare, without "begin maths". It
+// can still run into its neighbors: `$20$ $3$` is said "20 3".
+pub fn is_bare(formula: Formula) -> Bool {
+  formula.rest.is_empty() and lone_base(formula.first) is some(:symbol(_))
+}
 
 pub fn parse(text: Str) -> Line fails Mistake {
   claim if succeeds {
@@ -72,15 +78,20 @@ fn check_words(words: Str, follows_formula: Bool, rest: Str) fails Mistake {
   if found.min_by(mistake => mistake.offset) is some(first) { fail first }
 }
 
-// A number alone between dollar signs is said bare, so it is heard straight after the words.
+// What is said bare is heard straight after the words, where a number would make a mark of "part".
 fn stray_mark(words: Str, rest: Str) -> Mistake? {
   next = unicode.trim(rest.trim_prefix("$").cut('$').0)
-  heard: Text = if formula.is_numeral(next) { "{words} {next}" } else { words }
+  heard: Text = if is_bare_number(next) { "{words} {next}" } else { words }
   mark = try marks.find_all(heard).first()
   Mistake {
     offset: mark.start,
     message: "{mark.kind.description()} would be heard as the script's own words: say it another way",
   }
+}
+
+// This takes the typed text, since a mistake in the words is reported before the formula is parsed.
+fn is_bare_number(typed: Str) -> Bool {
+  Numeral.of(typed) is some(number) and is_bare(Formula { first: row_of(:symbol(:number(number))) })
 }
 
 // Finds the first sign of mathematics among words. A "-" is a hyphen only if it joins a letter on

@@ -104,6 +104,7 @@ test "words that only look like the script's own are fine" {
 }
 
 test "the first mistake of a line is the one that is reported" {
+  expect refusal(parse, each("a part $2", "a part $2$3", "a part - $2$")).0 == 2
   expect refusal(parse, each("a part 2 + $1/2x$ $", "a + part 2 $1/2x$ $", "a $$ + part 2 $")).0
     == 2
 }
