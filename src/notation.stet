@@ -2,6 +2,7 @@
 // as 1/2x, and says what to type instead.
 must only panic explicitly
 
+import ./doubts { Doubt }
 import ./formula {
   Base, Comparison, Formula, Operator, Row, Term, is_mixed_number, lone_base, max_nesting, row_of,
 }
@@ -15,15 +16,16 @@ pub fn parse(line: Str) -> Formula fails Mistake {
   claim if succeeds { result.is_typable() }
 
   var parser = Parser { tokens: tokens.split(line) }
-  too_deep = "more than {max_nesting} groups are inside one another"
-  parsed = parser.formula() catch TooDeep(_) { fail parser.mistake(too_deep) }
+  parsed = parser.formula() catch TooDeep(_) { fail mistake.too_deep(parser.offset()) }
 
   // The parser only counts brackets, and a fraction or a power can add a level without any.
-  if parsed.nesting() > max_nesting { fail Mistake { offset: 0, message: too_deep } }
+  if parsed.nesting() > max_nesting { fail mistake.too_deep(0) }
   parsed
 }
 
 fn Parser.peek(self) -> Kind { @tokens[@at].kind }
+
+fn Parser.offset(self) -> Size { @tokens[@at].offset }
 
 fn Parser.eat(edit self, kind: Kind) -> Bool {
   proved require kind is not :end
@@ -33,9 +35,9 @@ fn Parser.eat(edit self, kind: Kind) -> Bool {
   true
 }
 
-fn Parser.mistake(self, message: Str) -> Mistake {
-  Mistake { offset: @tokens[@at].offset, message }
-}
+fn Parser.mistake(self, message: Str) -> Mistake { Mistake { offset: @offset(), message } }
+
+fn Parser.doubt(self, doubt: Doubt) -> Mistake { doubt.mistake_at(@offset()) }
 
 fn Parser.require_next(edit self, kind: Kind, typed: Str) {
   proved require kind is not :end
@@ -115,19 +117,12 @@ fn Parser.product(edit self, operator: Operator?) -> List<Term> {
       fail @mistake("a number needs an operator before it, as in x*2, x^2 or 2 + 1/2")
     }
 
-    if operator is some(:divided_by) {
-      fail @mistake("a div bc can mean two things: type a div (bc) or (a div b)c")
-    }
+    if operator is some(:divided_by) { fail @doubt(:beside_divisor) }
 
-    offset = @tokens[@at].offset
+    offset = @offset()
     previous = terms[terms.size - 1]
     factor = @factor_after(previous)
-    if is_mixed_number(previous, factor) {
-      fail Mistake {
-        offset,
-        message: "2 frac(1, 2) can mean two things: type (2 + 1/2) or 2*frac(1, 2)",
-      }
-    }
+    if is_mixed_number(previous, factor) { fail Doubt.mixed_number.mistake_at(offset) }
 
     terms.push(factor)
   }
@@ -152,18 +147,13 @@ fn Parser.factor_after(edit self, previous: Term) -> Term {
     (old self).peek() is :symbol(:number(_)) | :slash
   }
 
-  offset = @tokens[@at].offset
+  offset = @offset()
   may_run_on = @exponent_may_run_on(previous)
   is_denominator = @eat(:slash)
   factor = @factor()
   if may_run_on and factor.exponent is none {
-    message = if is_denominator {
-      "a^m/n can mean two things: type a^(m/n) or a^m / n"
-    } else {
-      "a^mn can mean two things: type a^(mn) or a^m n"
-    }
-
-    fail Mistake { offset, message }
+    doubt: Doubt = if is_denominator { :slash_after_exponent } else { :beside_exponent }
+    fail doubt.mistake_at(offset)
   }
 
   factor
@@ -184,13 +174,9 @@ fn Parser.denominator(edit self, previous: Term) -> Row {
   claim if succeeds { formula.row_names_only(result, 0) }
 
   bottom = @factor_after(previous)
-  if @peek() is :slash {
-    fail @mistake("a/b/c can mean two things: type (a/b)/c or a/(b/c)")
-  }
+  if @peek() is :slash { fail @doubt(:second_slash) }
 
-  if @is_at_factor() {
-    fail @mistake("a/bc can mean two things: type a/(bc) or frac(a, b)c")
-  }
+  if @is_at_factor() { fail @doubt(:beside_denominator) }
 
   // allow(slow-guard): the row has one term.
   without_bracket([bottom])
@@ -209,9 +195,7 @@ fn Parser.factor(edit self) -> Term {
   if not @is_at_exponent() { return Term { base } }
 
   exponent = @exponent()
-  if @is_at_exponent() {
-    fail @mistake("a^b^c can mean two things: type (a^b)^c or a^(b^c)")
-  }
+  if @is_at_exponent() { fail @doubt(:second_exponent) }
 
   Term { base, exponent }
 }
@@ -223,7 +207,7 @@ fn Parser.exponent(edit self) -> Row {
     if @sign_after_raised(@at) is some(sign)
         and sign.follows_gap == @tokens[@at].follows_gap
         and may_end_in_index(raised) {
-      fail @mistake("2³√8 can mean two things: type 2³ √8 or 2 ³√8")
+      fail @doubt(:exponent_or_index)
     }
 
     @at += 1
@@ -285,9 +269,7 @@ fn Parser.base(edit self) -> Base {
 
 // In LaTeX, sqrt[3]{x} is a cube root.
 fn Parser.check_holds_no_index(self, bracket: Bracket) {
-  if bracket is :square and @is_at_factor() {
-    fail @mistake("sqrt[n]x can mean two things: type root(n, x) or sqrt(n)x")
-  }
+  if bracket is :square and @is_at_factor() { fail @doubt(:latex_index) }
 }
 
 // Reads what follows a root sign. Signs can nest without any row between them, as in √√x.
@@ -307,20 +289,16 @@ fn Parser.printed_root(edit self, index: TypedSymbol) -> Base {
 // Pasting loses the bar that shows how far a root reaches, so this refuses whatever comes next if
 // the bar may have covered it. Another root has a bar of its own, as in √2√3 and √2/√3.
 fn Parser.check_root_ends(self, has_brackets: Bool) {
-  if @is_at_exponent() {
-    fail @mistake("√a² can mean two things: type √(a²) or sqrt(a)²")
-  }
+  if @is_at_exponent() { fail @doubt(:exponent_after_root) }
 
   if @tokens[@at].follows_gap { return }
 
   if has_brackets {
-    if @peek() is :open(_) {
-      fail @mistake("√(a)(b) can mean two things: type √((a)(b)) or √(a) (b)")
-    }
+    if @peek() is :open(_) { fail @doubt(:bracket_after_root) }
   } else if @peek() is :slash and not @is_root_at(@at + 1) {
-    fail @mistake("√a/b can mean two things: type √(a/b) or √a / b")
+    fail @doubt(:slash_after_root)
   } else if @is_at_factor() and not @is_root_at(@at) {
-    fail @mistake("√ab can mean two things: type √(ab) or √a b")
+    fail @doubt(:beside_root)
   }
 }
 

@@ -117,7 +117,7 @@ pub fn from_passage(explanation: Excerpt, formulas: [Excerpt]) -> List<Formula> 
     filled = outline.assemble(formula, parts) catch failure {
       fail match failure {
         outline.MisusedPart(part) => misuse_mistake(whole, part)
-        TooDeep(_) => depth_mistake(formulas[at].start)
+        TooDeep(_) => mistake.too_deep(formulas[at].start)
       }
     }
 
@@ -149,7 +149,7 @@ fn hear<T>(
   read_phrases(transcript.phrases) catch failure {
     fail match failure {
       reader.Confusion(confusion) => confusion_mistake(transcript, excerpt.end(), confusion)
-      TooDeep(_) => depth_mistake(excerpt.start)
+      TooDeep(_) => mistake.too_deep(excerpt.start)
     }
   }
 }

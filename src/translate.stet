@@ -141,7 +141,7 @@ pub fn from_script(script: Str) -> Formula fails Mistake {
     fail match failure {
       reader.Confusion(confusion) => confusion_mistake(transcript, script.size, confusion)
       outline.MisusedPart(part) => misuse_mistake(transcript, part)
-      TooDeep(_) => depth_mistake(0)
+      TooDeep(_) => mistake.too_deep(0)
     }
   }
 }
@@ -161,10 +161,6 @@ fn confusion_mistake(
 fn misuse_mistake(transcript: wording.Transcript, part: outline.MisusedPart) -> Mistake {
   at = transcript.phrases.find(:symbol(:part(part.number))) else panic("the part was heard")
   part_mistake(transcript.offsets[at], part.number, part.misuse)
-}
-
-fn depth_mistake(offset: Size) -> Mistake {
-  Mistake { offset, message: "more than {max_nesting} groups are inside one another" }
 }
 
 // An unused part would be lost without a word, and parts that each used the last one twice could
