@@ -46,23 +46,12 @@ fn Parser.require_next(edit self, kind: Kind, typed: Str) {
 }
 
 fn Parser.is_at_factor(self) -> Bool {
-  @peek() is :symbol(_) | :open(_) | :function(_) | :root_sign(_) or @is_at_spaced_index()
+  @peek() is :symbol(_) | :open(_) | :function(_) | :radical(_) or @raised_role() is some(:index)
 }
 
+// A run that could be either is taken for an exponent, which `exponent` then refuses.
 fn Parser.is_at_exponent(self) -> Bool {
-  @peek() is :caret | :raised(_) and not @is_at_spaced_index()
-}
-
-// Returns the √ after the raised run at `at`, if it has one.
-fn Parser.sign_after_raised(self, at: Size) -> read Token? {
-  if @tokens.get(at)?.kind is not some(:raised(_)) { return none }
-  next = try @tokens.get(at + 1)
-  if next.kind is :root_sign(:square) { next } else { none }
-}
-
-// After a factor, a raised run is an index only if it touches the √ and not the factor: 2 ³√8.
-fn Parser.is_at_spaced_index(self) -> Bool {
-  @tokens[@at].follows_gap and @sign_after_raised(@at) is some(sign) and not sign.follows_gap
+  @peek() is :caret or @raised_role() is some(:exponent | :either)
 }
 
 fn Parser.formula(edit self) -> Formula {
@@ -204,12 +193,7 @@ fn Parser.exponent(edit self) -> Row {
   claim if succeeds { formula.row_names_only(result, 0) }
 
   if @peek() is :raised(raised) {
-    if @sign_after_raised(@at) is some(sign)
-        and sign.follows_gap == @tokens[@at].follows_gap
-        and may_end_in_index(raised) {
-      fail @doubt(:exponent_or_index)
-    }
-
+    if @raised_role() is some(:either) { fail @doubt(:exponent_or_index) }
     @at += 1
     operator: Operator? = if raised.is_negative { :minus } else { none }
     return [Term { operator, base: :symbol(raised.symbol) }]
@@ -220,11 +204,6 @@ fn Parser.exponent(edit self) -> Row {
 
   // allow(slow-guard): the row has one term.
   without_bracket([Term { operator, base: @base() }])
-}
-
-// An index has no minus, but x⁻²³√y may still be x⁻² beside ³√y.
-fn may_end_in_index(raised: Raised) -> Bool {
-  not raised.is_negative or (raised.symbol is :number(digits) and digits.size > 1)
 }
 
 fn Parser.base(edit self) -> Base {
@@ -244,14 +223,14 @@ fn Parser.base(edit self) -> Base {
       if function is :sqrt { @check_holds_no_index(bracket) }
       base
     }
-    :root_sign(sign) => {
+    :radical(radical) => {
       @at += 1
-      @printed_root(sign.index)
+      @printed_root(radical.index)
     }
-    :raised(raised) if @sign_after_raised(@at) is not none => {
+    :raised(raised) if @is_index_at(@at) => {
       if raised.is_negative { fail @mistake("expected a number or a letter, as in ⁴√x") }
       @at += 1
-      @require_next(:root_sign(:square), "√")
+      @require_next(:radical(:square), "√")
       @printed_root(raised.symbol)
     }
     :open(_) => {
@@ -272,7 +251,7 @@ fn Parser.check_holds_no_index(self, bracket: Bracket) {
   if bracket is :square and @is_at_factor() { fail @doubt(:latex_index) }
 }
 
-// Reads what follows a root sign. Signs can nest without any row between them, as in √√x.
+// Reads what follows a radical. Radicals can nest without any row between them, as in √√x.
 fn Parser.printed_root(edit self, index: TypedSymbol) -> Base {
   max_depth max_nesting
   claim if succeeds {
@@ -303,8 +282,7 @@ fn Parser.check_root_ends(self, has_brackets: Bool) {
 }
 
 fn Parser.is_root_at(self, at: Size) -> Bool {
-  @tokens.get(at)?.kind is some(:root_sign(_) | :function(:sqrt | :cbrt | :root))
-    or @sign_after_raised(at) is not none
+  @tokens.get(at)?.kind is some(:radical(_) | :function(:sqrt | :cbrt | :root)) or @is_index_at(at)
 }
 
 fn Parser.opening(edit self) -> Bracket {
@@ -341,4 +319,37 @@ fn Parser.arguments(edit self, function: Function) -> Base {
 // page does not show them.
 fn without_bracket(take row: Row) -> Row {
   if lone_base(row) is some(:bracket(inside)) { inside } else { row }
+}
+
+// ## Whether a raised run is an exponent or a root's index
+
+// Where a factor has to begin, a raised run is an index if a √ comes next. ∛ has its own.
+fn Parser.is_index_at(self, at: Size) -> Bool {
+  @tokens.get(at)?.kind is some(:raised(_)) and @tokens.get(at + 1)?.kind is some(:radical(:square))
+}
+
+type Role = exponent | index | either
+
+// Returns what the next token is, if it is a raised run and a factor has just ended.
+fn Parser.raised_role(self) -> Role? {
+  :raised(raised) = @peek() else return none
+  if not @is_index_at(@at) { return :exponent }
+  role_between(
+    touches_factor: not @tokens[@at].follows_gap,
+    touches_radical: not @tokens[@at + 1].follows_gap,
+    may_hold_index: may_end_in_index(raised),
+  )
+}
+
+// Between a factor and a √, the run belongs to the one that it touches.
+table role_between(touches_factor: Bool, touches_radical: Bool, may_hold_index: Bool) -> Role {
+  true  | false | _     => :exponent  // 2³ √8
+  false | true  | _     => :index     // 2 ³√8
+  _     | _     | false => :exponent  // x⁻¹√y
+  _     | _     | true  => :either    // 2³√8 and 2 ³ √8
+}
+
+// An index has no minus, but x⁻²³√y may still be x⁻² beside ³√y.
+fn may_end_in_index(raised: Raised) -> Bool {
+  not raised.is_negative or (raised.symbol is :number(digits) and digits.size > 1)
 }

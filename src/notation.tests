@@ -234,7 +234,7 @@ test "a root is refused exactly when LaTeX would take its inside for an index" {
 }
 
 // Each way to print a root, and how the same root begins in the plain notation.
-const root_signs: List<(Text, Text)> = [
+const radicals: List<(Text, Text)> = [
   ("√", "sqrt("),
   ("√ ", "sqrt("),
   ("∛", "cbrt("),
@@ -244,7 +244,7 @@ const root_signs: List<(Text, Text)> = [
   (" ⁿ√", "root(n, "),
 ]
 
-test "a root sign is refused exactly when its bar may have covered what follows" {
+test "a radical is refused exactly when its bar may have covered what follows" {
   bare: List<Text> = ["2", "1.5", "x", "pi", "θ", "√2", "sqrt(x)", "frac(1, 2)"]
   bracketed: List<Text> = ["(x + 1)", "\{2}", "((x))"]
   factors: List<Text> = ["y", "π", "y²", "frac(1, y)", "/3", "/ y", "/(√3)", "/y²"]
@@ -253,13 +253,13 @@ test "a root sign is refused exactly when its bar may have covered what follows"
   roots: List<Text> = ["√3", "∛(y)", "sqrt(y)", "root(4, y)", "/√3", "/⁴√y", "/ cbrt(y)"]
   others: List<Text> = ["", "+√y", "–y", "*y", "÷y"]
 
-  (sign, opening) = each(root_signs)
+  (radical, opening) = each(radicals)
   (before, after) = each(places + [("2", ""), ("y² ", ""), ("y^2 ", "")])
   gap = each("", " ")
   for operand in bare + bracketed {
     is_bare = bare.has(operand)
     inside = if is_bare { operand[..] } else { operand[1..operand.size - 1] }
-    root = "{before}{sign}{operand}{gap}"
+    root = "{before}{radical}{operand}{gap}"
     for next in factors + brackets + exponents + roots + others {
       line = "{root}{next}{after}"
       runs_on = gap.is_empty() and (brackets.has(next) or (is_bare and factors.has(next)))
@@ -322,7 +322,7 @@ test "a root whose end is lost gets a hint" {
     == (8, "√(a)(b) can mean two things: type √((a)(b)) or √(a) (b)")
 }
 
-test "a root sign is refused wherever the plain root is" {
+test "a radical is refused wherever the plain root is" {
   (pasted, plain) = each(
     ("1/2√3", "1/2sqrt(3)"),
     ("1/√2 x", "1/sqrt(2) x"),
@@ -338,13 +338,13 @@ test "a root sign is refused wherever the plain root is" {
   expect refusal(parse, "√–1") == (3, refusal(parse, "2*-1").1)
 }
 
-test "a root sign after ^ needs a space to end the exponent" {
+test "a radical after ^ needs a space to end the exponent" {
   next = each("y", "/3", "√3", "/√3")
   expect meaning("x^√2{next}") == (none, 6)
   expect parse("x^√2 {next}") == parse("x^(sqrt(2)){next}")
 }
 
-test "a root sign after ^ needs no space before a root that has its own exponent" {
+test "a radical after ^ needs no space before a root that has its own exponent" {
   next = each("sqrt(3)²", "/sqrt(3)²")
   expect parse("x^√2{next}") == parse("x^(sqrt(2)){next}")
 }
@@ -408,7 +408,7 @@ test "nesting is limited" {
     == (0, "more than 1000 groups are inside one another")
 }
 
-test "root signs count toward the nesting" {
+test "radicals count toward the nesting" {
   (opening, closing) = each(("√", ""), ("∛(", ")"), ("⁴√", ""))
   expect parse(opening.repeat(1000) + "x" + closing.repeat(1000)).nesting() == 1000
   count = each(1001, 100_000)

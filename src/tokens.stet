@@ -11,9 +11,10 @@ pub table Bracket | opening: Str | closing: Str {
 
 pub type Function = sqrt | cbrt | root | frac
 
-pub table RootSign | sign: Str | index: TypedSymbol {
-  square           | "√"       | :number("2")
-  cube             | "∛"       | :number("3")
+// README.md calls these root signs. In the parser, a sign is only ever +, - or +/-.
+pub table Radical | typed: Str | index: TypedSymbol {
+  square          | "√"        | :number("2")
+  cube            | "∛"        | :number("3")
 }
 
 pub type TypedSymbol = Symbol where it is not :part(_)
@@ -27,7 +28,7 @@ pub type Kind =
   | operator(Operator)
   | relation(Relation)
   | function(Function)
-  | root_sign(RootSign)
+  | radical(Radical)
   | open(Bracket)
   | close(Bracket)
   | slash
@@ -87,7 +88,7 @@ fn all_spellings() -> List<(Text, Kind)> {
     all.push((bracket.closing, :close(bracket)))
   }
 
-  for root in RootSign.all { all.push((root.sign, :root_sign(root))) }
+  for radical in Radical.all { all.push((radical.typed, :radical(radical))) }
 
   all
 }
