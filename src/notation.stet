@@ -98,7 +98,8 @@ fn Parser.product(edit self, operator: Operator?) -> List<Term> {
     every at in 1..result.size { result[at].can_follow(result[at - 1]) }
   }
 
-  var terms: List<Term> = [@factor()]
+  first = @factor()
+  var may_run_on = first.may_run_on, terms: List<Term> = [take first.term]
   while @is_at_factor() {
     invariant formula.is_row(terms) and every term in terms { term.operator is none }
 
@@ -109,15 +110,18 @@ fn Parser.product(edit self, operator: Operator?) -> List<Term> {
     if operator is some(:divided_by) { fail @doubt(:beside_divisor) }
 
     offset = @offset()
-    previous = terms[terms.size - 1]
-    factor = @factor_after(previous)
-    if is_mixed_number(previous, factor) { fail Doubt.mixed_number.mistake_at(offset) }
+    next = @factor()
+    if runs_into(may_run_on, next.term) { fail Doubt.beside_exponent.mistake_at(offset) }
+    if is_mixed_number(terms[terms.size - 1], next.term) {
+      fail Doubt.mixed_number.mistake_at(offset)
+    }
 
-    terms.push(factor)
+    may_run_on = next.may_run_on
+    terms.push(take next.term)
   }
 
   if @peek() is :slash {
-    bottom = @denominator(terms[terms.size - 1])
+    bottom = @denominator(may_run_on)
     terms = row_of(:fraction(without_bracket(terms), bottom))
   }
 
@@ -125,85 +129,82 @@ fn Parser.product(edit self, operator: Operator?) -> List<Term> {
   terms
 }
 
-// Reads the factor that stands beside `previous`, or a slash and the factor after it. If that has
-// an exponent too, as in a^mb^n and 2^5/2^3, it was not meant as part of the one before.
-fn Parser.factor_after(edit self, previous: Term) -> Term {
-  claim if succeeds {
-    formula.term_names_only(result, 0) and result.operator is none
-  }
-
-  claim if succeeds and result.base is :symbol(:number(_)) {
-    (old self).peek() is :symbol(:number(_)) | :slash
-  }
-
-  offset = @offset()
-  may_run_on = @exponent_may_run_on(previous)
-  is_denominator = @eat(:slash)
-  factor = @factor()
-  if may_run_on and factor.exponent is none {
-    doubt: Doubt = if is_denominator { :slash_after_exponent } else { :beside_exponent }
-    fail doubt.mistake_at(offset)
-  }
-
-  factor
-}
-
-// Whether the factor that was just read has an exponent that may have been meant to take in the
-// next token. Worksheets are full of x^2y and x^2/4, where it is not.
-fn Parser.exponent_may_run_on(self, factor: Term) -> Bool {
-  exponent = factor.exponent else return false
-  is_bare = @tokens.get(@at - 1)?.kind is some(:symbol(_))
-  is_common = lone_base(exponent) is some(:symbol(:number(numeral)))
-    and numeral != "1"
-    and factor.base is not :symbol(:number(_))
-  is_bare and not is_common and not @tokens[@at].follows_gap
-}
-
-fn Parser.denominator(edit self, previous: Term) -> Row {
+// Reads a slash and the factor after it. `may_run_on` is that of the factor before the slash.
+fn Parser.denominator(edit self, may_run_on: Bool) -> Row {
   claim if succeeds { formula.row_names_only(result, 0) }
 
-  bottom = @factor_after(previous)
+  offset = @offset()
+  @require_next(:slash, "/")
+  bottom = @factor()
+  if runs_into(may_run_on, bottom.term) { fail Doubt.slash_after_exponent.mistake_at(offset) }
   if @peek() is :slash { fail @doubt(:second_slash) }
-
   if @is_at_factor() { fail @doubt(:beside_denominator) }
 
   // allow(slow-guard): the row has one term.
-  without_bracket([bottom])
+  without_bracket([take bottom.term])
 }
 
-fn Parser.factor(edit self) -> Term {
+// `may_run_on` is whether the exponent may have been meant to take in what comes next, as in a^mn.
+data Factor { term: Term, may_run_on: Bool = false }
+
+// If the next factor has an exponent too, as in a^mb^n and 2^5/2^3, it was not meant as part of the
+// one before.
+fn runs_into(may_run_on: Bool, next: Term) -> Bool { may_run_on and next.exponent is none }
+
+fn Parser.factor(edit self) -> Factor {
   claim if succeeds {
-    formula.term_names_only(result, 0) and result.operator is none
+    formula.term_names_only(result.term, 0) and result.term.operator is none
   }
 
-  claim if succeeds and result.base is :symbol(:number(_)) {
+  claim if succeeds and result.term.base is :symbol(:number(_)) {
     (old self).peek() is :symbol(:number(_))
   }
 
   base = @base()
-  if not @is_at_exponent() { return Term { base } }
+  if not @is_at_exponent() { return Factor { term: Term { base } } }
 
   exponent = @exponent()
   if @is_at_exponent() { fail @doubt(:second_exponent) }
 
-  Term { base, exponent }
+  may_run_on = exponent.is_open_ended
+    and not @tokens[@at].follows_gap
+    and not is_common_power(base, exponent.row)
+  Factor { term: Term { base, exponent: take exponent.row }, may_run_on }
 }
 
-fn Parser.exponent(edit self) -> Row {
-  claim if succeeds { formula.row_names_only(result, 0) }
+// Worksheets are full of x^2y and x^2/4, where the exponent is just the number.
+fn is_common_power(base: Base, exponent: Row) -> Bool {
+  lone_base(exponent) is some(:symbol(:number(numeral)))
+    and numeral != "1"
+    and base is not :symbol(:number(_))
+}
+
+// An exponent is open-ended if it is not raised, and no bracket shows where it ends.
+data Exponent { row: Row, is_open_ended: Bool }
+
+fn Parser.exponent(edit self) -> Exponent {
+  claim if succeeds { formula.row_names_only(result.row, 0) }
 
   if @peek() is :raised(raised) {
     if @raised_role() is some(:either) { fail @doubt(:exponent_or_index) }
     @at += 1
     operator: Operator? = if raised.is_negative { :minus } else { none }
-    return [Term { operator, base: :symbol(raised.symbol) }]
+    row: Row = [Term { operator, base: :symbol(raised.symbol) }]
+    return Exponent { row, is_open_ended: false }
   }
 
   @require_next(:caret, "^")
   operator = @sign()
+  is_open_ended = @is_at_base_without_brackets()
 
   // allow(slow-guard): the row has one term.
-  without_bracket([Term { operator, base: @base() }])
+  Exponent { row: without_bracket([Term { operator, base: @base() }]), is_open_ended }
+}
+
+// Such a base is a number or a letter, perhaps under radicals, as in x^2 and x^³√2.
+fn Parser.is_at_base_without_brackets(self) -> Bool {
+  operand = @tokens[@at..].first_where(token => token.kind is not :radical(_) | :raised(_))
+  operand?.kind is some(:symbol(_))
 }
 
 fn Parser.base(edit self) -> Base {
