@@ -53,6 +53,10 @@ pub spec fn spells(script: [u8], phrases: [Phrase]) -> Bool {
     and every phrase in phrases { has_words(phrase) }
 }
 
+spec fn are_words_of(words: [[u8]], phrases: [Phrase]) -> Bool {
+  words == words_from(phrases, 0) and every phrase in phrases { has_words(phrase) }
+}
+
 // A root's index is never named.
 pub spec fn has_words(phrase: Phrase) -> Bool { phrase is not :open_root(:part(_)) }
 

@@ -35,21 +35,35 @@ pub fn split(script: Str) -> Transcript {
 
   claim if succeeds { stops_end_sentences(script) and not has_inner_tab(script) }
 
+  check_tabs(script)
+  written = script.words().list()
+  words = written.map(word => word.trim_suffix("."))
+  spans = word_spans(script)
+  transcript = find_phrases(script, words, spans)
+  check_stops(written, words, spans)
+  transcript
+}
+
+fn check_tabs(script: Str) {
   if script.trim().find('\t') is some(tab) {
     fail Mistake {
       offset: script.size - script.trim_start().size + tab,
       message: "a tab can mean two scripts: put each on its own line, or type a space",
     }
   }
+}
 
-  written = script.words().list()
-  words = written.map(word => word.trim_suffix("."))
-  spans = word_spans(script)
+// `words` are without their full stops.
+fn find_phrases(script: Str, words: [Str], spans: [Span]) -> Transcript {
+  claim every expected: List<Phrase> {
+    if are_words_of(words, expected) { succeeds and result.phrases == expected }
+  }
+
   var input = Cursor { script, spans, rest: words }
   var transcript = Transcript { phrases: [], offsets: [] }
   while not input.rest.is_empty() {
     invariant every expected: List<Phrase> {
-      if spells(script, expected) {
+      if are_words_of(words, expected) {
         transcript.phrases.size <= expected.size
           and transcript.phrases == expected[..transcript.phrases.size]
           and input.rest == words_from(expected, transcript.phrases.size)
@@ -61,7 +75,7 @@ pub fn split(script: Str) -> Transcript {
 
     spec done = transcript.phrases.size
     prove every expected: List<Phrase> {
-      if spells(script, expected) {
+      if are_words_of(words, expected) {
         done < expected.size
           and is_next(expected[done], input.rest)
           and input.rest[phrase_words(expected[done]).size..] == words_from(expected, done + 1)
@@ -73,7 +87,12 @@ pub fn split(script: Str) -> Transcript {
     transcript.phrases.push(input.phrase())
   }
 
-  // A child ends every open group at a full stop, so one may stand only where a sentence ends.
+  transcript
+}
+
+// A child ends every open group at a full stop, so one may stand only where a sentence ends.
+// `written` has the same words as `words`, but with their full stops.
+fn check_stops(written: [Str], words: [Str], spans: [Span]) {
   for at in 1..words.size {
     if written[at - 1].ends_with(".") and words[at] is not "Part" | "The" {
       fail Mistake {
@@ -82,8 +101,6 @@ pub fn split(script: Str) -> Transcript {
       }
     }
   }
-
-  transcript
 }
 
 fn word_spans(script: Str) -> List<Span> {

@@ -9,8 +9,7 @@ import ./formula { Greek, Letter, Numeral, Operator, Relation, Symbol }
 import ./mistake { Mistake }
 import ./phrases { Group, Phrase }
 
-// Full stops only help the person who reads a script aloud. They stand where the words end every
-// group anyway, so its meaning never depends on a pause.
+// In a formula's own script, each full stop stands where the words end every group anyway.
 pub fn write(phrases: [Phrase]) -> Text {
   claim words_in(result) == words_from(phrases, 0) and stops_end_sentences(result)
   claim not result.has('\t')
@@ -18,7 +17,8 @@ pub fn write(phrases: [Phrase]) -> Text {
   if phrases.has(:formula_reads) { write_sentences(phrases) } else { write_open_ended(phrases) }
 }
 
-// Ends the last sentence with a full stop too.
+// Ends the last sentence with a full stop too. In a worksheet the teacher's words come next, so
+// that stop is all that ends the last part, and the listener has to hear a pause there.
 pub fn write_sentences(phrases: [Phrase]) -> Text {
   claim words_in(result) == words_from(phrases, 0) and stops_end_sentences(result)
   claim not result.has('\t')
