@@ -1,5 +1,5 @@
-// Hears a script's phrases as a careful listener would. It takes as many words as it can into each
-// group, and refuses to guess.
+// Reads a script's phrases back into a tree. It takes as many words as it can into each group, and
+// refuses to guess. What a child might hear instead is in listener.stet.
 must only panic explicitly
 
 import ./formula {
@@ -24,7 +24,7 @@ pub table Problem | message: Str {
 // `unheard` counts the phrases from the one that made no sense to the end of the script.
 pub data Confusion { unheard: Size, problem: Problem }
 
-type Listener { rest: [Phrase] }
+type Reader { rest: [Phrase] }
 
 pub fn read(heard: [Phrase]) -> Outline {
   claim every expected: Outline {
@@ -33,10 +33,10 @@ pub fn read(heard: [Phrase]) -> Outline {
     }
   }
 
-  var listener = Listener { rest: heard }
-  parts = listener.parts()
-  formula = listener.formula()
-  if not listener.rest.is_empty() { fail listener.surprise() }
+  var reader = Reader { rest: heard }
+  parts = reader.parts()
+  formula = reader.formula()
+  if not reader.rest.is_empty() { fail reader.surprise() }
   Outline { parts, formula }
 }
 
@@ -49,12 +49,10 @@ pub fn read_parts(heard: [Phrase]) -> List<Row> {
   }
 
   if heard.is_empty() { return [] }
-  var listener = Listener { rest: heard }
-  parts = listener.parts() catch Confusion { problem: :no_sentence, .. } {
-    fail listener.surprise()
-  }
+  var reader = Reader { rest: heard }
+  parts = reader.parts() catch Confusion { problem: :no_sentence, .. } { fail reader.surprise() }
 
-  if not listener.rest.is_empty() { fail listener.surprise() }
+  if not reader.rest.is_empty() { fail reader.surprise() }
   parts
 }
 
@@ -66,37 +64,37 @@ pub fn read_formula(heard: [Phrase]) -> Formula {
     }
   }
 
-  var listener = Listener { rest: heard }
-  formula = listener.formula()
-  if not listener.rest.is_empty() { fail listener.surprise() }
+  var reader = Reader { rest: heard }
+  formula = reader.formula()
+  if not reader.rest.is_empty() { fail reader.surprise() }
   formula
 }
 
-fn Listener.skip(edit self) {
+fn Reader.skip(edit self) {
   require not @rest.is_empty()
 
   @rest = @rest[1..]
 }
 
-fn Listener.eat(edit self, phrase: Phrase) -> Bool {
+fn Reader.eat(edit self, phrase: Phrase) -> Bool {
   if @rest.first() is not some(next) or next != phrase { return false }
   @skip()
   true
 }
 
-fn Listener.confusion(self, problem: Problem) -> Confusion {
+fn Reader.confusion(self, problem: Problem) -> Confusion {
   Confusion { unheard: @rest.size, problem }
 }
 
-fn Listener.surprise(self) -> Confusion {
+fn Reader.surprise(self) -> Confusion {
   @confusion(if @rest.first() is some(:over) { :unclear_over } else { :unexpected })
 }
 
-fn Listener.is_at_term(self) -> Bool {
+fn Reader.is_at_term(self) -> Bool {
   @rest.first() is some(:operator(_) | :symbol(_) | :open_bracket | :open_fraction | :open_root(_))
 }
 
-fn Listener.parts(edit self) -> List<Row> {
+fn Reader.parts(edit self) -> List<Row> {
   claim every expected: List<Row> {
     if grammar.after_parts(expected, 0, old @rest) is some(left) and outline.are_shallow(expected) {
       succeeds and result == expected and @rest == left
@@ -121,7 +119,7 @@ fn Listener.parts(edit self) -> List<Row> {
   parts
 }
 
-fn Listener.formula(edit self) -> Formula {
+fn Reader.formula(edit self) -> Formula {
   claim every expected: Formula {
     if grammar.after_formula(expected, old @rest) is some(left)
         and expected.nests_within(max_nesting) {
@@ -150,7 +148,7 @@ fn Listener.formula(edit self) -> Formula {
 
 // Reads a side or the inside of a bracket, which may be a plain "a over b". `room` is how many more
 // groups may be inside one another.
-fn Listener.enclosed(edit self, room: Size) -> Row {
+fn Reader.enclosed(edit self, room: Size) -> Row {
   claim every expected: Row {
     if grammar.after_enclosed(expected, old @rest) is some(left)
         and row_nests_within(expected, room) {
@@ -182,7 +180,7 @@ fn Listener.enclosed(edit self, room: Size) -> Row {
   row_of(:fraction(top, bottom))
 }
 
-fn Listener.row(edit self, room: Size) -> Row {
+fn Reader.row(edit self, room: Size) -> Row {
   claim every expected: Row {
     if grammar.after_terms(expected, old @rest) is some(left) and row_nests_within(expected, room) {
       succeeds and result == expected and @rest == left
@@ -219,7 +217,7 @@ fn misfit(earlier: [Term], term: Term) -> Problem? {
   if formula.is_mixed_number(previous, term) { :mixed_number } else { :misplaced_term }
 }
 
-fn Listener.term(edit self, room: Size) -> Term {
+fn Reader.term(edit self, room: Size) -> Term {
   claim every expected: Term {
     if grammar.after_term(expected, old @rest) is some(left) and term_nests_within(expected, room) {
       succeeds and result == expected and @rest == left
@@ -231,13 +229,13 @@ fn Listener.term(edit self, room: Size) -> Term {
   Term { operator, base, exponent: @exponent(room) }
 }
 
-fn Listener.operator(edit self) -> Operator? {
+fn Reader.operator(edit self) -> Operator? {
   some(:operator(operator)) = @rest.first() else return none
   @skip()
   operator
 }
 
-fn Listener.base(edit self, room: Size) -> Base {
+fn Reader.base(edit self, room: Size) -> Base {
   claim every expected: Base {
     if grammar.after_base(expected, old @rest) is some(left) and base_nests_within(expected, room) {
       succeeds and result == expected and @rest == left
@@ -270,7 +268,7 @@ fn Listener.base(edit self, room: Size) -> Base {
   }
 }
 
-fn Listener.exponent(edit self, room: Size) -> Row? {
+fn Reader.exponent(edit self, room: Size) -> Row? {
   claim if not grammar.begins_exponent(old @rest) {
     succeeds and result is none and @rest == old @rest
   }
@@ -292,7 +290,7 @@ fn Listener.exponent(edit self, room: Size) -> Row? {
 }
 
 // A group ends at its closing word, or else where its side or a group around it does.
-fn Listener.close(edit self, group: Group) {
+fn Reader.close(edit self, group: Group) {
   if @eat(:close(group)) { return }
   next = @rest.first() else return
   if next is not :close(_) | :relation(_) | :part_means(_) | :formula_reads { fail @surprise() }

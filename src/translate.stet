@@ -123,7 +123,7 @@ pub fn to_script(formula: Formula, form: Form, depth: Depth = default_depth) -> 
 }
 
 // The spec asks for each script to be read back. The caller has to prove that this check passes, so
-// it never stops a worksheet.
+// it never stops `speak`. A line of a worksheet has its own check, in narration.stet.
 fn check_meaning(heard: Formula?, typed: Formula) {
   proved require heard == typed
 
