@@ -70,11 +70,8 @@ pub fn to_passage(formulas: [Formula], form: Form, depth: Depth) -> Passage {
   }
 }
 
-// A piece of a line's script, and the offset in the line at which it begins.
-pub data Excerpt { start: Size, text: Str }
-
-fn Excerpt.end(self) -> Size { @start + @text.size }
-
+// This has the steps of `from_script`, but cannot call it. The parts are read once for all the
+// formulas, and their uses can be counted only when the last formula has been read.
 pub fn from_passage(explanation: Excerpt, formulas: [Excerpt]) -> List<Formula> fails Mistake {
   claim every originals: List<Formula> {
     if is_script_for(explanation.text, texts_of(formulas), originals) {
@@ -114,14 +111,7 @@ pub fn from_passage(explanation: Excerpt, formulas: [Excerpt]) -> List<Formula> 
       }
     }
 
-    filled = outline.assemble(formula, parts) catch failure {
-      fail match failure {
-        outline.MisusedPart(part) => misuse_mistake(whole, part)
-        TooDeep(_) => mistake.too_deep(formulas[at].start)
-      }
-    }
-
-    assembled.push(filled)
+    assembled.push(hear(formulas[at], whole, _ => outline.assemble(formula, parts)))
   }
 
   assembled
@@ -139,19 +129,6 @@ fn transcribe(excerpt: Excerpt) -> wording.Transcript fails Mistake {
 
   for edit offset in transcript.offsets { offset += excerpt.start }
   transcript
-}
-
-fn hear<T>(
-  excerpt: Excerpt,
-  transcript: wording.Transcript,
-  read_phrases: fn([Phrase]) -> T fails reader.Confusion | TooDeep,
-) -> T fails Mistake {
-  read_phrases(transcript.phrases) catch failure {
-    fail match failure {
-      reader.Confusion(confusion) => confusion_mistake(transcript, excerpt.end(), confusion)
-      TooDeep(_) => mistake.too_deep(excerpt.start)
-    }
-  }
 }
 
 // ## What a passage says, for proofs

@@ -137,11 +137,26 @@ pub fn from_script(script: Str) -> Formula fails Mistake {
 
   transcript = wording.split(script)
   check_parts_used_once(transcript)
-  from_phrases(transcript.phrases) catch failure {
+  hear(Excerpt { start: 0, text: script }, transcript, heard => from_phrases(heard))
+}
+
+// A piece of a line's script, and the offset in the line at which it begins.
+pub data Excerpt { start: Size, text: Str }
+
+fn Excerpt.end(self) -> Size { @start + @text.size }
+
+// Takes one step from the transcript's phrases toward a formula, and turns its failure into a
+// mistake at the right place in the line.
+fn hear<T>(
+  excerpt: Excerpt,
+  transcript: wording.Transcript,
+  step: fn([Phrase]) -> T fails reader.Confusion | outline.MisusedPart | TooDeep,
+) -> T fails Mistake {
+  step(transcript.phrases) catch failure {
     fail match failure {
-      reader.Confusion(confusion) => confusion_mistake(transcript, script.size, confusion)
+      reader.Confusion(confusion) => confusion_mistake(transcript, excerpt.end(), confusion)
       outline.MisusedPart(part) => misuse_mistake(transcript, part)
-      TooDeep(_) => mistake.too_deep(0)
+      TooDeep(_) => mistake.too_deep(excerpt.start)
     }
   }
 }
