@@ -1,0 +1,235 @@
+// Gives names to the deep parts of a formula.
+part of outline
+
+type Namer { depth: Depth, parts: List<Row> = [] }
+  claim every part in @parts { groups.row_fits(part, @depth) }
+
+pub fn name_deep_parts(formula: Formula, depth: Depth) -> Outline {
+  claim if formula.names_only(0) { stands_for(result, formula) and result.is_in_order() }
+  claim if formula.nests_within(max_nesting) { result.is_shallow() }
+  claim result.fits(depth)
+  claim if formula.names_only(0) {
+    result.needs_its_names(depth) and result.uses_each_part_once()
+  }
+
+  var namer = Namer { depth }
+  named = namer.formula(formula)
+  Outline { parts: take namer.parts, formula: named }
+}
+
+pub fn name_shared_parts(formulas: [Formula], depth: Depth) -> SharedOutline {
+  spec are_typable = every formula in formulas { formula.is_typable() }
+  claim if are_typable { result.is_outline_of(formulas) and result.fits(depth) }
+
+  var namer = Namer { depth }, named = List<Formula>()
+  for at, formula in formulas {
+    invariant named.size == at and namer.depth == depth
+    invariant if are_typable { are_in_order(namer.parts) and are_shallow(namer.parts) }
+    invariant if are_typable {
+      every done in named { done.nests_within(max_nesting) }
+    }
+
+    invariant every later: List<Row> {
+      if are_typable and extends(later, namer.parts) {
+        every i in 0..at {
+          formula_outlined_as(formulas[i], named[i], later) and named[i].names_only(later.size)
+        }
+      }
+    }
+
+    invariant every number: Int {
+      if are_typable {
+        formulas_uses(named, number) == uses_owed(namer.parts, number)
+      }
+    }
+
+    named.push(namer.formula(formula))
+  }
+
+  SharedOutline { parts: take namer.parts, formulas: named }
+}
+
+fn Namer.formula(edit self, formula: Formula) -> Formula {
+  claim extends(@parts, old @parts)
+  claim groups.formula_fits(result, @depth)
+  claim if formula.names_only(0) and are_in_order(old @parts) { are_in_order(@parts) }
+  claim if formula.nests_within(max_nesting) and are_shallow(old @parts) {
+    result.nests_within(max_nesting) and are_shallow(@parts)
+  }
+
+  claim every number: Int {
+    if formula.names_only(0) {
+      formula_uses(result, number) == uses_owed(@parts, number) - uses_owed(old @parts, number)
+    }
+  }
+
+  claim every later: List<Row> {
+    if formula.names_only(0) and extends(later, @parts) {
+      formula_outlined_as(formula, result, later)
+        and result.names_only(later.size)
+        and groups.formula_needs_its_names(result, @depth, later)
+        and parts_need_names(later, old @parts.size, @parts.size, @depth)
+    }
+  }
+
+  first = @row(formula.first, @depth)
+  var rest = List<Comparison>()
+  for at, comparison in formula.rest {
+    invariant rest.size == at and extends(@parts, old @parts)
+    invariant every later: List<Row> {
+      if formula.names_only(0) and extends(later, @parts) {
+        row_outlined_as(formula.first, first, later)
+          and row_names_only(first, later.size)
+          and (every done in rest { row_names_only(done.side, later.size) })
+          and every i in 0..at { comparison_outlined_as(formula.rest[i], rest[i], later) }
+      }
+    }
+
+    invariant every later: List<Row> {
+      if formula.names_only(0) and extends(later, @parts) {
+        groups.row_needs_its_names(first, @depth, later)
+          and (every done in rest { groups.row_needs_its_names(done.side, @depth, later) })
+          and parts_need_names(later, old @parts.size, @parts.size, @depth)
+      }
+    }
+
+    rest.push(Comparison { relation: comparison.relation, side: @row(comparison.side, @depth) })
+  }
+
+  Formula { first, rest }
+}
+
+fn opens_group(term: Term) -> Bool {
+  term.base is not :symbol(_) or (term.exponent is some(exponent) and power_word(exponent) is none)
+}
+
+// `room` is how many more groups may be opened.
+fn Namer.row(edit self, row: Row, room: Int) -> Row {
+  claim extends(@parts, old @parts)
+  claim if room > 0 { groups.row_fits(result, room) }
+  claim if row.any(opens_group) { not groups.row_fits(result, 0) }
+  claim if not row.any(opens_group) { result == row and @parts == old @parts }
+  claim if row_names_only(row, 0) and are_in_order(old @parts) { are_in_order(@parts) }
+  claim every limit: Size {
+    if row_nests_within(row, limit) { row_nests_within(result, limit) }
+  }
+
+  claim if row_nests_within(row, max_nesting) and are_shallow(old @parts) { are_shallow(@parts) }
+  claim every number: Int {
+    if row_names_only(row, 0) {
+      row_uses(result, number) == uses_owed(@parts, number) - uses_owed(old @parts, number)
+    }
+  }
+
+  claim every later: List<Row> {
+    if row_names_only(row, 0) and extends(later, @parts) {
+      row_outlined_as(row, result, later)
+        and row_names_only(result, later.size)
+        and groups.row_needs_its_names(result, room, later)
+        and parts_need_names(later, old @parts.size, @parts.size, @depth)
+    }
+  }
+
+  var terms = List<Term>()
+  for at, term in row {
+    invariant terms.size == at and extends(@parts, old @parts)
+
+    invariant every later: List<Row> {
+      if row_names_only(row, 0) and extends(later, @parts) {
+        every i in 0..at { term_outlined_as(row[i], terms[i], later) }
+          and row_names_only(terms, later.size)
+          and groups.row_needs_its_names(terms, room, later)
+          and parts_need_names(later, old @parts.size, @parts.size, @depth)
+      }
+    }
+
+    terms.push(@term(term, room))
+  }
+
+  // So the Row's own test cannot stop the program here.
+  prove formula.is_row(terms)
+  terms
+}
+
+fn Namer.term(edit self, term: Term, room: Int) -> Term {
+  claim has_same_place(result, term) and gains_no_number(result, term)
+  claim extends(@parts, old @parts)
+  claim if room > 0 { groups.term_fits(result, room) }
+  claim if opens_group(term) { not groups.term_fits(result, 0) }
+  claim if not opens_group(term) { result == term and @parts == old @parts }
+  claim if term_names_only(term, 0) and are_in_order(old @parts) { are_in_order(@parts) }
+  claim every limit: Size {
+    if term_nests_within(term, limit) { term_nests_within(result, limit) }
+  }
+
+  claim if term_nests_within(term, max_nesting) and are_shallow(old @parts) { are_shallow(@parts) }
+  claim every number: Int {
+    if term_names_only(term, 0) {
+      term_uses(result, number) == uses_owed(@parts, number) - uses_owed(old @parts, number)
+    }
+  }
+
+  claim every later: List<Row> {
+    if term_names_only(term, 0) and extends(later, @parts) {
+      term_outlined_as(term, result, later)
+        and term_names_only(result, later.size)
+        and groups.term_needs_its_names(result, room, later)
+        and parts_need_names(later, old @parts.size, @parts.size, @depth)
+    }
+  }
+
+  base: Base = match term.base {
+    :symbol(symbol) => :symbol(symbol)
+    :bracket(inside) => :bracket(@inside(inside, room - 1, is_bracket: true))
+    :fraction(top, bottom) => :fraction(@inside(top, room - 1), @inside(bottom, room - 1))
+    :root(index, inside) => :root(index, @inside(inside, room - 1))
+  }
+
+  exponent = term.exponent else return Term { operator: term.operator, base }
+  Term { operator: term.operator, base, exponent: @inside(exponent, room - 1) }
+}
+
+fn Namer.inside(edit self, row: Row, room: Int, is_bracket: Bool = false) -> Row {
+  claim extends(@parts, old @parts)
+  claim if power_word(row) is none { power_word(result) is none }
+  claim if lone_base(result) is some(:symbol(:number(_))) { result == row }
+  claim groups.row_fits(result, room) or (is_bracket and is_plain_fraction(result))
+  claim if not row.any(opens_group) { result == row and @parts == old @parts }
+  claim if row_names_only(row, 0) and are_in_order(old @parts) { are_in_order(@parts) }
+  claim every limit: Size {
+    if row_nests_within(row, limit) { row_nests_within(result, limit) }
+  }
+
+  claim if row_nests_within(row, max_nesting - 1) and are_shallow(old @parts) {
+    are_shallow(@parts)
+  }
+
+  claim every number: Int {
+    if row_names_only(row, 0) {
+      row_uses(result, number) == uses_owed(@parts, number) - uses_owed(old @parts, number)
+    }
+  }
+
+  claim every later: List<Row> {
+    if row_names_only(row, 0) and extends(later, @parts) {
+      inside_outlined_as(row, result, later)
+        and row_names_only(result, later.size)
+        and groups.inside_needs_its_names(result, room, later, is_bracket)
+        and parts_need_names(later, old @parts.size, @parts.size, @depth)
+    }
+  }
+
+  proof if row_nests_within(row, max_nesting - 1) {
+    formula.row_needs_no_more_room(row, max_nesting)
+  }
+
+  if room > 0 or not row.any(opens_group) { return @row(row, room) }
+
+  // The parts within this one get their numbers first, and so are explained first.
+  part = @row(row, @depth)
+
+  // In a bracket, a plain "a over b" opens no group.
+  if is_bracket and is_plain_fraction(part) { return part }
+  @parts.push(part)
+  row_of(:symbol(:part(@parts.size)))
+}
