@@ -66,11 +66,6 @@ pub spec fn SharedOutline.fits(self, depth: Int) -> Bool {
     and every part in @parts { groups.enclosed_fits(part, depth) }
 }
 
-// This is 1 for a part that has been named, until another part uses it.
-spec fn uses_owed(parts: [Row], number: Int) -> Int {
-  Int(1 <= number <= parts.size) - parts_uses(parts, number)
-}
-
 pub spec fn parts_uses(parts: [Row], number: Int) -> Int {
   parts.sum(part => row_uses(part, number))
 }
@@ -165,17 +160,6 @@ spec fn inside_outlined_as(original: Row, named: Row, parts: [Row]) -> Bool {
 spec fn has_same_place(one: Term, other: Term) -> Bool {
   one.operator == other.operator
     and (one.base is :symbol(:number(_))) == (other.base is :symbol(:number(_)))
-}
-
-// Whether `named` can be half of a mixed number only if `original` can.
-spec fn gains_no_number(named: Term, original: Term) -> Bool {
-  (if named.is_number() { original.is_number() })
-    and if named.base.is_fraction_of_numbers() { original.base.is_fraction_of_numbers() }
-}
-
-// A piece keeps its meaning as more parts are named, so the Namer claims it for every longer list.
-spec fn extends(later: [Row], earlier: [Row]) -> Bool {
-  earlier.size <= later.size and later[..earlier.size] == earlier
 }
 
 // The weights count a tree's nodes, and only serve to show that the recursion above ends.
