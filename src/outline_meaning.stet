@@ -1,18 +1,61 @@
 // What an outline means, for proofs.
 part of outline
 
-// Each part names only the ones before it, and the formula names only parts that there are.
-pub spec fn Outline.is_in_order(self) -> Bool {
-  are_in_order(@parts) and @formula.names_only(@parts.size)
+// ## The rules of an outline
+// Each is stated for a SharedOutline, and an Outline keeps it as one with a single formula does.
+
+spec fn Outline.as_shared(self) -> SharedOutline {
+  SharedOutline { parts: @parts, formulas: [@formula] }
+}
+
+pub spec fn Outline.is_in_order(self) -> Bool { @as_shared().is_in_order() }
+pub spec fn Outline.is_shallow(self) -> Bool { @as_shared().is_shallow() }
+pub spec fn Outline.fits(self, depth: Int) -> Bool { @as_shared().fits(depth) }
+pub spec fn Outline.uses_each_part_once(self) -> Bool { @as_shared().uses_each_part_once() }
+
+// Each part names only the ones before it, and the formulas name only parts that there are.
+spec fn SharedOutline.is_in_order(self) -> Bool {
+  are_in_order(@parts) and every formula in @formulas { formula.names_only(@parts.size) }
+}
+
+pub spec fn are_in_order(parts: [Row]) -> Bool {
+  every i, part in parts { row_names_only(part, i) }
+}
+
+// No sentence is nested more deeply than the reader allows.
+spec fn SharedOutline.is_shallow(self) -> Bool {
+  are_shallow(@parts) and every formula in @formulas { formula.nests_within(max_nesting) }
+}
+
+pub spec fn are_shallow(parts: [Row]) -> Bool {
+  every part in parts { row_nests_within(part, max_nesting) }
 }
 
 // No sentence has more than `depth` groups open at once.
-pub spec fn Outline.fits(self, depth: Int) -> Bool {
-  groups.formula_fits(@formula, depth)
+pub spec fn SharedOutline.fits(self, depth: Int) -> Bool {
+  (every formula in @formulas { groups.formula_fits(formula, depth) })
     and every part in @parts { groups.enclosed_fits(part, depth) }
 }
 
-// No part could be said in place of its name without opening more than `depth` groups.
+spec fn SharedOutline.uses_each_part_once(self) -> Bool {
+  every number in 1..=@parts.size {
+    parts_uses(@parts, number) + formulas_uses(@formulas, number) == 1
+  }
+}
+
+// Whether putting the parts back gives the originals, and the reader would accept the outline.
+pub spec fn SharedOutline.is_outline_of(self, originals: [Formula]) -> Bool {
+  @formulas.size == originals.size
+    and @is_in_order()
+    and @is_shallow()
+    and @uses_each_part_once()
+    and every i, named in @formulas {
+      formula_outlined_as(originals[i], named, @parts) and originals[i].nests_within(max_nesting)
+    }
+}
+
+// No part could be said in place of its name without opening more than `depth` groups. For a
+// SharedOutline, this is only tested.
 pub spec fn Outline.needs_its_names(self, depth: Int) -> Bool {
   groups.formula_needs_its_names(@formula, depth, @parts)
     and parts_need_names(@parts, 0, @parts.size, depth)
@@ -24,47 +67,7 @@ spec fn parts_need_names(parts: [Row], from: Int, to: Int, depth: Int) -> Bool {
   }
 }
 
-// No sentence is nested more deeply than the reader allows.
-pub spec fn Outline.is_shallow(self) -> Bool {
-  are_shallow(@parts) and @formula.nests_within(max_nesting)
-}
-
-pub spec fn are_shallow(parts: [Row]) -> Bool {
-  every part in parts { row_nests_within(part, max_nesting) }
-}
-
-pub spec fn are_in_order(parts: [Row]) -> Bool {
-  every i, part in parts { row_names_only(part, i) }
-}
-
-pub spec fn Outline.uses_each_part_once(self) -> Bool {
-  every number in 1..=@parts.size {
-    parts_uses(@parts, number) + formula_uses(@formula, number) == 1
-  }
-}
-
-// Whether putting the parts back gives the originals. Each part names only the ones before it, and
-// is used once among all the formulas, and no sentence is nested more deeply than the reader
-// allows.
-pub spec fn SharedOutline.is_outline_of(self, originals: [Formula]) -> Bool {
-  @formulas.size == originals.size
-    and are_in_order(@parts)
-    and are_shallow(@parts)
-    and (every i, named in @formulas {
-      formula_outlined_as(originals[i], named, @parts)
-        and originals[i].nests_within(max_nesting)
-        and named.names_only(@parts.size)
-        and named.nests_within(max_nesting)
-    })
-    and every number in 1..=@parts.size {
-      parts_uses(@parts, number) + formulas_uses(@formulas, number) == 1
-    }
-}
-
-pub spec fn SharedOutline.fits(self, depth: Int) -> Bool {
-  (every formula in @formulas { groups.formula_fits(formula, depth) })
-    and every part in @parts { groups.enclosed_fits(part, depth) }
-}
+// ## How often a part is used
 
 pub spec fn parts_uses(parts: [Row], number: Int) -> Int {
   parts.sum(part => row_uses(part, number))
@@ -96,6 +99,8 @@ pub spec fn base_uses(base: Base, number: Int) -> Int {
     :fraction(top, bottom) => row_uses(top, number) + row_uses(bottom, number)
   }
 }
+
+// ## Whether putting the parts back gives the original
 
 pub spec fn stands_for(outline: Outline, original: Formula) -> Bool {
   formula_outlined_as(original, outline.formula, outline.parts)
@@ -156,12 +161,6 @@ spec fn inside_outlined_as(original: Row, named: Row, parts: [Row]) -> Bool {
   }
 }
 
-// Whether two terms can stand in the same places of a row.
-spec fn has_same_place(one: Term, other: Term) -> Bool {
-  one.operator == other.operator
-    and (one.base is :symbol(:number(_))) == (other.base is :symbol(:number(_)))
-}
-
 // The weights count a tree's nodes, and only serve to show that the recursion above ends.
 spec fn row_weight(row: [Term]) -> Int {
   claim result >= 1
@@ -185,4 +184,12 @@ spec fn base_weight(base: Base) -> Int {
     :bracket(inside) | :root(_, inside) => 1 + row_weight(inside)
     :fraction(top, bottom) => 1 + row_weight(top) + row_weight(bottom)
   }
+}
+
+// ## What naming and assembling both keep
+
+// Whether two terms can stand in the same places of a row.
+spec fn has_same_place(one: Term, other: Term) -> Bool {
+  one.operator == other.operator
+    and (one.base is :symbol(:number(_))) == (other.base is :symbol(:number(_)))
 }
