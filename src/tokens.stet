@@ -11,7 +11,7 @@ pub table Bracket | opening: Str | closing: Str {
 
 pub type Function = sqrt | cbrt | root | frac
 
-// README.md calls these root signs. In the parser, a sign is only ever +, - or +/-.
+// NOTES.md calls these root signs. In the parser, a sign is only ever +, - or +/-.
 pub table Radical | typed: Str | index: TypedSymbol {
   square          | "√"        | :number("2")
   cube            | "∛"        | :number("3")
