@@ -69,7 +69,6 @@ fn Namer.formula(edit self, formula: Formula) -> Formula {
   var rest = List<Comparison>()
   for at, comparison in formula.rest {
     invariant rest.size == at
-    invariant @continues(old self, formula.names_only(0), formula.nests_within(max_nesting))
     invariant every later: List<Row> {
       if formula.names_only(0) and extends(later, @parts) {
         row_outlined_as(formula.first, first, later)

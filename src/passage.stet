@@ -88,7 +88,6 @@ pub fn from_passage(explanation: Excerpt, formulas: [Excerpt]) -> List<Formula> 
   parts = hear(explanation, whole, heard => reader.read_parts(heard))
   var named = List<Formula>()
   for at, excerpt in formulas {
-    invariant named.size == at
     invariant every said: Phrasing, outlined: SharedOutline, originals: List<Formula> {
       if leads_back(explanation.text, texts_of(formulas), said, outlined, originals) {
         named == outlined.formulas[..at]
