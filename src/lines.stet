@@ -18,7 +18,7 @@ const endings: List<Text> = ["\r", "\u{b}", "\u{c}", "\u{85}", "\u{2028}", "\u{2
 pub fn split(bytes: [u8]) -> List<[u8]> {
   var lines = List<[u8]>(), start = 0
   for at in 0..bytes.size {
-    // This is most bytes, and none of them begins an ending.
+    // Most of a line is printable ASCII, which begins no ending.
     if bytes[at] is ' '..='~' { continue }
     ending = endings.first_where(text => bytes[at..].starts_with(text)) else continue
     lines.push(bytes[start..at])

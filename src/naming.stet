@@ -49,6 +49,12 @@ pub fn name_shared_parts(formulas: [Formula], depth: Depth) -> SharedOutline {
   SharedOutline { parts: take namer.parts, formulas: named }
 }
 
+// This and the three functions below follow the tree down, and each has three kinds of claim:
+// - `continues` or `has_named` is what they all keep true of the parts.
+// - `fits` keeps the result within the depth. Its opposite shows that a part needed its name.
+// - The claim on `later` says that putting the parts back gives what was typed, and that no name is
+//   needless, whatever parts are added afterward.
+// The last two cannot be shared, since each level of the tree has its own spec functions for them.
 fn Namer.formula(edit self, formula: Formula) -> Formula {
   claim @continues(old self, formula.names_only(0), formula.nests_within(max_nesting))
   claim groups.formula_fits(result, @depth)
